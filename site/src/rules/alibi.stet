@@ -1,0 +1,46 @@
+// The journey that the suspect claims to have made.
+import random { Rng }
+import ./places
+import ./railway { Leg, invent_leg, stop_count }
+
+pub const leg_count = 4
+pub const change_count = leg_count - 1
+
+// Change n is the connection from leg n to the next.
+pub type Change = Int where 0 <= it < change_count
+
+pub type Alibi { pub readonly legs: List<Leg> }
+  claim @legs.size == leg_count
+  // Exactly one connecting train leaves before the train that it connects with has arrived.
+  claim any lie in 0..change_count {
+    every change in 0..change_count {
+      (@legs[change + 1].departure() < @legs[change].arrival()) == (change == lie)
+    }
+  }
+  // No connection is so close, either way, that a player could fairly argue about it.
+  claim every change in 0..change_count {
+    not (-3 < @legs[change + 1].departure() - @legs[change].arrival() < 4)
+  }
+
+pub fn Alibi.invent(edit rng: Rng) -> Alibi {
+  hops = stop_count - 1
+  names = places.invent(edit rng, leg_count * hops + 1)
+  lie = rng.below(change_count)
+  setting_out = rng.between(5 * 60 + 50, 6 * 60 + 20)
+  var legs: List<Leg> = [invent_leg(edit rng, names[..stop_count], 1, setting_out)]
+  for change in 0..change_count {
+    wait = if change == lie { -rng.between(3, 9) } else { rng.between(4, 12) }
+    junction = (change + 1) * hops
+    departure = legs[change].arrival() + wait
+    legs.push(invent_leg(edit rng, names[junction..junction + stop_count], change + 2, departure))
+  }
+
+  Alibi { legs }
+}
+
+pub fn Alibi.junction(self, change: Change) -> Text { @legs[change].destination() }
+
+// This is negative if the connecting train had already gone.
+pub fn Alibi.minutes_to_spare(self, change: Change) -> Int {
+  @legs[change + 1].departure() - @legs[change].arrival()
+}

@@ -1,0 +1,47 @@
+import random
+import ./railway { clock }
+
+fn alibi_of(seed: Int) -> Alibi {
+  var rng = random.new(seed)
+  Alibi.invent(edit rng)
+}
+
+expect clock(7 * 60 + 5) == "7.05"
+expect clock(11 * 60 + 59) == "11.59"
+
+test "each leg starts where the last one ended, and lines meet nowhere else" (seed: Int) {
+  legs = alibi_of(seed).legs
+  for change in 0..change_count {
+    expect legs[change].destination() == legs[change + 1].origin()
+  }
+
+  expect Set.of(legs.flat_map(leg => leg.line.stations)).size == 17
+}
+
+test "no two trains have the same number" (seed: Int) {
+  trains = alibi_of(seed).legs.flat_map(leg => leg.line.trains)
+  expect Set.of(trains.map(train => train.number)).size == 20
+}
+
+test "trains run forward between one o'clock and midnight, and never overtake" (seed: Int) {
+  for leg in alibi_of(seed).legs {
+    for column, train in leg.line.trains {
+      for row, time in train.times {
+        expect 60 <= time < 12 * 60
+        if row > 0 { expect train.times[row - 1] < time }
+        if column > 0 { expect leg.line.trains[column - 1].times[row] < time }
+      }
+    }
+  }
+}
+
+test "the journey is over before ten" (seed: Int) {
+  expect alibi_of(seed).legs[3].arrival() < 10 * 60
+}
+
+test "the lie is about as likely at one change as at another" {
+  alibis = List.filled_by(300, seed => alibi_of(seed))
+  for change in 0..change_count {
+    expect 75 <= alibis.count(alibi => alibi.minutes_to_spare(change) < 0) <= 125
+  }
+}
