@@ -1,0 +1,76 @@
+// A paper and what's printed on its two sides.
+import ./geometry { Bounds }
+import ./railway { Column, Row }
+
+pub type Side = front | back
+
+pub fn Side.other(self) -> Side {
+  if self == :front { :back } else { :front }
+}
+
+pub type Stock = newsprint | green_card | pink_card | buff_card | blue_card
+
+// Words in `blank` are left unprinted in a block of ink.
+pub type Ink = black | red | blue | blank
+pub type Typeface = roman | bold | italic | gothic | stamped
+pub type Align = left | center
+
+// The words are as tall as their mark's box, and are squeezed if they'd be wider than it.
+pub data Words { text: Text, typeface: Typeface, align: Align }
+
+pub type Figure = words(Words) | block | tint | dots | engine
+
+// One place in the timetable, which has a table for each leg of the journey.
+pub data Cell { table: Int, row: Row, column: Column }
+
+// What a mark tells a detective.
+pub type Meaning =
+  | nothing
+  | station(table: Int, row: Row)
+  | train(table: Int, column: Column)
+  | time(Cell)
+  | booking
+
+// The box is measured on the mark's own side, as someone who's reading that side sees it.
+pub data Mark { side: Side, box: Bounds, figure: Figure, ink: Ink, meaning: Meaning = :nothing }
+
+pub data Paper { width: F64, height: F64, stock: Stock, marks: List<Mark> }
+
+pub fn Paper.bounds(self) -> Bounds { Bounds(0.0, 0.0, @width, @height) }
+
+// Tears are measured on the front. This is where a mark lies from there, seen through the paper if
+// it's on the back.
+pub fn Paper.footprint(self, mark: Mark) -> Bounds {
+  box = mark.box
+  match mark.side {
+    :front => box
+    :back => Bounds { ..box, left: @width - box.right, right: @width - box.left }
+  }
+}
+
+// Collects the marks of one side.
+pub data Press { side: Side, ink: Ink, marks: List<Mark> = [] }
+
+pub fn Press.words(
+  edit self,
+  text: Str,
+  box: Bounds,
+  typeface: Typeface,
+  align: Align = :center,
+  ink: Ink? = none,
+  meaning: Meaning = :nothing,
+) {
+  figure = Figure.words(Words { text, typeface, align })
+  @marks.push(Mark { side: @side, box, figure, ink: ink else @ink, meaning })
+}
+
+pub fn Press.figure(edit self, figure: Figure, box: Bounds, ink: Ink? = none) {
+  @marks.push(Mark { side: @side, box, figure, ink: ink else @ink })
+}
+
+pub fn Press.frame(edit self, box: Bounds, weight: F64, ink: Ink? = none) {
+  @figure(:block, Bounds { ..box, bottom: box.top + weight }, ink: ink)
+  @figure(:block, Bounds { ..box, top: box.bottom - weight }, ink: ink)
+  @figure(:block, Bounds { ..box, right: box.left + weight }, ink: ink)
+  @figure(:block, Bounds { ..box, left: box.right - weight }, ink: ink)
+}

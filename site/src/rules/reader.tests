@@ -1,0 +1,51 @@
+// Reads papers as a person would, from the words and how they line up. It never looks at a mark's
+// meaning or at the alibi, so tests can check those against it.
+import ./paper { Mark, Paper }
+
+pub fn text_of(mark: Mark) -> Text {
+  if mark.figure is :words(words) { words.text } else { "" }
+}
+
+pub data Ride { from: Text, to: Text, train: Text, leaves: Text, arrives: Text }
+
+pub fn minutes(time: Str) -> Int {
+  (hours, some(rest)) = time.cut('.') else panic("{time} isn't a time")
+  60 * (hours.to_int() else panic("no hours")) + (rest.to_int() else panic("no minutes"))
+}
+
+// The journey from `start` by the tickets of `day`, for as far as the papers show it.
+pub fn journey(timetable: Paper, tickets: [Paper], start: Str, day: Int) -> List<Ride> {
+  rides = tickets.filter_map(ticket => ride(timetable, ticket, day))
+  var taken = List<Ride>(), here = start.upper_ascii()
+  while rides.first_where(ride => ride.from == here) is some(next) {
+    taken.push(next)
+    here = next.to
+  }
+
+  taken
+}
+
+fn ride(timetable: Paper, ticket: Paper, day: Int) -> Ride? {
+  front = ticket.marks.filter(mark => mark.side == :front).map(text_of)
+  back = ticket.marks.filter(mark => mark.side == :back).map(text_of)
+  if not front.any(text => text.starts_with("{day} ")) { return none }
+  at = try front.find_where(text => text.ends_with(" to"))
+  from = try front[at].strip_suffix(" to")
+  to = try front.get(at + 1)
+  train = try back.first_where(text => text.to_int() is not none)
+  leaves = try look_up(timetable, train, from, "dep.")
+  Ride { from, to, train, leaves, arrives: try look_up(timetable, train, to, "arr.") }
+}
+
+// Runs a finger down from the train's number, and across from the station's name.
+fn look_up(timetable: Paper, train: Str, station: Str, label: Str) -> Text? {
+  heading = try timetable.marks.first_where(mark => text_of(mark) == train)
+  below = timetable.marks.filter(mark => {
+    mark.side == heading.side and 0.0 < mark.box.top - heading.box.top < 200.0
+  })
+
+  name = try below.first_where(mark => text_of(mark).upper_ascii() == station)
+  row = below.filter(mark => mark.box.middle().y.is_near(name.box.middle().y, 3.0))
+  if not row.any(mark => text_of(mark) == label) { return none }
+  text_of(try row.first_where(mark => mark.box.left == heading.box.left))
+}
