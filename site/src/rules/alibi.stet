@@ -6,6 +6,9 @@ import ./railway { Leg, invent_leg, stop_count }
 pub const leg_count = 4
 pub const change_count = leg_count - 1
 
+// A leg is known by its position, and so is the table that its line is printed in.
+pub type LegIndex = Int where 0 <= it < leg_count
+
 // Change n is the connection from leg n to the next.
 pub type Change = Int where 0 <= it < change_count
 

@@ -1,4 +1,5 @@
 // A paper and what's printed on its two sides.
+import ./alibi { LegIndex }
 import ./geometry { Bounds }
 import ./railway { Column, Row }
 
@@ -21,13 +22,13 @@ pub data Words { text: Text, typeface: Typeface, align: Align }
 pub type Figure = words(Words) | block | tint | dots | engine
 
 // One place in the timetable, which has a table for each leg of the journey.
-pub data Cell { table: Int, row: Row, column: Column }
+pub data Cell { table: LegIndex, row: Row, column: Column }
 
 // What a mark tells a detective.
 pub type Meaning =
   | nothing
-  | station(table: Int, row: Row)
-  | train(table: Int, column: Column)
+  | station(table: LegIndex, row: Row)
+  | train(table: LegIndex, column: Column)
   | time(Cell)
   | booking
 

@@ -1,6 +1,6 @@
 // Sets the timetable in type. Its tables alternate between the two sides, so that checking any
 // connection means turning the sheet over.
-import ./alibi { Alibi }
+import ./alibi { Alibi, LegIndex }
 import ./geometry { Bounds }
 import ./paper { Cell, Ink, Paper, Press }
 import ./railway { Line, Row, clock, middle_row, stop_count }
@@ -47,7 +47,7 @@ fn masthead(edit press: Press, story: Story) {
   press.words("Daily from 1 {story.month} 1934, until further notice", across(157.0, 22.0), :italic)
 }
 
-fn line_table(edit press: Press, line: Line, table: Int, top: F64) {
+fn line_table(edit press: Press, line: Line, table: LegIndex, top: F64) {
   route = "{line.stations[0]} to {line.stations[stop_count - 1]}".upper_ascii()
   press.figure(:block, across(top, row_height))
   press.words("TABLE {table + 1}  ·  {route}", across(top + 8.0, 19.0), :gothic, ink: :blank)
@@ -59,7 +59,7 @@ fn line_table(edit press: Press, line: Line, table: Int, top: F64) {
   press.frame(across(top, F64(stop_count + 2) * row_height), 2.0)
 }
 
-fn train_headings(edit press: Press, line: Line, table: Int, top: F64) {
+fn train_headings(edit press: Press, line: Line, table: LegIndex, top: F64) {
   press.words(
     "Number of train",
     Bounds(margin + 12.0, top + 7.0, 200.0, 20.0),
@@ -74,7 +74,7 @@ fn train_headings(edit press: Press, line: Line, table: Int, top: F64) {
   }
 }
 
-fn station_row(edit press: Press, line: Line, table: Int, row: Row, top: F64) {
+fn station_row(edit press: Press, line: Line, table: LegIndex, row: Row, top: F64) {
   if row % 2 == 1 { press.figure(:tint, across(top, row_height)) }
   name_box = Bounds(margin + 12.0, top + 6.0, 168.0, 23.0)
   press.words(line.stations[row], name_box, :bold, align: :left, meaning: :station(table, row))

@@ -1,0 +1,74 @@
+// One whole case. Its number and its rank decide everything about it.
+import random { Rng }
+import ./alibi { Alibi }
+import ./basket { Basket, Scrap }
+import ./evidence { Damage, Torn, is_dispensable, tear_up }
+import ./paper { Ink, Paper, Stock }
+import ./story { Story }
+import ./tickets
+import ./timetable
+
+pub type CaseNumber = Int where 1 <= it <= 99_999, "Case numbers run from 1 to 99999."
+
+pub table Rank | title: Str | sheet_pieces: Int | ticket_pieces: Int | stale_tickets: Size
+    | back_ink: Ink {
+  constable | "Constable" | 6  | 2 | 0 | :blue
+  sergeant  | "Sergeant"  | 12 | 2 | 1 | :blue
+  inspector | "Inspector" | 20 | 3 | 2 | :black
+}
+
+const cards: List<Stock> = [:green_card, :pink_card, :buff_card, :blue_card]
+
+// The first of the papers is the timetable, and the rest are tickets.
+pub type Mystery {
+  pub readonly number: CaseNumber,
+  pub readonly rank: Rank,
+  pub readonly story: Story,
+  pub readonly alibi: Alibi,
+  pub readonly papers: List<Torn>,
+  pub readonly basket: Basket,
+}
+  claim every torn in @papers {
+    every piece in torn.lost { is_dispensable(piece, torn.paper, @alibi) }
+  }
+
+pub fn Mystery.new(number: CaseNumber, rank: Rank) -> Mystery {
+  var rng = random.stream(number, Int(rank))
+  story = Story.invent(edit rng)
+  alibi = Alibi.invent(edit rng)
+
+  sheet = timetable.print(story, alibi, rank.back_ink)
+  to_sheet = Damage { pieces: rank.sheet_pieces, lost_edges: 4, reach: 340.0 }
+  var papers: List<Torn> = [tear_up(edit rng, sheet, alibi, to_sheet)]
+  to_ticket = Damage { pieces: rank.ticket_pieces, lost_edges: 1, reach: 110.0 }
+  for ticket in print_tickets(edit rng, story, alibi, rank) {
+    papers.push(tear_up(edit rng, ticket, alibi, to_ticket))
+  }
+
+  basket = Basket(found_scraps(papers))
+  Mystery { number, rank, story, alibi, papers, basket }
+}
+
+// The tickets are shuffled so that a card's color says nothing about its leg, or whether it's
+// stale.
+fn print_tickets(edit rng: Rng, story: Story, alibi: Alibi, rank: Rank) -> List<Paper> {
+  var issued = tickets.issue(edit rng, alibi, story.day, rank.stale_tickets)
+  rng.shuffle(edit issued)
+  List.filled_by(issued.size, i => issued[i].print(story, cards[i % cards.size]))
+}
+
+fn found_scraps(papers: [Torn]) -> List<Scrap> {
+  var scraps = List<Scrap>()
+  for paper, torn in papers {
+    for outline in torn.found { scraps.push(Scrap { paper, outline }) }
+  }
+
+  scraps
+}
+
+pub fn Mystery.timetable(self) -> read Paper { @papers[0].paper }
+
+// The crime was in the town that the suspect claims to have left.
+pub fn Mystery.scene(self) -> Text { @alibi.legs[0].origin() }
+
+pub fn Mystery.title(self) -> Text { "The {@scene()} {@story.loot.name}" }

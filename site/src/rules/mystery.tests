@@ -1,0 +1,71 @@
+import ./geometry { Bounds, Point, area, encloses }
+import ./reader
+
+// The paper with only the words that are wholly on scraps that were found. This turns the paper
+// over for itself, and doesn't trust `footprint`.
+fn what_survives(torn: Torn) -> Paper {
+  marks = torn.paper.marks.filter(mark => {
+    mark.figure is :words(_) and spots_in(mark.box).all(spot => {
+      x = if mark.side == :back { torn.paper.width - spot.x } else { spot.x }
+      not torn.lost.any(piece => encloses(piece, Point(x, spot.y)))
+    })
+  })
+
+  Paper { ..torn.paper, marks }
+}
+
+fn spots_in(box: Bounds) -> List<Point> {
+  List.filled_by(27, i => {
+    Point(box.left + box.width() * F64(i % 9) / 8.0, box.top + box.height() * F64(i / 9) / 2.0)
+  })
+}
+
+test "what survives shows the whole journey, and exactly one missed train" (
+  number: CaseNumber,
+  rank: Rank,
+) {
+  mystery = Mystery(number, rank)
+  papers = mystery.papers.map(what_survives)
+  rides = reader.journey(papers[0], papers[1..], mystery.scene(), mystery.story.day)
+  expect rides.size == 4
+  expect [0, 1, 2].count(
+    i => reader.minutes(rides[i + 1].leaves) < reader.minutes(rides[i].arrives)
+  ) == 1
+}
+
+test "nothing goes missing but the lost edges" (number: CaseNumber, rank: Rank) {
+  mystery = Mystery(number, rank)
+  for i, torn in mystery.papers {
+    found = mystery.basket.scraps.filter(scrap => scrap.paper == i)
+    expect found.size == (if i == 0 { rank.sheet_pieces } else { rank.ticket_pieces })
+    total = found.sum(scrap => area(scrap.outline)) + torn.lost.sum(piece => area(piece))
+    expect total.is_near(torn.paper.width * torn.paper.height, 0.001)
+  }
+}
+
+test "seams link all of a paper's scraps, with no lost one needed as a bridge" (
+  number: CaseNumber,
+  rank: Rank,
+) {
+  mystery = Mystery(number, rank)
+  var labels = List.filled_by(mystery.basket.scraps.size, i => i)
+  for seam in mystery.basket.seams {
+    (from, to) = (labels[seam.first], labels[seam.second])
+    labels = labels.map(label => if label == from { to } else { label })
+  }
+
+  expect Set.of(labels).size == mystery.papers.size
+}
+
+test "the timetable always loses edges, and sometimes a time that doesn't matter" {
+  sheets = List.filled_by(30, i => Mystery(i + 1, :constable).papers[0])
+  expect sheets.all(torn => torn.lost.size >= 2)
+  expect sheets.any(torn => time_count(what_survives(torn)) < time_count(torn.paper))
+}
+
+fn time_count(paper: Paper) -> Int { paper.marks.count(mark => mark.meaning is :time(_)) }
+
+test "a case number always gives the same case" {
+  expect Mystery(7, :sergeant) == Mystery(7, :sergeant)
+  expect Mystery(7, :sergeant).alibi != Mystery(8, :sergeant).alibi
+}
