@@ -1,0 +1,169 @@
+// The scraps on the desk, and which of them are taped together.
+//
+// A scrap has no position of its own. It keeps the coordinates that it had in the whole paper, and
+// its group has one pose for that paper. So taped scraps can't slip, and nor can their two sides.
+import ./basket { Basket, Seam, was_shared }
+import ./geometry { Bounds, Point, encloses }
+import ./pose { Pose }
+
+// How near two edges have to be for the tape to take.
+const reach = 30.0
+
+// A group is known by one of its scraps, so a function that takes a scrap takes a group too. `pile`
+// runs from the bottom to the top.
+pub type Desk {
+  pub readonly basket: Basket,
+  pub readonly group_of: List<Int>,
+  poses: List<Pose>,
+  pile: List<Int>,
+}
+  claim @group_of.size == @basket.scraps.size and @poses.size == @group_of.size
+  claim every group in @group_of { 0 <= group < @group_of.size }
+  // No group ever mixes two papers.
+  claim every scrap in 0..@group_of.size {
+    @basket.scraps[scrap].paper == @basket.scraps[@group_of[scrap]].paper
+  }
+  // Only shared tears hold a group together: however it's split in two, a seam in it is cut.
+  claim every part: Set<Int> {
+    (every scrap in 0..@group_of.size { part.has(scrap) == part.has(@group_of[scrap]) })
+      or any seam in @basket.seams {
+        @group_of[seam.first] == @group_of[seam.second]
+          and part.has(seam.first) != part.has(seam.second)
+      }
+  }
+
+pub fn Desk.new(take basket: Basket) -> Desk {
+  claim every scrap in 0..result.group_of.size { result.group_of[scrap] == scrap }
+
+  loose = List.filled_by(basket.scraps.size, scrap => scrap)
+  poses = basket.scraps.map(scrap => Pose { pivot: Bounds.around(scrap.outline).middle() })
+  Desk { basket, group_of: loose, poses, pile: loose }
+}
+
+pub fn Desk.groups(self) -> List<Int> { @pile.filter(scrap => @group_of[scrap] == scrap) }
+
+pub fn Desk.pose_of(self, scrap: Int) -> Pose { @poses[@group_of[scrap]] }
+
+pub fn Desk.are_joined(self, one: Int, other: Int) -> Bool { @group_of[one] == @group_of[other] }
+
+pub fn Desk.is_taped(self, seam: Seam) -> Bool { @are_joined(seam.first, seam.second) }
+
+// Whether the seam has this scrap's group on one side, and another group on the other.
+pub fn Desk.is_open_edge(self, seam: Seam, scrap: Int) -> Bool {
+  @are_joined(seam.first, scrap) != @are_joined(seam.second, scrap)
+}
+
+pub fn Desk.members(self, scrap: Int) -> List<Int> {
+  @pile.filter(other => @are_joined(scrap, other))
+}
+
+// The points of all the outlines in a scrap's group.
+pub fn Desk.points(self, scrap: Int) -> List<Point> {
+  @members(scrap).flat_map(member => @basket.scraps[member].outline)
+}
+
+// The topmost scrap over a spot.
+pub fn Desk.scrap_at(self, spot: Point) -> Int? {
+  for group in reverse @groups() {
+    point = @pose_of(group).locate(spot)
+    for scrap in @members(group) {
+      if encloses(@basket.scraps[scrap].outline, point) { return scrap }
+    }
+  }
+
+  none
+}
+
+pub fn Desk.raise(edit self, scrap: Int) {
+  claim @group_of == old @group_of
+
+  group = @group_of[scrap]
+  @pile.retain(other => other != group)
+  @pile.push(group)
+}
+
+// Moves a scrap, with all that's taped to it.
+pub fn Desk.lay(edit self, scrap: Int, pose: Pose) {
+  claim @group_of == old @group_of
+
+  @poses[@group_of[scrap]] = pose
+}
+
+pub fn Desk.flip(edit self, scrap: Int) {
+  require 0 <= scrap < @group_of.size
+  claim @group_of == old @group_of
+  claim every other in 0..@group_of.size {
+    if @are_joined(scrap, other) {
+      is_turned_over((old self).pose_of(other), @pose_of(other), (old self).pose_of(scrap).at)
+    } else {
+      identical(@pose_of(other), (old self).pose_of(other))
+    }
+  }
+
+  @lay(scrap, @pose_of(scrap).flipped())
+}
+
+// The other side shows, and each point is mirrored in the upright line through `axis`.
+spec fn is_turned_over(before: Pose, after: Pose, axis: Point) -> Bool {
+  after.side != before.side
+    and identical(before.at, axis)
+    and identical(after.at, axis)
+    and every point: Point {
+      identical(after.offset(point), Point(-before.offset(point).x, before.offset(point).y))
+    }
+}
+
+// Tapes up one of the basket's seams, which is the only way that scraps are ever joined. The group
+// of `anchor` stays where it is, if it's one of the two.
+pub fn Desk.tape(edit self, index: Int, anchor: Int) {
+  require 0 <= index < @basket.seams.size
+  spec seam = old @basket.seams[index]
+  claim was_shared(seam, @basket.scraps)
+
+  // The groups on the seam's two sides become one, and nothing else is joined or parted.
+  claim every one in 0..@group_of.size {
+    every other in 0..@group_of.size {
+      @are_joined(one, other)
+        == ((old self).are_joined(one, other)
+          or ((old self).borders(seam, one) and (old self).borders(seam, other)))
+    }
+  }
+
+  first = @group_of[@basket.seams[index].first]
+  second = @group_of[@basket.seams[index].second]
+  (kept, moved) = if @group_of[anchor] == second { (second, first) } else { (first, second) }
+  @group_of = @group_of.map(group => if group == moved { kept } else { group })
+  @poses[kept] = @poses[kept].about(Bounds.around(@points(kept)).middle())
+}
+
+spec fn Desk.borders(self, seam: Seam, scrap: Int) -> Bool {
+  @are_joined(scrap, seam.first) or @are_joined(scrap, seam.second)
+}
+
+// A seam of this scrap's group whose two sides are close enough to tape.
+pub fn Desk.fitting_seam(self, scrap: Int) -> Int? {
+  @basket.seams.find_where(seam => {
+    @is_open_edge(seam, scrap)
+      and @pose_of(seam.first).lines_up_with(@pose_of(seam.second), seam.middle(), reach)
+  })
+}
+
+// The scrap that's across an open edge from this scrap's group.
+pub fn Desk.partner(self, index: Int, scrap: Int) -> Int {
+  seam = @basket.seams[index]
+  if @are_joined(seam.first, scrap) { seam.second } else { seam.first }
+}
+
+// Tapes a group to all that it fits, and says whether there was any. The smaller of two groups
+// shifts to meet the larger, so that a crooked scrap doesn't tilt a half-finished sheet.
+pub fn Desk.settle(edit self, scrap: Int) -> Bool {
+  var has_taped = false
+  while @fitting_seam(scrap) is some(index) {
+    partner = @partner(index, scrap)
+    @tape(index, if @members(scrap).size > @members(partner).size { scrap } else { partner })
+    @raise(scrap)
+    has_taped = true
+  }
+
+  has_taped
+}

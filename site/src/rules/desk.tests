@@ -1,0 +1,77 @@
+import ./mystery { Mystery }
+
+const sample = Mystery(1, :constable).basket
+
+// Every scrap is face up, straight, and far from the others.
+fn spread() -> Desk {
+  var desk = Desk(sample)
+  for scrap in desk.groups() {
+    desk.lay(scrap, desk.pose_of(scrap).moved(Point(3000.0 * F64(scrap), 0.0)))
+  }
+
+  desk
+}
+
+test "scraps that shared a tear are taped when they nearly line up, on either side" {
+  var desk = spread()
+  seam = sample.seams[0]
+  if each(false, true) { desk.flip(seam.first) }
+  target = desk.pose_of(seam.first).about(seam.middle())
+  desk.lay(seam.second, target.moved(Point(20.0, -20.0)).turned(each(-1, 0, 1)))
+  expect desk.settle(seam.second)
+  expect desk.members(seam.first).sorted() == [seam.first, seam.second]
+  expect desk.pose_of(seam.second).place(seam.middle()).distance_to(target.at) < 0.001
+}
+
+test "they aren't taped if one is too far off, too crooked or the wrong side up" {
+  var desk = spread()
+  seam = sample.seams[0]
+  target = desk.pose_of(seam.first).about(seam.middle())
+  for pose in [
+    target.moved(Point(31.0, 0.0)), target.turned(2), target.turned(-2), target.flipped(),
+  ] {
+    desk.lay(seam.second, pose)
+    expect not desk.settle(seam.second)
+  }
+}
+
+test "two scraps in their old places are taped just if their edges ran together" {
+  for second in 0..sample.scraps.size {
+    for first in 0..second {
+      var desk = spread()
+      desk.lay(second, desk.pose_of(first))
+      (one, other) = (sample.scraps[first], sample.scraps[second])
+      touching = one.outline.count(point => other.outline.any(it => it.distance_to(point) < 0.01))
+      expect desk.settle(second) == (one.paper == other.paper and touching >= 5)
+    }
+  }
+}
+
+test "a scrap that's dropped in a gap is taped on every side" {
+  var desk = spread()
+  for scrap in 0..6 { desk.lay(scrap, desk.pose_of(0)) }
+  expect desk.settle(3)
+  expect desk.members(0).size == 6
+}
+
+test "the scrap that was raised last is the one that's picked up" {
+  var desk = Desk(sample)
+  desk.raise(2)
+  expect desk.scrap_at(Point {}) == 2
+  desk.raise(7)
+  expect desk.scrap_at(Point {}) == 7
+  expect desk.scrap_at(Point(900.0, 0.0)) is none
+}
+
+test "a quarter turn is clockwise on both sides, and locating undoes placing" {
+  pose = Pose {
+    pivot: Point(5.0, 5.0),
+    at: Point(100.0, 100.0),
+    turn: 2,
+    side: each(:front, :back),
+  }
+
+  above = pose.locate(Point(100.0, 90.0))
+  expect pose.place(above).distance_to(Point(100.0, 90.0)) < 0.001
+  expect pose.turned(6).place(above).distance_to(Point(110.0, 100.0)) < 0.001
+}
