@@ -49,6 +49,14 @@ pub fn Bounds.grown(self, margin: F64) -> Bounds {
   Bounds(@left - margin, @top - margin, @width() + 2.0 * margin, @height() + 2.0 * margin)
 }
 
+pub fn Bounds.moved(self, by: Point) -> Bounds {
+  Bounds(@left + by.x, @top + by.y, @width(), @height())
+}
+
+pub fn Bounds.meets(self, other: Bounds) -> Bool {
+  @left < other.right and other.left < @right and @top < other.bottom and other.top < @bottom
+}
+
 pub fn Bounds.has(self, point: Point) -> Bool {
   @left <= point.x <= @right and @top <= point.y <= @bottom
 }
