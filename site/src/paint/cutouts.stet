@@ -1,0 +1,53 @@
+// The pictures and paths that a case is drawn from, which are made once when it's opened.
+import browser
+import random
+import ../rules/basket { Scrap }
+import ../rules/geometry { Bounds, Point }
+import ../rules/mystery { Mystery }
+import ../rules/paper { Side }
+import ./faces { Faces }
+
+// The fringe is the pale core of the paper, which shows along a tear.
+pub data Cutout { faces: Faces, sheet: Bounds, outline: Path2D, fringe: Path2D }
+
+pub fn prepare(mystery: Mystery) -> List<Cutout> {
+  printed = mystery.papers.map(torn => Faces(torn.paper))
+  mystery.basket.scraps.map(scrap => {
+    sheet = mystery.papers[scrap.paper].paper.bounds()
+    outline = path_through(scrap.outline)
+    outline.close_path()
+    fringe = path_through(inner_edge(scrap, sheet))
+    fringe.add_path(outline)
+    Cutout { faces: printed[scrap.paper], sheet, outline, fringe }
+  })
+}
+
+// Where the printed surface ends. That's a little inside a tear, but right at a cut edge.
+fn inner_edge(scrap: Scrap, sheet: Bounds) -> List<Point> {
+  points = scrap.outline
+  var rng = random.new(points.size), depth = 1.5, edge = List<Point>()
+  for i, point in points {
+    depth = (depth + 1.8 * (rng.float() - 0.52)).clamp(0.6, 3.4)
+    inward = (points[(i + 1) % points.size] - points[(i - 1).floor_mod(points.size)]).normal()
+    edge.push(if sheet.grown(-0.1).has(point) { point + inward * depth } else { point })
+  }
+
+  edge
+}
+
+pub fn path_through(points: [Point]) -> Path2D {
+  path = Path2D()
+  for point in points { path.line_to(point.x, point.y) }
+  path
+}
+
+// The outline of several scraps together.
+pub fn silhouette(pieces: [Cutout]) -> Path2D {
+  path = Path2D()
+  for piece in pieces { path.add_path(piece.outline) }
+  path
+}
+
+pub fn Cutout.face(self, side: Side) -> HTMLCanvasElement {
+  if side == :front { @faces.front } else { @faces.back }
+}
