@@ -6,6 +6,7 @@ pub Point is vector
 pub fn Point.new(x: F64, y: F64) -> Point { Point { x, y } }
 pub fn Point.length(self) -> F64 { (@x * @x + @y * @y).sqrt() }
 pub fn Point.distance_to(self, other: Point) -> F64 { (other - self).length() }
+pub fn Point.dot(self, other: Point) -> F64 { @x * other.x + @y * other.y }
 pub fn Point.cross(self, other: Point) -> F64 { @x * other.y - @y * other.x }
 
 // A step of length 1, a quarter turn clockwise from this direction.
@@ -47,14 +48,6 @@ pub fn Bounds.corners(self) -> List<Point> {
 
 pub fn Bounds.grown(self, margin: F64) -> Bounds {
   Bounds(@left - margin, @top - margin, @width() + 2.0 * margin, @height() + 2.0 * margin)
-}
-
-pub fn Bounds.moved(self, by: Point) -> Bounds {
-  Bounds(@left + by.x, @top + by.y, @width(), @height())
-}
-
-pub fn Bounds.meets(self, other: Bounds) -> Bool {
-  @left < other.right and other.left < @right and @top < other.bottom and other.top < @bottom
 }
 
 pub fn Bounds.has(self, point: Point) -> Bool {
