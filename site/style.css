@@ -18,4 +18,10 @@
   inset: 0;
   width: 100%;
   height: 100%;
+  touch-action: none;
+  cursor: grab;
+}
+
+#desk.holding {
+  cursor: grabbing;
 }

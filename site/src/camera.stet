@@ -1,19 +1,33 @@
 // Which part of the desk is on the screen.
-import extra/gestures { Placement }
+import extra/gestures { Motion, Placement }
 import ./rules/geometry { Bounds, Point }
 
 // The canvas's size, in the page's pixels.
 pub var size = Point(900.0, 700.0)
 pub var placement = Placement {}
 
-pub fn resize(to: Point) { @size = to }
+// The same part of the desk stays in view.
+pub fn resize(to: Point) {
+  if to.x < 1.0 or to.y < 1.0 { return }
+  shift = (to - @size) / 2.0
+  scale = min(to.x, to.y) / min(@size.x, @size.y)
+  follow(Motion { x: to.x / 2.0, y: to.y / 2.0, dx: shift.x, dy: shift.y, scale })
+  @size = to
+}
+
+pub fn follow(motion: Motion) { @placement.follow(motion, min_scale: 0.08, max_scale: 2.5) }
 
 pub fn show(box: Bounds) { @placement = framing(box, @size) }
 
 // The placement that puts a box in the middle of a canvas, as large as fits.
 pub fn framing(box: Bounds, canvas: Point) -> Placement {
-  padded = box.grown(30.0)
+  padded = box.grown(40.0)
   scale = min(min(canvas.x / padded.width(), canvas.y / padded.height()), 1.2)
   origin = canvas / 2.0 - box.middle() * scale
   Placement { x: origin.x, y: origin.y, scale }
+}
+
+pub fn spot_under(event: PointerEvent) -> Point {
+  (x, y) = @placement.point_under(event.x, event.y)
+  Point(x, y)
 }

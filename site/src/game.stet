@@ -1,9 +1,47 @@
 // The case that's open, and the state of the desk.
 import ./camera
+import ./rules/geometry { Point }
 import ./rules/layout
 import ./rules/mystery { Mystery }
 
 pub var mystery = Mystery(1, :constable)
 pub var desk = layout.tip_out(@mystery, 1.3)
 
+// The scrap whose group the tools act on, and whether that's off the desk, in the player's hand.
+pub var selected: Int? = none
+pub var is_held = false
+
+// The seam that would be taped if the player let go now.
+pub live fitting_seam = if @is_held and @selected is some(scrap) {
+  @desk.fitting_seam(scrap)
+} else {
+  none
+}
+
 pub fn show_all() { camera.show(layout.extent(@desk, @desk.groups())) }
+
+pub fn select(scrap: Int?) {
+  put_down()
+  @selected = scrap
+  if scrap is some(chosen) { @desk.raise(chosen) }
+}
+
+pub fn pick_up() { @is_held = @selected is not none }
+
+pub fn put_down() {
+  if not @is_held { return }
+  @is_held = false
+  settle()
+}
+
+pub fn move(by: Point) {
+  scrap = @selected else return
+  @desk.lay(scrap, @desk.pose_of(scrap).moved(by))
+  settle()
+}
+
+// Nothing is taped while it's in the hand, so a scrap can be carried past its neighbor.
+fn settle() {
+  scrap = @selected else return
+  if not @is_held { _ = @desk.settle(scrap) }
+}

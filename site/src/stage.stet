@@ -1,32 +1,84 @@
-// The canvas that shows the desk.
+// The canvas that shows the desk, and the loop that keeps it up to date.
 import browser
+import extra/gestures { Placement }
 import ./camera
 import ./game
+import ./hand
 import ./paint/cutouts
-import ./paint/scraps
+import ./paint/frame { Frame }
+import ./paint/sprite { Sprite, glide }
 import ./rules/geometry { Point }
 
-fn draw(canvas: HTMLCanvasElement) {
+pub view Stage() {
+  <canvas
+    id="desk"
+    role="img"
+    aria-label="A desk with {game.desk.groups().size} pieces of paper on it"
+    class.holding={game.is_held}
+    on.pointerdown={hand.press(event)}
+    on.pointermove={hand.move(event)}
+    on.pointerup={hand.lift(event)}
+    on.pointercancel={hand.cancel(event)}
+    on.wheel.prevent={hand.roll(event)}
+    on.mount={await animate(element)}
+  ></canvas>
+}
+
+fn animate(canvas: HTMLCanvasElement) {
   pen = canvas.get_context("2d") else return
-  camera.resize(Point(F64(canvas.client_width), F64(canvas.client_height)))
+  measure(canvas)
+  ResizeObserver(_ => measure(canvas)).observe(canvas)
   game.show_all()
-  canvas.width = camera.size.x
-  canvas.height = camera.size.y
-  all = cutouts.prepare(game.mystery)
-  view = camera.placement
-  for group in game.desk.groups() {
-    pose = game.desk.pose_of(group)
-    pen.set_transform(view.scale, 0, 0, view.scale, view.x, view.y)
-    pen.translate(pose.at.x, pose.at.y)
-    if pose.side == :back { pen.scale(-1, 1) }
-    pen.rotate(pose.radians())
-    pen.translate(-pose.pivot.x, -pose.pivot.y)
-    pieces = game.desk.members(group).map(scrap => all[scrap])
-    scraps.shadow(pen, pieces, 3.0)
-    scraps.surface(pen, pieces, pose.side)
+
+  pieces = cutouts.prepare(game.mystery)
+  var drawn = frame_of(heap(), camera.placement)
+  var last_time = await Window.next_frame()
+  loop {
+    now = await Window.next_frame()
+    next = frame_after(drawn, (now - last_time) / 1000.0)
+    if next != drawn { next.draw(pen, game.mystery.basket, pieces) }
+    drawn = next
+    last_time = now
   }
 }
 
-pub view Stage() {
-  <canvas id="desk" role="img" aria-label="The desk" on.mount={draw(element)}></canvas>
+fn measure(canvas: HTMLCanvasElement) {
+  box = canvas.get_bounding_client_rect()
+  camera.resize(Point(box.width, box.height))
+}
+
+// The scraps start in a heap above the desk, as if they were being tipped out of the basket.
+fn heap() -> List<Sprite> {
+  List.filled_by(game.desk.group_of.size, scrap => {
+    Sprite { pivot: game.desk.pose_of(scrap).pivot, at: Point(0.0, -1500.0), lift: 1.0 }
+  })
+}
+
+fn frame_after(drawn: Frame, seconds: F64) -> Frame {
+  var sprites = drawn.sprites
+  for scrap, edit sprite in sprites {
+    is_held = game.is_held and game.selected is some(held) and game.desk.are_joined(held, scrap)
+    sprite.follow(game.desk.pose_of(scrap), is_held, seconds)
+  }
+
+  (from, to, effort) = (drawn.camera, camera.placement, 24.0 * seconds)
+  placement = Placement {
+    x: glide(from.x, to.x, effort, 0.1),
+    y: glide(from.y, to.y, effort, 0.1),
+    scale: glide(from.scale, to.scale, effort, 0.0001),
+  }
+
+  frame_of(sprites, placement)
+}
+
+fn frame_of(take sprites: List<Sprite>, placement: Placement) -> Frame {
+  Frame {
+    size: camera.size,
+    pixel_ratio: window.device_pixel_ratio,
+    camera: placement,
+    sprites,
+    pile: game.desk.groups().map(group => game.desk.members(group)),
+    selected: game.selected,
+    glowing_seam: game.fitting_seam,
+  }
 }

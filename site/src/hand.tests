@@ -1,0 +1,84 @@
+import test_tabs { wait }
+import ./player { Player, canvas }
+
+with test_tabs
+
+const corner = Point(8.0, 8.0)
+
+test "a scrap follows a drag, and stays where it's dropped" {
+  player = Player()
+  player.point_at(player.middle_of(6))
+  player.tab.pointer_down()
+  player.point_at(corner)
+  player.tab.pointer_up()
+  player.point_at(Point(400.0, 400.0))
+  wait(1s)
+  expect player.sees_paper_at(corner)
+  expect not player.sees_paper_at(player.middle_of(6))
+  expect player.sees_paper_at(player.middle_of(7))
+}
+
+// Scraps 0 and 1 happen to land a notch apart, and seam 0 is between them.
+test "edges that fit light up, and are taped when the player lets go" {
+  var player = Player()
+  player.offer(1, 0)
+  expect player.sees_glow_on(1, 0) and player.piece_count() == 14
+  player.let_go(1)
+  expect not player.sees_glow_on(1, 0) and player.piece_count() == 13
+}
+
+// Scraps 6 and 7 land seven notches apart, and seam 9 is between them.
+test "neighbors that are brought together crooked aren't taped" {
+  var player = Player()
+  player.offer(7, 9)
+  expect not player.sees_glow_on(7, 9)
+  player.let_go(7)
+  expect player.piece_count() == 14
+}
+
+test "dragging the bare desk moves everything" {
+  var player = Player()
+  player.point_at(corner)
+  player.tab.pointer_down()
+  player.point_at(corner + Point(0.0, 200.0))
+  player.tab.pointer_up()
+  wait(1s)
+  player.view.y += 200.0
+  for scrap in 0..14 {
+    if player.middle_of(scrap).y < 650.0 { expect player.sees_paper_at(player.middle_of(scrap)) }
+  }
+
+  for x in 1..9 {
+    expect not player.sees_paper_at(Point(100.0 * F64(x), 180.0))
+  }
+}
+
+test "a touch that's interrupted puts its scrap down, and the next one starts afresh" {
+  player = Player()
+  (first, second) = (player.middle_of(6), player.middle_of(7))
+  player.tab.finger_down(canvas, first.x, first.y)
+  player.tab.finger_move(canvas, corner.x, corner.y)
+  expect player.tab.attribute(canvas, "class") == "holding"
+  player.tab.cancel_touch()
+  expect player.tab.attribute(canvas, "class") != "holding"
+
+  player.tab.finger_down(canvas, second.x, second.y)
+  player.tab.finger_move(canvas, 8.0, 600.0)
+  player.tab.finger_up()
+  wait(1s)
+  expect player.sees_paper_at(corner) and player.sees_paper_at(Point(8.0, 600.0))
+}
+
+test "a second finger puts the scrap down, and pinches the desk" {
+  player = Player()
+  start = player.middle_of(0)
+  player.tab.finger_down(canvas, start.x, start.y)
+  player.tab.finger_down(canvas, start.x + 120.0, start.y, finger: 2)
+  expect player.tab.attribute(canvas, "class") != "holding"
+  player.tab.finger_move(canvas, start.x + 30.0, start.y, finger: 2)
+  wait(1s)
+  expect player.sees_paper_at(start)
+  farthest =
+    List.filled_by(14, i => player.middle_of(i)).max_by(it => it.distance_to(start)) else start
+  expect not player.sees_paper_at(farthest)
+}
