@@ -6,6 +6,8 @@ import ./rules/geometry { Bounds, Point }
 pub var size = Point(900.0, 700.0)
 pub var placement = Placement {}
 
+pub live shape = (@size.x / @size.y).clamp(0.6, 2.0)
+
 // The same part of the desk stays in view.
 pub fn resize(to: Point) {
   if to.x < 1.0 or to.y < 1.0 { return }
@@ -30,4 +32,20 @@ pub fn framing(box: Bounds, canvas: Point) -> Placement {
 pub fn spot_under(event: PointerEvent) -> Point {
   (x, y) = @placement.point_under(event.x, event.y)
   Point(x, y)
+}
+
+pub fn pixel_of(spot: Point) -> Point {
+  spot * @placement.scale + Point(@placement.x, @placement.y)
+}
+
+pub fn zoom(scale: F64) { follow(Motion { x: @size.x / 2.0, y: @size.y / 2.0, scale }) }
+
+// The nearest pixel that's at least `margin` inside the canvas.
+pub fn kept_inside(pixel: Point, margin: F64) -> Point {
+  Point(max(margin, min(pixel.x, @size.x - margin)), max(margin, min(pixel.y, @size.y - margin)))
+}
+
+pub fn bring_into_view(spot: Point) {
+  shift = kept_inside(pixel_of(spot), 40.0) - pixel_of(spot)
+  follow(Motion { x: 0.0, y: 0.0, dx: shift.x, dy: shift.y })
 }

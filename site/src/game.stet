@@ -40,6 +40,32 @@ pub fn move(by: Point) {
   settle()
 }
 
+pub fn turn(steps: Int) {
+  scrap = @selected else return
+  @desk.lay(scrap, @desk.pose_of(scrap).turned(steps))
+  settle()
+}
+
+pub fn flip() {
+  scrap = @selected else return
+  @desk.flip(scrap)
+  settle()
+}
+
+// Selecting a group raises it, so taking the lowest each time goes round them all.
+pub fn select_next() {
+  put_down()
+  lowest = @desk.groups()[0]
+  select(lowest)
+  camera.bring_into_view(@desk.pose_of(lowest).at)
+}
+
+pub fn tidy() {
+  select(none)
+  layout.tidy(edit @desk, camera.shape)
+  show_all()
+}
+
 // Nothing is taped while it's in the hand, so a scrap can be carried past its neighbor.
 fn settle() {
   scrap = @selected else return

@@ -4,13 +4,22 @@ import ./camera
 import ./game
 import ./rules/geometry { Point }
 
+const main_button = 0
+const right_button = 2
+
+// How far the wheel rolls to turn a scrap by a notch. A trackpad sends this in many small parts.
+const wheel_notch = 40.0
+
 var pointers = gestures.Pointers()
+var taps = gestures.Taps()
+var rolled = 0.0
 
 // Whether the pointer that's down has a scrap. Otherwise it drags the desk.
 var is_carrying = false
 
 pub fn press(event: PointerEvent) {
-  if event.button != 0 { return }
+  if event.button == right_button { return flip_under(event) }
+  if event.button != main_button { return }
   @pointers.press(event)
 
   // A second finger starts a pinch, whatever the first one landed on.
@@ -30,8 +39,9 @@ pub fn move(event: PointerEvent) {
 }
 
 pub fn lift(event: PointerEvent) {
-  @pointers.lift(event)
+  was_tap = @pointers.lift(event)
   let_go()
+  if was_tap and @taps.is_double(event) { flip_under(event) }
 }
 
 pub fn cancel(event: PointerEvent) {
@@ -39,7 +49,21 @@ pub fn cancel(event: PointerEvent) {
   let_go()
 }
 
-pub fn roll(event: PointerEvent) { camera.follow(gestures.wheel(event, always_zooms: true)) }
+pub fn roll(event: PointerEvent) {
+  if not game.is_held {
+    return camera.follow(gestures.wheel(event, always_zooms: true))
+  }
+
+  @rolled += event.dy
+  if @rolled.abs() < wheel_notch { return }
+  game.turn(if @rolled > 0.0 { 1 } else { -1 })
+  @rolled = 0.0
+}
+
+fn flip_under(event: PointerEvent) {
+  game.select(game.desk.scrap_at(camera.spot_under(event)))
+  game.flip()
+}
 
 fn let_go() {
   if @is_carrying { game.put_down() }

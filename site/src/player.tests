@@ -4,7 +4,7 @@ import test_tabs { BrowserTab, TestColor, css, open_tab, wait }
 import extra/gestures { Placement }
 import ./camera
 import ./rules/desk { Desk }
-import ./rules/geometry { Bounds, Point }
+import ./rules/geometry { Bounds, Point, encloses }
 import ./rules/layout
 import ./rules/mystery { Mystery }
 
@@ -68,4 +68,23 @@ pub fn Player.let_go(edit self, scrap: Int) {
   @tab.pointer_up()
   _ = @desk.settle(scrap)
   wait(1s)
+}
+
+pub fn Player.click(self, pixel: Point) {
+  @point_at(pixel)
+  @tab.pointer_down()
+  @tab.pointer_up()
+  wait(1s)
+}
+
+// Whether the canvas has paper just inside this scrap's edge, all the way round.
+pub fn Player.sees_scrap(self, scrap: Int) -> Bool {
+  outline = @desk.basket.scraps[scrap].outline
+  for i in 1..outline.size - 1 by outline.size / 8 {
+    inside = outline[i] + (outline[i + 1] - outline[i - 1]).normal() * 12.0
+    if outline.any(point => point.distance_to(inside) < 8.0) { continue }
+    if encloses(outline, inside) and not @sees_paper_at(@pixel(scrap, inside)) { return false }
+  }
+
+  true
 }

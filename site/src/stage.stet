@@ -20,6 +20,7 @@ pub view Stage() {
     on.pointerup={hand.lift(event)}
     on.pointercancel={hand.cancel(event)}
     on.wheel.prevent={hand.roll(event)}
+    on.contextmenu={event.prevent_default()}
     on.mount={await animate(element)}
   ></canvas>
 }

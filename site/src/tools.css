@@ -1,0 +1,39 @@
+.toolbar {
+  display: flex;
+  flex-wrap: wrap;
+  justify-content: center;
+  gap: 6px clamp(10px, 2.5vw, 32px);
+  padding: 9px;
+  background: url(/grain.svg), linear-gradient(#4a2e1b, #2e1b10);
+  border-top: 1px solid #7a5533;
+}
+
+.toolbar > div {
+  display: flex;
+  gap: 4px;
+}
+
+button {
+  min-height: 40px;
+  padding-inline: 11px;
+  border: 1px solid rgb(242 184 75 / 0.3);
+  color: #f6e4bb;
+  background: rgb(0 0 0 / 0.28);
+  font-size: 1rem;
+  touch-action: manipulation;
+}
+
+button:hover:enabled {
+  border-color: var(--brass);
+}
+
+button:focus-visible {
+  outline-color: var(--brass);
+}
+
+/* A phone has no room for these, and pinches instead. */
+@media (max-width: 540px) {
+  .toolbar > .zooming {
+    display: none;
+  }
+}
