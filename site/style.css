@@ -4,6 +4,12 @@
 
 :root {
   --brass: #f2b84b;
+  --paper: #f5edd8;
+  --ink: #27211c;
+  --faded-ink: #665844;
+  --red-ink: #a8281e;
+  --rule: #c9b994;
+  --typewriter: "American Typewriter", Courier, "Courier New", monospace;
   --radius: 4px;
   --font-sans: Georgia, "Times New Roman", serif;
   --font-heading: var(--font-sans);
@@ -11,7 +17,35 @@
 
 .office {
   display: grid;
+  grid-template-columns: minmax(0, 1fr) 25rem;
+  grid-template-rows: minmax(0, 1fr);
   height: 100dvh;
+  background: url(/grain.svg), #27170d;
+}
+
+.file {
+  padding: 0 12px 12px;
+  overflow: hidden auto;
+  scrollbar-color: #7a5533 transparent;
+}
+
+.file > header {
+  display: flex;
+  align-items: center;
+  gap: 6px;
+  height: 3.25rem;
+}
+
+h1 {
+  flex: 1;
+  margin: 0;
+  color: var(--brass);
+  font-size: 1.3rem;
+  font-style: italic;
+}
+
+.toasts {
+  --toasts-inset: auto auto 4.5rem 1rem;
 }
 
 .desk {
@@ -39,4 +73,26 @@
 
 #desk.holding {
   cursor: grabbing;
+}
+
+#desk.pencilling {
+  cursor: crosshair;
+}
+
+/* On an upright screen, the case file scrolls underneath the desk. */
+@media (max-width: 900px) and (orientation: portrait) {
+  .office {
+    grid-template-columns: minmax(0, 1fr);
+    grid-template-rows: minmax(0, 2fr) minmax(0, 1fr);
+  }
+
+  .toasts {
+    --toasts-inset: 4rem 1rem auto auto;
+  }
+}
+
+@media (max-width: 900px) and (orientation: landscape) {
+  .office {
+    grid-template-columns: minmax(0, 1fr) 21rem;
+  }
 }

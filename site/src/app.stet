@@ -1,4 +1,6 @@
+import widgets/toasts { ToastList }
 import widgets/tooltips { Tooltips }
+import ./dossier { Dossier }
 import ./game
 import ./knob { Knob }
 import ./stage { Stage }
@@ -13,6 +15,11 @@ view Page() {
       </div>
       <Toolbar/>
     </section>
+    <aside class="file" aria-label="Case file">
+      <header><h1>"The Torn Timetable"</h1></header>
+      <Dossier/>
+    </aside>
+    <ToastList/>
     <Tooltips/>
   </main>
 }

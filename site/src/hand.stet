@@ -2,6 +2,7 @@
 import extra/gestures
 import ./camera
 import ./game
+import ./inquiry
 import ./rules/geometry { Point }
 
 const main_button = 0
@@ -41,7 +42,8 @@ pub fn move(event: PointerEvent) {
 pub fn lift(event: PointerEvent) {
   was_tap = @pointers.lift(event)
   let_go()
-  if was_tap and @taps.is_double(event) { flip_under(event) }
+  if not was_tap or inquiry.point_at(camera.spot_under(event)) { return }
+  if @taps.is_double(event) { flip_under(event) }
 }
 
 pub fn cancel(event: PointerEvent) {

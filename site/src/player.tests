@@ -7,6 +7,7 @@ import ./rules/desk { Desk }
 import ./rules/geometry { Bounds, Point, encloses }
 import ./rules/layout
 import ./rules/mystery { Mystery }
+import ./rules/paper { Cell }
 
 pub fn first_case() -> Mystery { Mystery(1, :constable) }
 
@@ -87,4 +88,43 @@ pub fn Player.sees_scrap(self, scrap: Int) -> Bool {
   }
 
   true
+}
+
+pub fn Player.flip(edit self, scrap: Int) {
+  @tab.click("Flip")
+  @desk.flip(scrap)
+  wait(1s)
+}
+
+pub fn Player.tidy(edit self) {
+  @tab.click("Tidy")
+  box = @tab.bounding_box(canvas)
+  layout.tidy(edit @desk, box.width / box.height)
+  @take_in_whole_desk()
+}
+
+// The middle of a time in the timetable, which is taken to be taped to scrap 0.
+pub fn Player.time_at(self, cell: Cell) -> Point {
+  x = 310.0 + 72.0 * F64(cell.column)
+  y = [281.5, 311.5, 543.5, 573.5][cell.table] + 34.0 * F64(cell.row)
+  @pixel(0, Point(if cell.table % 2 == 0 { x } else { 680.0 - x }, y))
+}
+
+pub fn blank(label: Str) -> Text { css(".blank", showing: label) }
+
+// Turns each of the timetable's scraps to match scrap 0, and carries it into place.
+pub fn Player.mend_timetable(edit self) {
+  for (scrap, seam) in [(1, 0), (2, 1), (3, 3), (4, 5), (5, 7)] {
+    @click(@middle_of(scrap))
+    if @desk.pose_of(scrap).side == :back { @flip(scrap) }
+    while @desk.pose_of(scrap).turn != @desk.pose_of(0).turn {
+      is_behind = @desk.pose_of(scrap).turn < @desk.pose_of(0).turn
+      @tab.press(if is_behind { "e" } else { "q" })
+      @desk.lay(scrap, @desk.pose_of(scrap).turned(if is_behind { 1 } else { -1 }))
+    }
+
+    @offer(scrap, seam)
+    @let_go(scrap)
+    @tidy()
+  }
 }

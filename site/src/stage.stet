@@ -4,9 +4,12 @@ import extra/gestures { Placement }
 import ./camera
 import ./game
 import ./hand
+import ./inquiry
 import ./paint/cutouts
 import ./paint/frame { Frame }
+import ./paint/pencil { Marking }
 import ./paint/sprite { Sprite, glide }
+import ./rules/entries { Entry }
 import ./rules/geometry { Point }
 
 pub view Stage() {
@@ -15,6 +18,7 @@ pub view Stage() {
     role="img"
     aria-label="A desk with {game.desk.groups().size} pieces of paper on it"
     class.holding={game.is_held}
+    class.pencilling={inquiry.blank is not none}
     on.pointerdown={hand.press(event)}
     on.pointermove={hand.move(event)}
     on.pointerup={hand.lift(event)}
@@ -81,5 +85,16 @@ fn frame_of(take sprites: List<Sprite>, placement: Placement) -> Frame {
     pile: game.desk.groups().map(group => game.desk.members(group)),
     selected: game.selected,
     glowing_seam: game.fitting_seam,
+    markings: markings(),
   }
+}
+
+fn markings() -> List<(Marking, Entry)> {
+  var all = inquiry.offered.map(entry => (Marking.offered, entry))
+  if inquiry.aimed is some(entry) { all.push((:aimed, entry)) }
+  for entry in inquiry.times {
+    if inquiry.notebook.has_noted(entry.cell) { all.push((:ringed, entry)) }
+  }
+
+  all
 }

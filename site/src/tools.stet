@@ -3,12 +3,22 @@ import icons { Icon }
 import widgets/shortcuts { Command }
 import ./camera
 import ./game
+import ./inquiry
 import ./rules/geometry { Point }
 
 // An arrow key moves a scrap less far than tape reaches, so that it can't step over a fit.
 const nudge_distance = 25.0
 
-pub type Tool = turn(Int) | flip | nudge(Point) | next | put_away | tidy | zoom(F64) | show_all
+pub type Tool =
+  | turn(Int)
+  | flip
+  | nudge(Point)
+  | next
+  | ring
+  | put_away
+  | tidy
+  | zoom(F64)
+  | show_all
 
 pub const commands: List<Command<Tool>> = [
   Command { id: :next, label: "Pick the next piece", keys: "n" },
@@ -21,6 +31,7 @@ pub const commands: List<Command<Tool>> = [
   Command { id: :nudge(Point(1.0, 0.0)), label: "Move it right", keys: "right" },
   Command { id: :nudge(Point(0.0, -1.0)), label: "Move it up", keys: "up" },
   Command { id: :nudge(Point(0.0, 1.0)), label: "Move it down", keys: "down" },
+  Command { id: :ring, label: "Ring the time under the pencil", keys: "enter" },
   Command { id: :put_away, label: "Put it down", keys: "escape" },
   Command { id: :tidy, label: "Tidy the desk", keys: "t" },
   Command { id: :zoom(1.25), label: "Zoom in", keys: "plus" },
@@ -39,7 +50,9 @@ pub fn press_key(event: KeyEvent) {
 // With nothing selected, the arrow keys are left to scroll the page.
 fn applies(tool: Tool) -> Bool {
   match tool {
-    :turn(_) | :flip | :nudge(_) => game.selected is not none
+    :turn(_) | :flip => game.selected is not none
+    :nudge(_) => game.selected is not none or not inquiry.offered.is_empty()
+    :ring => inquiry.aimed is not none
     else => true
   }
 }
@@ -48,8 +61,11 @@ fn apply(tool: Tool) {
   match tool {
     :turn(steps) => game.turn(steps)
     :flip => game.flip()
+    :nudge(direction) if not inquiry.offered.is_empty() => inquiry.aim(direction)
     :nudge(direction) => game.move(direction * nudge_distance)
     :next => game.select_next()
+    :ring => inquiry.ring_aimed()
+    :put_away if inquiry.blank is not none => inquiry.put_pencil_away()
     :put_away => game.select(none)
     :tidy => game.tidy()
     :zoom(scale) => camera.zoom(scale)

@@ -2,8 +2,10 @@
 import browser
 import extra/gestures { Placement }
 import ../rules/basket { Basket, Seam }
+import ../rules/entries { Entry }
 import ../rules/geometry { Point }
 import ./cutouts { Cutout }
+import ./pencil { Marking }
 import ./scraps
 import ./sprite { Sprite }
 
@@ -17,6 +19,7 @@ pub data Frame {
   pile: List<List<Int>>,
   selected: Int?,
   glowing_seam: Int?,
+  markings: List<(Marking, Entry)>,
 }
 
 pub fn Frame.draw(self, pen: CanvasRenderingContext2D, basket: Basket, cutouts: [Cutout]) {
@@ -26,6 +29,8 @@ pub fn Frame.draw(self, pen: CanvasRenderingContext2D, basket: Basket, cutouts: 
     for seam in basket.seams {
       if group.has(seam.first) and group.has(seam.second) { @draw_tape(pen, seam) }
     }
+
+    @draw_markings(pen, group)
   }
 
   if @glowing_seam is some(index) { @draw_glow(pen, basket.seams[index]) }
@@ -65,6 +70,15 @@ fn Frame.draw_tape(self, pen: CanvasRenderingContext2D, seam: Seam) {
   if gap > 2.0 { return }
   @enter(pen, seam.first)
   scraps.tape(pen, seam)
+}
+
+fn Frame.draw_markings(self, pen: CanvasRenderingContext2D, group: [Int]) {
+  for (marking, entry) in @markings {
+    scrap = entry.carriers[0]
+    if not group.has(scrap) or @sprites[scrap].side() != entry.side { continue }
+    @enter(pen, scrap)
+    pencil.draw(pen, marking, entry.box)
+  }
 }
 
 fn Frame.draw_glow(self, pen: CanvasRenderingContext2D, seam: Seam) {

@@ -1,0 +1,89 @@
+// The notebook, and the pencil that copies times into it from the timetable.
+import widgets/toasts
+import ./camera
+import ./game
+import ./rules/alibi { Change }
+import ./rules/entries { Entry }
+import ./rules/geometry { Point }
+import ./rules/notebook { Blank, Notebook }
+
+pub var notebook = Notebook()
+
+// While the pencil is in hand, this is the blank that it will fill.
+pub var blank: Blank? = none
+
+// The time that the arrow keys have brought the pencil to.
+var last_aimed: Entry? = none
+
+pub live times = entries.find_all(game.mystery)
+
+// The times that the pencil can ring now.
+pub live offered: List<Entry> = if @blank is none {
+  []
+} else {
+  @times.filter(entry => entry.is_on_show(game.desk))
+}
+
+pub live aimed: Entry? = @offered.first_where(entry => @last_aimed == entry)
+
+pub fn toggle_pencil(chosen: Blank) {
+  was_chosen = @blank == chosen
+  put_pencil_away()
+  if not was_chosen { @blank = chosen }
+}
+
+pub fn put_pencil_away() {
+  @blank = none
+  @last_aimed = none
+}
+
+// Returns whether the pencil rang a time at this spot.
+pub fn point_at(spot: Point) -> Bool {
+  if @blank is none { return false }
+  entry = entries.at_spot(@times, game.desk, spot) else return false
+  if not entry.is_readable(game.desk) {
+    toasts.show("That time proves nothing until it’s taped to its station and its train’s number.")
+    return false
+  }
+
+  ring(entry)
+  true
+}
+
+// Moves the pencil to the next time in a direction, keeping to its row or column if it can.
+pub fn aim(direction: Point) {
+  next: Entry? = if @aimed is some(current) {
+    neighbor(current, direction)
+  } else {
+    @offered.first()
+  }
+
+  entry = next else return
+  @last_aimed = entry
+  camera.bring_into_view(spot_of(entry))
+}
+
+fn neighbor(current: Entry, direction: Point) -> Entry? {
+  from = spot_of(current)
+  ahead = @offered.filter(entry => (spot_of(entry) - from).dot(direction) > 20.0)
+  ahead.min_by(entry => {
+    step = spot_of(entry) - from
+    step.length() + 4.0 * step.cross(direction).abs()
+  })
+}
+
+fn spot_of(entry: Entry) -> Point {
+  game.desk.pose_of(entry.carriers[0]).place(entry.box.middle())
+}
+
+pub fn ring_aimed() { ring(@aimed else return) }
+
+fn ring(entry: Entry) {
+  @notebook.write(@blank else return, entry.cell)
+  put_pencil_away()
+}
+
+pub fn challenge(change: Change) {
+  put_pencil_away()
+  @notebook.challenge(change, game.mystery.alibi)
+}
