@@ -50,7 +50,7 @@ h1 {
 
 .desk {
   display: grid;
-  grid-template-rows: 1fr auto;
+  grid-template: auto 1fr auto / minmax(0, 1fr);
   user-select: none;
   -webkit-user-select: none;
 }

@@ -1,5 +1,6 @@
 import widgets/toasts { ToastList }
 import widgets/tooltips { Tooltips }
+import ./coach { Coach }
 import ./dossier { Dossier }
 import ./game
 import ./knob { Knob }
@@ -9,6 +10,7 @@ import ./tools { Toolbar }
 view Page() {
   <main class="office light" on.keydown={tools.press_key(event)}>
     <section class="desk" aria-label="Desk">
+      <Coach/>
       <div class="blotter">
         <Stage/>
         if game.selected is some(scrap) { <Knob key={scrap} scrap={scrap}/> }

@@ -1,6 +1,7 @@
 // The case that's open, and the state of the desk.
 import ./camera
 import ./rules/geometry { Point }
+import ./rules/hints
 import ./rules/layout
 import ./rules/mystery { Mystery }
 
@@ -17,6 +18,18 @@ pub live fitting_seam = if @is_held and @selected is some(scrap) {
 } else {
   none
 }
+
+var last_hint: Int? = none
+pub var hints_taken = 0
+
+pub live hinted_seam: Int? = if @last_hint is some(index)
+    and not @desk.is_taped(@desk.basket.seams[index]) {
+  index
+} else {
+  none
+}
+
+pub live is_all_mended = @desk.groups().size == @mystery.papers.size
 
 pub fn show_all() { camera.show(layout.extent(@desk, @desk.groups())) }
 
@@ -63,6 +76,21 @@ pub fn select_next() {
 pub fn tidy() {
   select(none)
   layout.tidy(edit @desk, camera.shape)
+  show_all()
+}
+
+// Asking once lights up a seam, and asking again tapes it.
+pub fn ask_for_hint() {
+  put_down()
+  if @hinted_seam is some(index) {
+    scrap = @desk.basket.seams[index].second
+    @desk.close(index, scrap)
+    select(scrap)
+  } else if hints.choose(@desk, @selected) is some(index) {
+    @last_hint = index
+    @hints_taken += 1
+  }
+
   show_all()
 }
 

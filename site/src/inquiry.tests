@@ -21,7 +21,8 @@ test "a case is played from the wastebasket to the confession" {
     "Elmsfield",
   ]
   player.mend_timetable()
-  expect player.piece_count() == 9
+  expect player.tab.texts(css(".coach label")) == ["5 of 9 joins"]
+  expect player.advice().starts_with("The timetable is whole.")
 
   player.tab.click(blank("Out to Kingsholt"))
   player.click(player.time_at(out_of_thornbury))

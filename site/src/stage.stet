@@ -84,7 +84,7 @@ fn frame_of(take sprites: List<Sprite>, placement: Placement) -> Frame {
     sprites,
     pile: game.desk.groups().map(group => game.desk.members(group)),
     selected: game.selected,
-    glowing_seam: game.fitting_seam,
+    glowing_seam: game.fitting_seam else game.hinted_seam,
     markings: markings(),
   }
 }

@@ -17,6 +17,7 @@ pub type Tool =
   | ring
   | put_away
   | tidy
+  | hint
   | zoom(F64)
   | show_all
 
@@ -34,6 +35,7 @@ pub const commands: List<Command<Tool>> = [
   Command { id: :ring, label: "Ring the time under the pencil", keys: "enter" },
   Command { id: :put_away, label: "Put it down", keys: "escape" },
   Command { id: :tidy, label: "Tidy the desk", keys: "t" },
+  Command { id: :hint, label: "Get help with a tear", keys: "h" },
   Command { id: :zoom(1.25), label: "Zoom in", keys: "plus" },
   Command { id: :zoom(0.8), label: "Zoom out", keys: "-" },
   Command { id: :show_all, label: "Show everything", keys: "0" },
@@ -53,6 +55,7 @@ fn applies(tool: Tool) -> Bool {
     :turn(_) | :flip => game.selected is not none
     :nudge(_) => game.selected is not none or not inquiry.offered.is_empty()
     :ring => inquiry.aimed is not none
+    :hint => not game.is_all_mended
     else => true
   }
 }
@@ -68,6 +71,10 @@ fn apply(tool: Tool) {
     :put_away if inquiry.blank is not none => inquiry.put_pencil_away()
     :put_away => game.select(none)
     :tidy => game.tidy()
+    :hint => {
+      inquiry.put_pencil_away()
+      game.ask_for_hint()
+    }
     :zoom(scale) => camera.zoom(scale)
     :show_all => game.show_all()
   }
@@ -86,6 +93,10 @@ pub view Toolbar() {
     </div>
     <div role="group" aria-label="The desk">
       <ToolButton tool={:tidy}><Icon name={icons.layout_dashboard}/>"Tidy"</ToolButton>
+      <ToolButton tool={:hint}>
+        <Icon name={icons.lightbulb}/>
+        if game.hinted_seam is none { "Hint" } else { "Tape it" }
+      </ToolButton>
     </div>
     <div role="group" aria-label="The view" class="zooming">
       <ToolButton tool={:zoom(0.8)} aria-label="Zoom out"><Icon name={icons.zoom_out}/></ToolButton>

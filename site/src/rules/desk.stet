@@ -53,6 +53,11 @@ pub fn Desk.is_open_edge(self, seam: Seam, scrap: Int) -> Bool {
   @are_joined(seam.first, scrap) != @are_joined(seam.second, scrap)
 }
 
+// Whether a scrap's group has all that's left of its paper.
+pub fn Desk.is_whole(self, scrap: Int) -> Bool {
+  not @basket.seams.any(seam => @is_open_edge(seam, scrap))
+}
+
 pub fn Desk.members(self, scrap: Int) -> List<Int> {
   @pile.filter(other => @are_joined(scrap, other))
 }
@@ -154,16 +159,21 @@ pub fn Desk.partner(self, index: Int, scrap: Int) -> Int {
   if @are_joined(seam.first, scrap) { seam.second } else { seam.first }
 }
 
-// Tapes a group to all that it fits, and says whether there was any. The smaller of two groups
-// shifts to meet the larger, so that a crooked scrap doesn't tilt a half-finished sheet.
+// Tapes a group to all that it fits, and says whether there was any.
 pub fn Desk.settle(edit self, scrap: Int) -> Bool {
   var has_taped = false
   while @fitting_seam(scrap) is some(index) {
-    partner = @partner(index, scrap)
-    @tape(index, if @members(scrap).size > @members(partner).size { scrap } else { partner })
-    @raise(scrap)
+    @close(index, scrap)
     has_taped = true
   }
 
   has_taped
+}
+
+// Tapes up one of a group's open edges. The smaller group shifts to meet the larger, so that a
+// crooked scrap doesn't tilt a half-finished sheet.
+pub fn Desk.close(edit self, index: Int, scrap: Int) {
+  partner = @partner(index, scrap)
+  @tape(index, if @members(scrap).size > @members(partner).size { scrap } else { partner })
+  @raise(scrap)
 }

@@ -42,8 +42,13 @@ pub fn Pose.about(self, pivot: Point) -> Pose { Pose { ..self, pivot, at: @place
 
 // Whether two pieces of one paper are nearly in line where they meet, which is at `point`.
 pub fn Pose.lines_up_with(self, other: Pose, point: Point, reach: F64) -> Bool {
-  twist = (@turn - other.turn).floor_mod(notches)
   @side == other.side
-    and min(twist, notches - twist) <= 1
+    and @is_turned_like(other)
     and @place(point).distance_to(other.place(point)) <= reach
+}
+
+// One notch either way is near enough.
+pub fn Pose.is_turned_like(self, other: Pose) -> Bool {
+  twist = (@turn - other.turn).floor_mod(notches)
+  min(twist, notches - twist) <= 1
 }

@@ -1,0 +1,60 @@
+// The line above the desk, which says what to do next and how the mending is going.
+import ./game
+import ./inquiry
+import ./rules/hints { Step }
+import ./rules/notebook { Blank, station_in, time_in, train_in }
+import ./rules/paper { Cell }
+import ./rules/railway { clock }
+
+live alibi = game.mystery.alibi
+live joins_made = game.mystery.basket.scraps.size - game.desk.groups().size
+live joins_in_all = game.mystery.basket.scraps.size - game.mystery.papers.size
+
+pub view Coach() {
+  <div class="coach">
+    <p role="status">{advice()}</p>
+    <label>
+      "{@joins_made} of {@joins_in_all} joins"
+      <progress value={@joins_made} max={@joins_in_all}></progress>
+    </label>
+  </div>
+}
+
+fn advice() -> Text {
+  if inquiry.aimed is some(entry) { return reading_of(entry.cell) }
+  if inquiry.blank is some(blank) { return pencil_advice(blank) }
+  if game.hinted_seam is some(index) { return hint_advice(hints.next_step(game.desk, index)) }
+  if inquiry.notebook.is_solved() { return "The alibi is broken, and the case is closed." }
+  if inquiry.notebook.notes.any(note => note.can_challenge()) {
+    "If a train left before the suspect’s came in, challenge that connection."
+  } else if @joins_made == @joins_in_all {
+    "The back of each ticket names a train. Note its times in the case file."
+  } else if game.desk.is_whole(0) {
+    "The timetable is whole. Mend the tickets to learn which trains to look up."
+  } else if game.selected is not none {
+    "Drag the brass knob to turn it, and double-tap to flip it. Edges that fit light up."
+  } else {
+    "Drag scraps together by their tears and print. Some are lying face down."
+  }
+}
+
+table hint_advice(step: Step) -> Str {
+  :flip  => "The two glowing edges were one tear. Flip one of those pieces first."
+  :turn  => "The two glowing edges were one tear. Turn one piece to match the other."
+  :slide => "The two glowing edges were one tear. Slide them together."
+}
+
+fn pencil_advice(blank: Blank) -> Text {
+  if inquiry.offered.is_empty() {
+    return "No time can be read yet. Tape more of the timetable."
+  }
+
+  junction = @alibi.junction(blank.change)
+  verb = if blank.half == :arrival { "reached" } else { "left" }
+  "Tap the time when the suspect’s train {verb} {junction}. It may be overleaf."
+}
+
+fn reading_of(cell: Cell) -> Text {
+  time = clock(time_in(cell, @alibi))
+  "Train {train_in(cell, @alibi)} at {station_in(cell, @alibi)}, {time}. Press Enter to note it."
+}

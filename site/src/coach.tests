@@ -1,0 +1,29 @@
+import test_tabs { css, wait }
+import ./player { Player }
+
+with test_tabs
+
+test "a hint lights up both edges, and follows what the player does about it" {
+  player = Player()
+  player.click(player.middle_of(12))
+  player.tab.click("Hint")
+  wait(1s)
+  expect player.sees_glow_on(12, 12) and player.sees_glow_on(13, 12)
+  expect player.advice().ends_with("Flip one of those pieces first.")
+  player.tab.press("f")
+  expect player.advice().ends_with("Turn one piece to match the other.")
+  for _ in 0..8 { player.tab.press("e") }
+  expect player.advice().ends_with("Slide them together.")
+
+  expect player.tab.texts(css(".coach label")) == ["0 of 9 joins"]
+  player.tab.click("Tape it")
+  expect player.tab.texts(css(".coach label")) == ["1 of 9 joins"]
+  expect player.tab.is_enabled("Hint")
+}
+
+test "hints run out when everything is mended" {
+  player = Player()
+  for _ in 0..20 { player.tab.press("h") }
+  expect player.tab.is_disabled("Hint") and player.piece_count() == 5
+  expect player.advice().starts_with("The back of each ticket names a train.")
+}
