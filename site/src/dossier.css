@@ -2,7 +2,7 @@
   display: grid;
   gap: 9px;
   padding: 14px 18px;
-  background: url(/grain.svg), var(--paper);
+  background: radial-gradient(ellipse at 30% 20%, var(--paper) 40%, #e8dab8);
   box-shadow: 0 2px 10px rgb(0 0 0 / 0.6);
   color: var(--ink);
   font-size: 0.95rem;
@@ -92,6 +92,11 @@ h4 {
   align-items: center;
   justify-content: space-between;
   min-height: 28px;
+}
+
+.connection header button:disabled {
+  border-color: var(--faded-ink);
+  background: none;
 }
 
 .blank {

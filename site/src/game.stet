@@ -86,6 +86,7 @@ pub fn ask_for_hint() {
     scrap = @desk.basket.seams[index].second
     @desk.close(index, scrap)
     select(scrap)
+    settle()
   } else if hints.choose(@desk, @selected) is some(index) {
     @last_hint = index
     @hints_taken += 1
@@ -97,5 +98,7 @@ pub fn ask_for_hint() {
 // Nothing is taped while it's in the hand, so a scrap can be carried past its neighbor.
 fn settle() {
   scrap = @selected else return
-  if not @is_held { _ = @desk.settle(scrap) }
+  if @is_held { return }
+  _ = @desk.settle(scrap)
+  @desk.uncover(scrap)
 }

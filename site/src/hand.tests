@@ -27,6 +27,14 @@ test "edges that fit light up, and are taped when the player lets go" {
   expect not player.sees_glow_on(1, 0) and player.piece_count() == 13
 }
 
+test "a scrap that's carried past its neighbor isn't taped" {
+  var player = Player()
+  player.offer(1, 0)
+  player.point_at(corner)
+  player.tab.pointer_up()
+  expect player.piece_count() == 14
+}
+
 // Scraps 6 and 7 land seven notches apart, and seam 9 is between them.
 test "neighbors that are brought together crooked aren't taped" {
   var player = Player()

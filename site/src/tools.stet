@@ -86,7 +86,7 @@ pub view Toolbar() {
       <ToolButton tool={:turn(-1)} aria-label="Turn left">
         <Icon name={icons.rotate_ccw}/>
       </ToolButton>
-      <ToolButton tool={:flip}><Icon name={icons.flip_horizontal_2}/>"Flip"</ToolButton>
+      <ToolButton tool={:flip}><Icon name={icons.flip_vertical_2}/>"Flip"</ToolButton>
       <ToolButton tool={:turn(1)} aria-label="Turn right">
         <Icon name={icons.rotate_cw}/>
       </ToolButton>

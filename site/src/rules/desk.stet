@@ -3,7 +3,7 @@
 // A scrap has no position of its own. It keeps the coordinates that it had in the whole paper, and
 // its group has one pose for that paper. So taped scraps can't slip, and nor can their two sides.
 import ./basket { Basket, Seam, was_shared }
-import ./geometry { Bounds, Point, encloses }
+import ./geometry { Bounds, Point, area, encloses }
 import ./pose { Pose }
 
 // How near two edges have to be for the tape to take.
@@ -171,9 +171,24 @@ pub fn Desk.settle(edit self, scrap: Int) -> Bool {
 }
 
 // Tapes up one of a group's open edges. The smaller group shifts to meet the larger, so that a
-// crooked scrap doesn't tilt a half-finished sheet.
+// crooked scrap doesn't tilt a half-finished sheet. A finished one is set straight, to be read.
 pub fn Desk.close(edit self, index: Int, scrap: Int) {
   partner = @partner(index, scrap)
   @tape(index, if @members(scrap).size > @members(partner).size { scrap } else { partner })
+  if @is_whole(scrap) { @lay(scrap, Pose { ..@pose_of(scrap), turn: 0 }) }
   @raise(scrap)
+}
+
+// Brings up the much smaller groups that this one has been laid on, so that none is buried.
+pub fn Desk.uncover(edit self, scrap: Int) {
+  buried = @groups().filter(group => {
+    is_covered = @scrap_at(@pose_of(group).at) is some(top) and @are_joined(top, scrap)
+    is_covered and 2.0 * @area_of(group) < @area_of(scrap)
+  })
+
+  for group in buried { @raise(group) }
+}
+
+fn Desk.area_of(self, scrap: Int) -> F64 {
+  @members(scrap).sum(member => area(@basket.scraps[member].outline))
 }

@@ -75,3 +75,22 @@ test "a quarter turn is clockwise on both sides, and locating undoes placing" {
   expect pose.place(above).distance_to(Point(100.0, 90.0)) < 0.001
   expect pose.turned(6).place(above).distance_to(Point(110.0, 100.0)) < 0.001
 }
+
+test "a crooked scrap shifts to meet a larger group, and a finished paper is set straight" {
+  var desk = spread()
+  desk.tape(0, 0)
+  desk.lay(0, desk.pose_of(0).turned(5))
+  desk.close(1, each(0, 2))
+  expect desk.members(2).size == 3 and desk.pose_of(2).turn == 5
+
+  for scrap in 3..6 { desk.lay(scrap, desk.pose_of(0)) }
+  expect desk.settle(0)
+  expect desk.pose_of(2).turn == 0
+}
+
+test "a small scrap isn't buried under a large one" {
+  var desk = Desk(sample)
+  desk.raise(0)
+  desk.uncover(0)
+  expect desk.groups() == [1, 2, 3, 4, 5, 0, 6, 7, 8, 9, 10, 11, 12, 13]
+}
