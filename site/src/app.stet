@@ -4,6 +4,7 @@ import ./coach { Coach }
 import ./dossier { Dossier }
 import ./game
 import ./knob { Knob }
+import ./session
 import ./stage { Stage }
 import ./tools { Toolbar }
 
@@ -12,7 +13,7 @@ view Page() {
     <section class="desk" aria-label="Desk">
       <Coach/>
       <div class="blotter">
-        <Stage/>
+        if session.cases_opened > 0 { <Stage key={session.cases_opened}/> }
         if game.selected is some(scrap) { <Knob key={scrap} scrap={scrap}/> }
       </div>
       <Toolbar/>

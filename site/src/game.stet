@@ -1,12 +1,14 @@
 // The case that's open, and the state of the desk.
 import ./camera
+import ./rules/desk { Desk }
 import ./rules/geometry { Point }
 import ./rules/hints
 import ./rules/layout
 import ./rules/mystery { Mystery }
+import ./rules/saved { Saved }
 
 pub var mystery = Mystery(1, :constable)
-pub var desk = layout.tip_out(@mystery, 1.3)
+pub var desk = Desk(@mystery.basket)
 
 // The scrap whose group the tools act on, and whether that's off the desk, in the player's hand.
 pub var selected: Int? = none
@@ -20,7 +22,7 @@ pub live fitting_seam = if @is_held and @selected is some(scrap) {
 }
 
 var last_hint: Int? = none
-pub var hints_taken = 0
+pub var hints_taken: u32 = 0
 
 pub live hinted_seam: Int? = if @last_hint is some(index)
     and not @desk.is_taped(@desk.basket.seams[index]) {
@@ -30,6 +32,15 @@ pub live hinted_seam: Int? = if @last_hint is some(index)
 }
 
 pub live is_all_mended = @desk.groups().size == @mystery.papers.size
+
+pub fn open(from: Saved) {
+  select(none)
+  @last_hint = none
+  @hints_taken = from.hints_taken
+  @mystery = Mystery(from.number, from.rank)
+  (width, height) = Window.size()
+  @desk = from.desk(@mystery) else layout.tip_out(@mystery, if width > height { 1.3 } else { 0.9 })
+}
 
 pub fn show_all() { camera.show(layout.extent(@desk, @desk.groups())) }
 

@@ -6,6 +6,7 @@ import ./rules/alibi { Change }
 import ./rules/entries { Entry }
 import ./rules/geometry { Point }
 import ./rules/notebook { Blank, Notebook }
+import ./rules/saved { Saved }
 
 pub var notebook = Notebook()
 
@@ -25,6 +26,11 @@ pub live offered: List<Entry> = if @blank is none {
 }
 
 pub live aimed: Entry? = @offered.first_where(entry => @last_aimed == entry)
+
+pub fn open(from: Saved) {
+  put_pencil_away()
+  @notebook = from.notebook(game.mystery)
+}
 
 pub fn toggle_pencil(chosen: Blank) {
   was_chosen = @blank == chosen

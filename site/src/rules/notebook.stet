@@ -16,7 +16,7 @@ pub type Verdict =
 
 pub data Note { arrival: Cell? = none, departure: Cell? = none, verdict: Verdict? = none }
 
-pub type Notebook { pub readonly notes: List<Note>, pub readonly failed_challenges: Int }
+pub type Notebook { pub readonly notes: List<Note>, pub failed_challenges: u32 }
   where notes.size == change_count
 
 pub fn Notebook.new() -> Notebook {

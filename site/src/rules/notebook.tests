@@ -11,7 +11,7 @@ fn true_cells(alibi: Alibi, change: Change) -> (Cell, Cell) {
   (arrival, Cell { table: change + 1, row: after.boards, column: after.column })
 }
 
-fn put_to_suspect(edit notebook: Notebook, alibi: Alibi, change: Change) {
+pub fn put_to_suspect(edit notebook: Notebook, alibi: Alibi, change: Change) {
   (arrival, departure) = true_cells(alibi, change)
   notebook.write(Blank { change, half: :arrival }, arrival)
   notebook.write(Blank { change, half: :departure }, departure)
