@@ -11,6 +11,7 @@
   --rule: #c9b994;
   --typewriter: "American Typewriter", Courier, "Courier New", monospace;
   --radius: 4px;
+  --font-size: 1rem;
   --font-sans: Georgia, "Times New Roman", serif;
   --font-heading: var(--font-sans);
 }
@@ -42,6 +43,30 @@ h1 {
   color: var(--brass);
   font-size: 1.3rem;
   font-style: italic;
+}
+
+/* A button that's set into the wood. */
+.inlaid {
+  min-height: 40px;
+  padding-inline: 11px;
+  border: 1px solid rgb(242 184 75 / 0.3);
+  color: #f6e4bb;
+  background: rgb(0 0 0 / 0.28);
+  font-size: 1rem;
+  touch-action: manipulation;
+}
+
+.inlaid:hover:enabled {
+  border-color: var(--brass);
+}
+
+.inlaid:focus-visible {
+  outline-color: var(--brass);
+}
+
+dialog {
+  background: var(--paper);
+  color: var(--ink);
 }
 
 .toasts {

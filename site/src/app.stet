@@ -4,9 +4,16 @@ import ./coach { Coach }
 import ./dossier { Dossier }
 import ./game
 import ./knob { Knob }
+import ./new_case { NewCase }
 import ./session
 import ./stage { Stage }
 import ./tools { Toolbar }
+
+type Overlay = nothing | new_case
+
+var overlay = Overlay.nothing
+
+fn close() { @overlay = :nothing }
 
 view Page() {
   <main class="office light" on.keydown={tools.press_key(event)}>
@@ -19,9 +26,16 @@ view Page() {
       <Toolbar/>
     </section>
     <aside class="file" aria-label="Case file">
-      <header><h1>"The Torn Timetable"</h1></header>
+      <header>
+        <h1>"The Torn Timetable"</h1>
+        <button class="inlaid" on.click={@overlay = :new_case}>"New case"</button>
+      </header>
       <Dossier/>
     </aside>
+    match @overlay {
+      :nothing => {}
+      :new_case => <NewCase on.close={close()}/>
+    }
     <ToastList/>
     <Tooltips/>
   </main>

@@ -13,24 +13,6 @@
   gap: 4px;
 }
 
-button {
-  min-height: 40px;
-  padding-inline: 11px;
-  border: 1px solid rgb(242 184 75 / 0.3);
-  color: #f6e4bb;
-  background: rgb(0 0 0 / 0.28);
-  font-size: 1rem;
-  touch-action: manipulation;
-}
-
-button:hover:enabled {
-  border-color: var(--brass);
-}
-
-button:focus-visible {
-  outline-color: var(--brass);
-}
-
 /* A phone has no room for these, and pinches instead. */
 @media (max-width: 540px) {
   .toolbar > .zooming {

@@ -111,6 +111,7 @@ pub view Toolbar() {
 view ToolButton(tool: Tool, children: view(), ...button) {
   command = commands.first_where(it => it.id == tool) else return
   <button
+    class="inlaid"
     disabled={not applies(tool)}
     data-tip={command.label}
     data-tip-keys={command.keys.replace("plus", "+").upper_ascii()}

@@ -8,7 +8,8 @@ import ./story { Story }
 import ./tickets
 import ./timetable
 
-pub type CaseNumber = Int where 1 <= it <= 99_999, "Case numbers run from 1 to 99999."
+pub const last_case = 99_999
+pub type CaseNumber = Int where 1 <= it <= last_case, "Case numbers run from 1 to 99999."
 
 pub table Rank | title: Str | sheet_pieces: Int | ticket_pieces: Int | stale_tickets: Size
     | back_ink: Ink {

@@ -1,0 +1,38 @@
+import test_tabs { css }
+import ./player { Player, blank }
+import ./rules/layout
+import ./rules/mystery { Mystery }
+
+with test_tabs
+
+test "a new case has as many scraps as was promised, and nothing left from the last" {
+  var player = Player()
+  (rank, scraps) = each((Rank.constable, 14), (Rank.sergeant, 22), (Rank.inspector, 38))
+  for _ in 0..3 { player.tab.press("h") }
+  player.tab.click(blank("In from Dunleigh"))
+
+  player.tab.click("New case")
+  player.tab.click(rank.title)
+  expect player.tab.has_text(css(".rank", showing: rank.title), "{scraps} scraps.")
+  player.tab.type("Case number", "1")
+  player.tab.click("Tip it out")
+  expect player.tab.texts(css("hgroup p")) == ["Case 1 · {rank.title}"]
+  expect player.piece_count() == scraps and player.advice().starts_with("Drag scraps together")
+
+  player.desk = layout.tip_out(Mystery(1, rank), 1.3)
+  player.take_in_whole_desk()
+  expect player.sees_scrap(0) and player.sees_scrap(scraps - 1)
+}
+
+test "a bad number is refused, and cancelling keeps the work so far" {
+  player = Player()
+  for _ in 0..2 { player.tab.press("h") }
+  player.tab.click("New case")
+  for number in ["", "0", "100000", "hh"] {
+    player.tab.type("Case number", number)
+    expect player.tab.is_disabled("Tip it out")
+  }
+
+  player.tab.click("Cancel")
+  expect player.piece_count() == 13 and player.tab.is_visible("The Dunleigh Letters")
+}
