@@ -3,17 +3,27 @@ import widgets/tooltips { Tooltips }
 import ./coach { Coach }
 import ./dossier { Dossier }
 import ./game
+import ./inquiry
 import ./knob { Knob }
 import ./new_case { NewCase }
+import ./newspaper { Newspaper }
 import ./session
 import ./stage { Stage }
 import ./tools { Toolbar }
 
-type Overlay = nothing | new_case
+type Overlay = nothing | new_case | newspaper
 
 var overlay = Overlay.nothing
 
 fn close() { @overlay = :nothing }
+
+// The pause leaves time to read the suspect's last words.
+task break_the_news {
+  run while inquiry.notebook.is_solved()
+
+  await sleep(2.5s)
+  if @overlay == :nothing { @overlay = :newspaper }
+}
 
 view Page() {
   <main class="office light" on.keydown={tools.press_key(event)}>
@@ -35,6 +45,9 @@ view Page() {
     match @overlay {
       :nothing => {}
       :new_case => <NewCase on.close={close()}/>
+      :newspaper => if inquiry.notebook.broken_at() is some(lie) {
+        <Newspaper lie={lie} on.close={close()} on.next_case={@overlay = :new_case}/>
+      }
     }
     <ToastList/>
     <Tooltips/>

@@ -1,8 +1,9 @@
 // In the first case, the suspect claims trains 153, 275, 319 and 404. They meet at Quenfield (6.14
 // and 6.25), Thornbury (7.02 and 6.56) and Kingsholt (7.24 and 7.33).
-import test_tabs { css }
+import test_tabs { css, wait }
 import ./player { Player, blank }
-import ./rules/geometry { encloses }
+import ./rules/geometry { Point, encloses }
+import ./rules/hints
 import ./rules/paper { Cell }
 
 with test_tabs
@@ -35,6 +36,93 @@ test "a case is played from the wastebasket to the confession" {
   player.tab.click("Challenge the change at Thornbury")
   expect player.tab.texts(css(".reply"))
     == ["“It left 6 minutes before I got in? I… should like my solicitor.”"]
+
+  wait(3s)
+  expect player.tab.texts(css(".report p")) == [
+    "The prisoner claimed to have changed trains at Thornbury. But a timetable, pieced together "
+      + "with tape, showed that train 275 did not arrive until 7.02. Train 319 had left at 6.56, "
+      + "a full 6 minutes before.",
+    "The constable sifted 14 scraps, with no hints and no failed challenges. "
+      + "Promotion is thought certain.",
+  ]
+
+  player.tab.click("Take another case")
+  player.tab.click("Tip it out")
+  wait(3s)
+  expect player.tab.count(css(".blank b, .stamp, dialog")) == 0
+}
+
+// Has the hints mend the timetable, and leaves it selected with its front showing.
+fn with_timetable_mended() -> Player {
+  var player = Player(), selected = 0
+  player.tab.press("n")
+  for _ in 0..5 {
+    seam = hints.choose(player.desk, selected) else panic("the timetable is still torn")
+    selected = player.desk.basket.seams[seam].second
+    player.desk.close(seam, selected)
+    for _ in 0..2 { player.tab.press("h") }
+  }
+
+  player.tidy()
+  player.click(player.middle_of(0))
+  if player.desk.pose_of(0).side == :back { player.flip(0) }
+  player
+}
+
+fn note(player: Player, label: Str, cell: Cell) {
+  player.tab.click(blank(label))
+  player.click(player.time_at(cell))
+}
+
+// Looks for red pencil just above a time.
+fn sees_ring(player: Player, cell: Cell) -> Bool {
+  List.filled_by(5, i => Point(0.0, 15.0 + F64(i)) * player.view.scale).any(rise => {
+    color = player.color_at(player.time_at(cell) - rise)
+    color.r > 190 and color.g < 110
+  })
+}
+
+test "a misread time and a sound connection are both answered, and both counted" {
+  set_time_limit(120s)
+  var player = with_timetable_mended()
+  (misread, right) = (Cell { table: 0, row: 3, column: 4 }, Cell { table: 0, row: 3, column: 3 })
+  note(player, "In from Dunleigh", misread)
+  expect sees_ring(player, misread) and not sees_ring(player, right)
+  player.flip(0)
+  note(player, "Out to Thornbury", Cell { table: 1, row: 0, column: 4 })
+  note(player, "In from Quenfield", into_thornbury)
+  player.tab.click("Challenge the change at Quenfield")
+  expect player.tab.has_text(css(".reply"), "That’s not the train I came in on.")
+  expect player.tab.is_disabled("Challenge the change at Quenfield")
+
+  player.flip(0)
+  note(player, "In from Dunleigh", right)
+  expect sees_ring(player, right) and not sees_ring(player, misread)
+  note(player, "Out to Kingsholt", out_of_thornbury)
+  player.tab.click("Challenge the change at Quenfield")
+  expect player.tab.has_text(css(".reply"), "I had 11 minutes to spare.")
+
+  player.tab.reload()
+  expect player.tab.texts(css(".blank b")) == ["6.14", "6.25", "7.02", "6.56"]
+  player.tab.click("Challenge the change at Thornbury")
+  expect player.tab.texts(css(".stamp")) == ["Holds", "Impossible"]
+  wait(3s)
+  expect player.tab.has_text(css(".report"), "with 5 hints and 2 failed challenges.")
+}
+
+test "a time can be noted with the keys, and Escape puts the pencil away" {
+  player = with_timetable_mended()
+  player.tab.press_in(blank("In from Dunleigh"), "enter")
+  expect player.advice().starts_with("Tap the time when the suspect’s train reached Quenfield.")
+  for key in ["right", "right", "right", "right", "down"] { player.tab.press(key) }
+  expect player.advice() == "Train 153 at Coldbridge, 5.59. Press Enter to note it."
+  player.tab.press("enter")
+  expect player.tab.texts(css(".blank b")) == ["5.59"]
+
+  player.tab.click(blank("Out to Kingsholt"))
+  player.tab.press("escape")
+  player.click(player.time_at(out_of_thornbury))
+  expect player.tab.texts(css(".blank b")) == ["5.59"]
 }
 
 test "a time that's torn from its station can't be noted" {
