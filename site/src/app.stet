@@ -1,8 +1,10 @@
+import icons { Icon }
 import widgets/toasts { ToastList }
 import widgets/tooltips { Tooltips }
 import ./coach { Coach }
 import ./dossier { Dossier }
 import ./game
+import ./help { Help }
 import ./inquiry
 import ./knob { Knob }
 import ./new_case { NewCase }
@@ -11,7 +13,7 @@ import ./session
 import ./stage { Stage }
 import ./tools { Toolbar }
 
-type Overlay = nothing | new_case | newspaper
+type Overlay = nothing | help | new_case | newspaper
 
 var overlay = Overlay.nothing
 
@@ -38,12 +40,21 @@ view Page() {
     <aside class="file" aria-label="Case file">
       <header>
         <h1>"The Torn Timetable"</h1>
+        <button
+          class="inlaid"
+          aria-label="How to play"
+          data-tip="How to play"
+          on.click={@overlay = :help}
+        >
+          <Icon name={icons.circle_question_mark}/>
+        </button>
         <button class="inlaid" on.click={@overlay = :new_case}>"New case"</button>
       </header>
       <Dossier/>
     </aside>
     match @overlay {
       :nothing => {}
+      :help => <Help on.close={close()}/>
       :new_case => <NewCase on.close={close()}/>
       :newspaper => if inquiry.notebook.broken_at() is some(lie) {
         <Newspaper lie={lie} on.close={close()} on.next_case={@overlay = :new_case}/>
