@@ -6,8 +6,10 @@ import ./geometry { Bounds, Outline, Point, area, encloses, is_clear_of }
 // The distance from one point of an outline to the next.
 const spacing = 5.0
 
-// A tear is drawn at random, and drawn again if it won't do.
-const attempts = 40
+// A tear is drawn at random, and drawn again if it won't do. A paper can do without a lost edge,
+// but a case promises its number of scraps.
+const edge_attempts = 40
+const rip_attempts = 2000
 
 // The outline of a paper that's still whole.
 pub fn whole(sheet: Bounds) -> Outline {
@@ -29,7 +31,7 @@ pub fn lose_edge(edit rng: Rng, edit outline: Outline, needed: [Bounds], reach: 
     every box in needed { is_clear_of(lost, box) }
   }
 
-  for _ in 0..attempts {
+  for _ in 0..edge_attempts {
     around = starting_at(outline, rng.below(outline.size))
     end = (reach * (0.5 + 0.5 * rng.float()) / spacing).to_int_clamped(2, outline.size / 2)
     (piece, rest) = rip(edit rng, around, end, 0.14 + 0.22 * rng.float()) else continue
@@ -47,7 +49,7 @@ pub fn lose_edge(edit rng: Rng, edit outline: Outline, needed: [Bounds], reach: 
 pub fn shred(edit rng: Rng, outline: [Point], count: Int) -> List<Outline> {
   if count <= 1 { return [outline.list()] }
   first_count = count / 2
-  for _ in 0..attempts {
+  for _ in 0..rip_attempts {
     (around, end) = short_crossing(edit rng, outline, F64(first_count) / F64(count))
     (first, second) = rip(edit rng, around, end, 0.07 * wobble(edit rng)) else continue
     return shred(edit rng, first, first_count) + shred(edit rng, second, count - first_count)
