@@ -46,7 +46,7 @@ table hint_advice(step: Step) -> Str {
 
 fn pencil_advice(blank: Blank) -> Text {
   if inquiry.offered.is_empty() {
-    return "No time can be read yet. Tape more of the timetable."
+    return "No time can be read yet. Tape more of the timetable, or flip it."
   }
 
   junction = @alibi.junction(blank.change)

@@ -7,6 +7,9 @@ import ./rules/layout
 import ./rules/mystery { Mystery }
 import ./rules/saved { Saved }
 
+// Below this scale, a time is too small to read or to tap.
+const legible_scale = 0.45
+
 pub var mystery = Mystery(1, :constable)
 pub var desk = Desk(@mystery.basket)
 
@@ -82,6 +85,16 @@ pub fn select_next() {
   lowest = @desk.groups()[0]
   select(lowest)
   camera.bring_into_view(@desk.pose_of(lowest).at)
+}
+
+// Brings the largest piece of the timetable to the top, and near enough to read.
+pub fn examine_timetable() {
+  put_down()
+  pieces = @desk.groups().filter(group => @desk.basket.scraps[group].paper == 0)
+  largest = pieces.max_by(group => @desk.members(group).size) else return
+  select(largest)
+  camera.bring_into_view(@desk.pose_of(largest).at)
+  if camera.placement.scale < legible_scale { camera.show(layout.extent(@desk, [largest])) }
 }
 
 pub fn tidy() {

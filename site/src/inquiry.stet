@@ -35,7 +35,9 @@ pub fn open(from: Saved) {
 pub fn toggle_pencil(chosen: Blank) {
   was_chosen = @blank == chosen
   put_pencil_away()
-  if not was_chosen { @blank = chosen }
+  if was_chosen { return }
+  @blank = chosen
+  game.examine_timetable()
 }
 
 pub fn put_pencil_away() {

@@ -1,7 +1,7 @@
 // In the first case, the suspect claims trains 153, 275, 319 and 404. They meet at Quenfield (6.14
 // and 6.25), Thornbury (7.02 and 6.56) and Kingsholt (7.24 and 7.33).
 import test_tabs { css, wait }
-import ./player { Player, blank }
+import ./player { Player, blank, canvas }
 import ./rules/geometry { Point, encloses }
 import ./rules/hints
 import ./rules/paper { Cell }
@@ -134,4 +134,33 @@ test "a time that's torn from its station can't be noted" {
   player.click(player.pixel(scrap, printed_at))
   expect player.tab.has_text(css(".toast"), "That time proves nothing")
   expect player.tab.count(css(".blank b")) == 0
+}
+
+test "on a phone, the pencil brings the timetable close enough to tap" {
+  var player = with_timetable_mended()
+  player.tab.resize(360, 740)
+  wait(1s)
+  expect not player.tab.overflows_horizontally(css("html"))
+  player.tab.tap(blank("Out to Kingsholt"))
+  player.take_in([0])
+  spot = player.time_at(out_of_thornbury)
+  player.tab.finger_down(canvas, spot.x, spot.y)
+  player.tab.finger_up()
+  expect player.tab.texts(css(".blank b")) == ["6.56"]
+}
+
+// Looks for a train's number, which is printed in red, along a line 40 pixels long.
+fn sees_red_ink(player: Player, middle: Point) -> Bool {
+  List.filled_by(40, i => middle + Point(F64(i) - 20.0, 0.0)).any(pixel => {
+    color = player.color_at(pixel)
+    color.r - color.g > 80
+  })
+}
+
+test "the back reads the right way round once it's flipped" {
+  var player = with_timetable_mended()
+  player.flip(0)
+  corner = player.pixel(0, Point(680.0, 0.0))
+  expect sees_red_ink(player, corner + Point(598.0, 277.0) * player.view.scale)
+  expect not sees_red_ink(player, corner + Point(82.0, 277.0) * player.view.scale)
 }

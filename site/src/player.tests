@@ -23,9 +23,11 @@ pub fn Player.new() -> Player {
   player
 }
 
-pub fn Player.take_in_whole_desk(edit self) {
+pub fn Player.take_in_whole_desk(edit self) { @take_in(@desk.groups()) }
+
+pub fn Player.take_in(edit self, groups: [Int]) {
   box = @tab.bounding_box(canvas)
-  @view = camera.framing(layout.extent(@desk, @desk.groups()), Point(box.width, box.height))
+  @view = camera.framing(layout.extent(@desk, groups), Point(box.width, box.height))
   wait(1.5s)
 }
 
