@@ -70,6 +70,6 @@ test "a case number always gives the same case" {
   expect Mystery(7, :sergeant).alibi != Mystery(8, :sergeant).alibi
 }
 
-test "an awkward piece is still ripped, though the first 40 tears stray off it" {
-  expect Mystery(2301, :inspector).basket.scraps.size == 38
+test "an awkward piece is still ripped, though most tears stray off it" {
+  expect Mystery(each(2301, 45881), :inspector).basket.scraps.size == 38
 }

@@ -9,7 +9,7 @@ const spacing = 5.0
 // A tear is drawn at random, and drawn again if it won't do. A paper can do without a lost edge,
 // but a case promises its number of scraps.
 const edge_attempts = 40
-const rip_attempts = 2000
+const rip_attempts = 200
 
 // The outline of a paper that's still whole.
 pub fn whole(sheet: Bounds) -> Outline {
@@ -49,8 +49,11 @@ pub fn lose_edge(edit rng: Rng, edit outline: Outline, needed: [Bounds], reach: 
 pub fn shred(edit rng: Rng, outline: [Point], count: Int) -> List<Outline> {
   if count <= 1 { return [outline.list()] }
   first_count = count / 2
-  for _ in 0..rip_attempts {
-    (around, end) = short_crossing(edit rng, outline, F64(first_count) / F64(count))
+  fair_share = F64(first_count) / F64(count)
+  for attempt in 0..rip_attempts {
+    // A very awkward piece has no fair way across, and has to be split unevenly.
+    share = if attempt < rip_attempts / 2 { fair_share } else { 0.2 + 0.3 * rng.float() }
+    (around, end) = short_crossing(edit rng, outline, share)
     (first, second) = rip(edit rng, around, end, 0.07 * wobble(edit rng)) else continue
     return shred(edit rng, first, first_count) + shred(edit rng, second, count - first_count)
   }
