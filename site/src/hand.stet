@@ -18,6 +18,9 @@ var rolled = 0.0
 // Whether the pointer that's down has a scrap. Otherwise it drags the desk.
 var is_carrying = false
 
+// A finger that was down on the last case's canvas is never reported as lifted.
+pub fn forget_pointers() { @pointers = gestures.Pointers() }
+
 pub fn press(event: PointerEvent) {
   if event.button == right_button { return flip_under(event) }
   if event.button != main_button { return }

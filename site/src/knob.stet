@@ -15,7 +15,7 @@ pub view Knob(scrap: Int) {
   live position = @twist?.to else resting_place(scrap)
 
   fn grip(event: PointerEvent) {
-    if game.is_held { return }
+    if game.is_held or event.button != 0 { return }
     pressed_at = Point(event.client_x, event.client_y)
     @twist = Twist { pointer: event.id, pressed_at, from: @position, to: @position }
     game.pick_up()

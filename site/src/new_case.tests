@@ -1,5 +1,6 @@
-import test_tabs { css }
-import ./player { Player, blank }
+import test_tabs { css, wait }
+import ./player { Player, blank, canvas }
+import ./rules/geometry { Point }
 import ./rules/layout
 import ./rules/mystery { Mystery }
 
@@ -35,4 +36,20 @@ test "a bad number is refused, and cancelling keeps the work so far" {
 
   player.tab.click("Cancel")
   expect player.piece_count() == 13 and player.tab.is_visible("The Dunleigh Letters")
+}
+
+test "a finger that rested on the last case's desk doesn't jam the new one" {
+  player = Player()
+  start = player.middle_of(6)
+  player.tab.finger_down(canvas, start.x, start.y)
+  player.tab.click("New case")
+  player.tab.type("Case number", "1")
+  player.tab.click("Tip it out")
+  player.tab.finger_up()
+
+  player.point_at(start)
+  player.tab.pointer_down()
+  player.point_at(Point(8.0, 8.0))
+  wait(1.5s)
+  expect player.sees_paper_at(Point(8.0, 8.0)) and player.sees_scrap(0)
 }

@@ -34,6 +34,7 @@ fn animate(canvas: HTMLCanvasElement) {
   measure(canvas)
   ResizeObserver(_ => measure(canvas)).observe(canvas)
   game.show_all()
+  hand.forget_pointers()
 
   pieces = cutouts.prepare(game.mystery)
   var drawn = frame_of(heap(), camera.placement)
