@@ -25,6 +25,8 @@
 }
 
 .file {
+  display: grid;
+  grid-template-rows: auto 1fr;
   padding: 0 12px 12px;
   overflow: hidden auto;
   scrollbar-color: #7a5533 transparent;
@@ -41,7 +43,7 @@ h1 {
   flex: 1;
   margin: 0;
   color: var(--brass);
-  font-size: 1.3rem;
+  font-size: clamp(1.05rem, 2vw, 1.25rem);
   font-style: italic;
 }
 
@@ -69,11 +71,16 @@ dialog {
   color: var(--ink);
 }
 
+dialog button:not(.primary) {
+  background: rgb(102 88 68 / 0.16);
+}
+
 .toasts {
   --toasts-inset: auto auto 4.5rem 1rem;
 }
 
 .desk {
+  container-type: inline-size;
   display: grid;
   grid-template: auto 1fr auto / minmax(0, 1fr);
   user-select: none;

@@ -27,8 +27,15 @@ label {
 }
 
 progress {
-  --primary: var(--brass);
   width: 100%;
   height: 5px;
   background: rgb(255 255 255 / 0.16);
+}
+
+progress::-webkit-progress-value {
+  background: var(--brass);
+}
+
+progress::-moz-progress-bar {
+  background: var(--brass);
 }

@@ -1,7 +1,8 @@
 .sheet {
   display: grid;
-  gap: 9px;
-  padding: 14px 18px;
+  align-content: start;
+  gap: 12px;
+  padding: 18px;
   background: radial-gradient(ellipse at 30% 20%, var(--paper) 40%, #e8dab8);
   box-shadow: 0 2px 10px rgb(0 0 0 / 0.6);
   color: var(--ink);
@@ -73,12 +74,12 @@ h4 {
   display: grid;
   grid-template-columns: 1fr 1fr;
   gap: 3px 6px;
-  padding-block: 5px;
+  padding-block: 8px;
   outline: none;
 }
 
 .route .connection::before {
-  top: 13px;
+  top: 16px;
   background: var(--paper);
 }
 
@@ -95,8 +96,7 @@ h4 {
 }
 
 .connection header button:disabled {
-  border-color: var(--faded-ink);
-  background: none;
+  background: rgb(102 88 68 / 0.16);
 }
 
 .blank {

@@ -56,7 +56,7 @@ fn summary(rank: Rank) -> Text {
 }
 
 table twist(rank: Rank) -> Str {
-  :constable => "Each ticket has its own color."
+  :constable => "Each ticket has its own colour."
   :sergeant  => "One ticket is from the wrong day."
   :inspector => "Two stale tickets, and black ink on both sides."
 }

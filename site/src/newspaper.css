@@ -34,6 +34,7 @@ h2 {
 }
 
 h3 {
+  padding-bottom: 10px;
   font-size: 1.15rem;
   font-style: italic;
 }

@@ -41,10 +41,19 @@ fn animate(canvas: HTMLCanvasElement) {
   var last_time = await Window.next_frame()
   loop {
     now = await Window.next_frame()
-    next = frame_after(drawn, (now - last_time) / 1000.0)
+    next = frame_after(drawn, seconds_to_play(now - last_time))
     if next != drawn { next.draw(pen, game.mystery.basket, pieces) }
     drawn = next
     last_time = now
+  }
+}
+
+// For someone who has asked for less motion, each frame plays every glide to its end.
+fn seconds_to_play(milliseconds: F64) -> F64 {
+  if Window.matches_media("(prefers-reduced-motion: reduce)") {
+    10.0
+  } else {
+    milliseconds / 1000.0
   }
 }
 

@@ -13,9 +13,27 @@
   gap: 4px;
 }
 
+/* Its label changes, which mustn't shift the other buttons. */
+.hint {
+  width: 6.1rem;
+  padding-inline: 0;
+}
+
 /* A phone has no room for these, and pinches instead. */
-@media (max-width: 540px) {
+@container (max-width: 560px) {
   .toolbar > .zooming {
     display: none;
+  }
+}
+
+@container (max-width: 390px) {
+  .toolbar button {
+    gap: 4px;
+    padding-inline: 8px;
+    font-size: 0.9rem;
+  }
+
+  .hint {
+    width: 5.4rem;
   }
 }

@@ -93,7 +93,7 @@ pub view Toolbar() {
     </div>
     <div role="group" aria-label="The desk">
       <ToolButton tool={:tidy}><Icon name={icons.layout_dashboard}/>"Tidy"</ToolButton>
-      <ToolButton tool={:hint}>
+      <ToolButton tool={:hint} class="hint">
         <Icon name={icons.lightbulb}/>
         if game.hinted_seam is none { "Hint" } else { "Tape it" }
       </ToolButton>

@@ -7,7 +7,7 @@ import ../rules/paper { Ink, Mark, Paper, Side, Stock, Typeface, Words }
 import ./engine
 
 // Pixels to each unit of paper, which is enough to stay sharp when the player zooms in.
-const sharpness = 3.0
+const sharpness = 2.5
 
 const serif = `"Times New Roman", "Liberation Serif", serif`
 

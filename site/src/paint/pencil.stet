@@ -8,7 +8,9 @@ pub type Marking = offered | aimed | ringed
 
 pub fn draw(pen: CanvasRenderingContext2D, marking: Marking, box: Bounds) {
   wide = box.grown(3.0)
-  pen.fill_style = "rgb(255 214 10 / 0.24)"
+  pen.save()
+  if marking == :offered { pen.global_composite_operation = :multiply }
+  pen.fill_style = "rgb(255 240 120 / 0.55)"
   pen.stroke_style = "#d2201a"
   pen.line_width = 3
   pen.line_cap = :round
@@ -17,6 +19,8 @@ pub fn draw(pen: CanvasRenderingContext2D, marking: Marking, box: Bounds) {
     :aimed => pen.stroke_rect(wide.left, wide.top, wide.width(), wide.height())
     :ringed => pen.stroke(ring_round(box))
   }
+
+  pen.restore()
 }
 
 // A ring that's drawn by hand widens as it goes, and overshoots its start.

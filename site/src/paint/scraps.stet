@@ -55,7 +55,7 @@ const strip_outline = "M-13-30l3 3 3-3 4 3 3-3 3 3 4-3 3 3 3-3v60l-3-3-3 3-4-3-3
 pub fn tape(pen: CanvasRenderingContext2D, seam: Seam) {
   strip = Path2D(strip_outline)
   count = seam.points.size.ceil_div(40)
-  pen.fill_style = "rgb(240 195 90 / 0.26)"
+  pen.fill_style = "rgb(240 200 100 / 0.2)"
   pen.stroke_style = "rgb(140 100 30 / 0.3)"
   pen.line_width = 0.8
   for i in 0..count {
