@@ -7,8 +7,7 @@ import ../rules/mystery { Mystery }
 import ../rules/paper { Side }
 import ./faces { Faces }
 
-// The fringe is the pale core of the paper, which shows along a tear.
-pub data Cutout { faces: Faces, sheet: Bounds, outline: Path2D, fringe: Path2D }
+pub data Cutout { faces: Faces, sheet: Bounds, outline: Path2D }
 
 pub fn prepare(mystery: Mystery) -> List<Cutout> {
   printed = mystery.papers.map(torn => Faces(torn.paper))
@@ -18,7 +17,8 @@ pub fn prepare(mystery: Mystery) -> List<Cutout> {
     outline.close_path()
     fringe = path_through(inner_edge(scrap, sheet))
     fringe.add_path(outline)
-    Cutout { faces: printed[scrap.paper], sheet, outline, fringe }
+    printed[scrap.paper].fray(fringe)
+    Cutout { faces: printed[scrap.paper], sheet, outline }
   })
 }
 

@@ -42,6 +42,16 @@ pub fn Faces.new(paper: Paper) -> Faces {
   Faces { front: paint_face(paper, :front), back: paint_face(paper, :back) }
 }
 
+// Whitens the paper along a tear, but leaves the ink, so that no figure is wiped out.
+pub fn Faces.fray(self, fringe: Path2D) {
+  for canvas in [@front, @back] {
+    pen = canvas.get_context("2d") else continue
+    pen.global_composite_operation = :overlay
+    pen.fill_style = "#e8e0d0"
+    pen.fill(fringe, :evenodd)
+  }
+}
+
 // Both pictures are in the front's coordinates. So the back's is in mirror writing, which comes
 // right when a scrap is turned over.
 fn paint_face(paper: Paper, side: Side) -> HTMLCanvasElement {

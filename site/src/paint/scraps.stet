@@ -21,11 +21,6 @@ pub fn surface(pen: CanvasRenderingContext2D, pieces: [Cutout], side: Side) {
   pen.clip(silhouette(pieces))
   pen.image_smoothing_quality = :medium
   pen.draw_image(pieces[0].face(side), 0, 0, pieces[0].sheet.width(), pieces[0].sheet.height())
-
-  // This whitens the paper along a tear but leaves the ink, so that no figure is wiped out.
-  pen.global_composite_operation = :overlay
-  pen.fill_style = "#e8e0d0"
-  for piece in pieces { pen.fill(piece.fringe, :evenodd) }
   pen.restore()
 }
 
