@@ -27,6 +27,17 @@ test "edges that fit light up, and are taped when the player lets go" {
   expect not player.sees_glow_on(1, 0) and player.piece_count() == 13
 }
 
+test "a strip of yellow tape shows across a join" {
+  var player = Player()
+  tear = copy player.desk.basket.seams[0].points
+  beside_tear = player.pixel(0, tear[11] + (tear[13] - tear[9]).normal() * 18.0)
+  bare = player.color_at(beside_tear)
+  player.offer(1, 0)
+  player.let_go(1)
+  taped = player.color_at(beside_tear)
+  expect bare.a == 255 and taped.r - taped.b > bare.r - bare.b + 10
+}
+
 test "a scrap that's carried past its neighbor isn't taped" {
   var player = Player()
   player.offer(1, 0)

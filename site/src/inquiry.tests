@@ -89,6 +89,7 @@ test "a misread time and a sound connection are both answered, and both counted"
   note(player, "In from Dunleigh", misread)
   expect sees_ring(player, misread) and not sees_ring(player, right)
   player.flip(0)
+  expect not sees_ring(player, misread)
   note(player, "Out to Thornbury", Cell { table: 1, row: 0, column: 4 })
   note(player, "In from Quenfield", into_thornbury)
   player.tab.click("Challenge the change at Quenfield")
