@@ -37,9 +37,9 @@ The higher ranks add tickets from earlier days, which aren't part of it.
 
 **Lost scraps carry nothing that's needed.**
 - Proved: every lost scrap lies clear of every mark that's counted as evidence, on either side.
-- Only tested: that the right marks are counted and are where the proof takes them to be, that
-  nothing else goes missing, and that the scraps which are left all link up. The same reader solves
-  generated cases from what survives.
+- Only tested: that the right marks are counted and are where the proof takes them to be, that the
+  geometry of "clear" is right, that nothing else goes missing, and that the scraps which are left
+  all link up. The same reader solves generated cases from what survives.
 
 **Scraps are taped only along a tear that they shared.**
 - Proved: a seam is five or more points that are on the outlines of two scraps of one paper. Taping
