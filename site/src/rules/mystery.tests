@@ -1,3 +1,5 @@
+import codec
+import sha256
 import ./geometry { Bounds, Point, area, encloses }
 import ./reader
 
@@ -68,6 +70,36 @@ fn time_count(paper: Paper) -> Int { paper.marks.count(mark => mark.meaning is :
 test "a case number always gives the same case" {
   expect Mystery(7, :sergeant) == Mystery(7, :sergeant)
   expect Mystery(7, :sergeant).alibi != Mystery(8, :sergeant).alibi
+}
+
+// A digest of all that a save or a friend relies on: the story, the words that mean something, and
+// the tears. The advertisements and the typefaces are left out, so they're free to change.
+fn fingerprint(numbers: [CaseNumber], rank: Rank) -> Text {
+  var text = ""
+  for number in numbers {
+    mystery = Mystery(number, rank)
+    text.add("{mystery.title()} {mystery.story.suspect.name} {mystery.story.railway}\n")
+    for torn in mystery.papers {
+      words = torn.paper.marks.filter(mark => mark.meaning != :nothing).map(reader.text_of)
+      text.add("{torn.paper.stock.name} {words.join(" ")} {torn.lost.map(traced).join(";")}\n")
+    }
+
+    for scrap in mystery.basket.scraps { text.add("{scrap.paper} {traced(scrap.outline)}\n") }
+  }
+
+  codec.hex(sha256.sha256(text)[..8])
+}
+
+fn traced(outline: [Point]) -> Text {
+  outline.map(point => "{point.x.to_fixed(2)},{point.y.to_fixed(2)}").join(" ")
+}
+
+// If this fails, old saves no longer fit their cases. Undo the change, or else give session.stet a
+// new storage key before you record the new digests.
+test "a rank and a number give the case that they always have" {
+  numbers: List<CaseNumber> = [1, 2, 3, 4, 5, 1934, 2301, 45881, last_case]
+  expect Rank.all.map(rank => fingerprint(numbers, rank))
+    == ["00bd8e3f0d7132bc", "f60ec7573c9c6e96", "d114a0ef5c67bc57"]
 }
 
 test "an awkward piece is still ripped, though most tears stray off it" {
