@@ -2,33 +2,37 @@
 import ./desk { Desk }
 import ./geometry { Bounds, Point, overlaps }
 import ./mystery { Mystery }
-import ./paper { Cell, Meaning, Side }
+import ./paper { Cell, Meaning, Paper, Side }
 
 // The box is measured on the front. The carriers are the scraps that have any part of the time, of
 // its station's name or of its train's number.
 pub data Entry { cell: Cell, side: Side, box: Bounds, carriers: List<Int> }
 
+// A time is left out if a lost edge took any of it, of its station's name or of its train's number.
 pub fn find_all(mystery: Mystery) -> List<Entry> {
   sheet = mystery.timetable()
   var entries = List<Entry>()
   for mark in sheet.marks {
     :time(cell) = mark.meaning else continue
-    box = sheet.footprint(mark)
-    if mystery.papers[0].lost.any(piece => overlaps(piece, box)) { continue }
-    entries.push(Entry { cell, side: mark.side, box, carriers: carriers_of(cell, mystery) })
+    boxes = boxes_to_read(cell, sheet)
+    if mystery.papers[0].lost.any(piece => boxes.any(box => overlaps(piece, box))) { continue }
+    carriers = carriers_of(boxes, mystery)
+    entries.push(Entry { cell, side: mark.side, box: sheet.footprint(mark), carriers })
   }
 
   entries
 }
 
-fn carriers_of(cell: Cell, mystery: Mystery) -> List<Int> {
-  sheet = mystery.timetable()
+fn boxes_to_read(cell: Cell, sheet: Paper) -> List<Bounds> {
   parts: List<Meaning> = [
     :time(cell),
     :station(cell.table, cell.row),
     :train(cell.table, cell.column),
   ]
-  boxes = sheet.marks.filter(mark => parts.has(mark.meaning)).map(mark => sheet.footprint(mark))
+  sheet.marks.filter(mark => parts.has(mark.meaning)).map(mark => sheet.footprint(mark))
+}
+
+fn carriers_of(boxes: [Bounds], mystery: Mystery) -> List<Int> {
   var carriers = List<Int>()
   for index, scrap in mystery.basket.scraps {
     if scrap.paper == 0 and boxes.any(box => overlaps(scrap.outline, box)) { carriers.push(index) }

@@ -1,6 +1,7 @@
 import ./evidence { is_evidence }
 import ./layout
 import ./mystery { CaseNumber, Rank }
+import ./reader
 
 fn mended(mystery: Mystery) -> Desk {
   var desk = Desk(mystery.basket)
@@ -19,6 +20,57 @@ test "the journey's eight times can all be read after mending, but not before" (
   expect needed.size == 8
   expect needed.all(entry => entry.is_readable(whole))
   expect not needed.all(entry => entry.is_readable(torn))
+}
+
+test "a time can be read just if it's taped to all of its station and its train's number" (
+  number: CaseNumber,
+  rank: Rank,
+  seams: List<u8>,
+) {
+  mystery = Mystery(number, rank)
+  (sheet, entries) = (mystery.timetable(), find_all(mystery))
+  var desk = Desk(mystery.basket)
+  for seam in seams { desk.tape(Int(seam) % desk.basket.seams.size, 0) }
+
+  for time in sheet.marks.filter(reader.is_time) {
+    boxes = reader.with_headings(sheet, time).map(mark => sheet.footprint(mark))
+    is_intact = not mystery.papers[0].lost.any(piece => boxes.any(box => overlaps(piece, box)))
+    var groups = Set<Int>()
+    for scrap, piece in mystery.papers[0].found {
+      if boxes.any(box => overlaps(piece, box)) { groups.add(desk.group_of[scrap]) }
+    }
+
+    expect entries.any(it => it.side == time.side and it.box == boxes[0] and it.is_readable(desk))
+      == (is_intact and groups.size == 1)
+  }
+}
+
+// This time is on scrap 3. Seams 6 and 7 lead to its station, and seam 4 to its train's number.
+test "a time that's with its station still has to be taped to its train's number" {
+  mystery = Mystery(1, :constable)
+  entry = find_all(mystery).first_where(it => it.cell == Cell { table: 3, row: 1, column: 4 })
+    else panic("nothing in the first case's tables is lost")
+  var desk = Desk(mystery.basket)
+  for seam in [6, 7] { desk.tape(seam, 3) }
+  expect not entry.is_readable(desk)
+  desk.tape(4, 3)
+  expect entry.is_readable(desk)
+}
+
+fn can_be_noted(mystery: Mystery, cell: Cell) -> Bool {
+  find_all(mystery).any(entry => entry.cell == cell)
+}
+
+test "a time that went with a lost edge can't be noted" {
+  mystery = Mystery(5, :constable)
+  expect not can_be_noted(mystery, Cell { table: 3, row: 4, column: 4 })
+  expect can_be_noted(mystery, Cell { table: 3, row: 4, column: 3 })
+}
+
+test "a time whose train's number went with a lost edge can't be noted" {
+  mystery = Mystery(146, :constable)
+  expect not can_be_noted(mystery, Cell { table: 0, row: 4, column: 4 })
+  expect can_be_noted(mystery, Cell { table: 0, row: 4, column: 2 })
 }
 
 test "pointing finds the time on the side that's up" {

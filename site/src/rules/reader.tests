@@ -37,6 +37,27 @@ fn ride(timetable: Paper, ticket: Paper, day: Int) -> Ride? {
   Ride { from, to, train, leaves, arrives: try look_up(timetable, train, to, "arr.") }
 }
 
+// A time, then the train's number above it, and then the station's name and label beside it.
+pub fn with_headings(timetable: Paper, time: Mark) -> List<Mark> {
+  words = timetable.marks.filter(mark => mark.side == time.side and text_of(mark) != "")
+  numbers_above = words.filter(mark => {
+    text_of(mark).to_int() is not none
+      and mark.box.left == time.box.left
+      and mark.box.top < time.box.top
+  })
+
+  number = numbers_above.max_by(mark => mark.box.top) else panic("a column has no heading")
+  beside = words.filter(mark => {
+    mark.box.middle().y.is_near(time.box.middle().y, 3.0) and not is_time(mark)
+  })
+
+  [time, number].list() + beside
+}
+
+pub fn is_time(mark: Mark) -> Bool {
+  text_of(mark).has('.') and text_of(mark).to_float() is not none
+}
+
 // Runs a finger down from the train's number, and across from the station's name.
 fn look_up(timetable: Paper, train: Str, station: Str, label: Str) -> Text? {
   heading = try timetable.marks.first_where(mark => text_of(mark) == train)
