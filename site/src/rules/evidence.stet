@@ -1,8 +1,8 @@
 // Which marks a detective needs, and how a paper is torn up without losing any of them.
 import random { Rng }
 import ./alibi { Alibi }
-import ./geometry { Bounds, Outline, is_clear_of }
-import ./paper { Meaning, Paper }
+import ./geometry { Bounds, Outline, Point, encloses, is_clear_of }
+import ./paper { Mark, Meaning, Paper }
 import ./railway { Leg }
 import ./tearing
 
@@ -35,9 +35,22 @@ pub data Damage { pieces: Int, lost_edges: Int, reach: F64 }
 
 pub data Torn { paper: Paper, found: List<Outline>, lost: List<Outline> }
 
+// No spot of the mark is on a lost piece, whichever side it's printed on.
+pub spec fn Torn.keeps(self, mark: Mark) -> Bool {
+  every piece in @lost {
+    every spot: Point {
+      not (mark.box.has(spot) and encloses(piece, @paper.seen_from_front(spot, mark.side)))
+    }
+  }
+}
+
 pub fn tear_up(edit rng: Rng, take paper: Paper, alibi: Alibi, damage: Damage) -> Torn {
+  proved require paper.width.is_finite()
   claim identical(result.paper, paper)
   claim every piece in result.lost { is_dispensable(piece, result.paper, alibi) }
+  claim every mark in paper.marks {
+    if is_evidence(mark.meaning, alibi) { result.keeps(mark) }
+  }
 
   needed = needed_boxes(paper, alibi)
   var rest = tearing.whole(paper.bounds()), lost = List<Outline>()

@@ -65,19 +65,44 @@ pub fn area(outline: [Point]) -> F64 {
 
 // A ray from a point inside crosses the outline an odd number of times.
 pub fn encloses(outline: [Point], point: Point) -> Bool {
+  // A point that's beyond every corner, in any of the four directions, is outside.
+  spec is_to_the_left = every corner in outline { point.x < corner.x }
+  claim if is_to_the_left { not result }
+  claim if every corner in outline { point.x > corner.x } { not result }
+  claim if every corner in outline { point.y < corner.y } { not result }
+  claim if every corner in outline { point.y > corner.y } { not result }
+
   var is_inside = false
   for i, from in outline {
+    // From the left, the ray meets every edge that passes its level, so it's out when they close.
+    invariant if is_to_the_left and outline.size > 0 {
+      is_inside == ((outline[0].y > point.y) != (outline[i % outline.size].y > point.y))
+    }
+
     to = outline[(i + 1) % outline.size]
     if (from.y > point.y) == (to.y > point.y) { continue }
-    crossing = from.x + (to.x - from.x) * (point.y - from.y) / (to.y - from.y)
-    if point.x < crossing { is_inside = not is_inside }
+    if is_left_of_edge(point, from, to) { is_inside = not is_inside }
   }
 
   is_inside
 }
 
+// The two ends are tried first, so that rounding can't put the crossing beyond them.
+fn is_left_of_edge(point: Point, from: Point, to: Point) -> Bool {
+  if (point.x < from.x) == (point.x < to.x) { return point.x < from.x }
+  point.x < from.x + (to.x - from.x) * (point.y - from.y) / (to.y - from.y)
+}
+
+// No point of the box is inside the outline, or is one of its corners.
+pub spec fn are_disjoint(outline: [Point], box: Bounds) -> Bool {
+  (every corner in outline { not box.has(corner) })
+    and every point: Point { not (box.has(point) and encloses(outline, point)) }
+}
+
 // Whether the whole outline is beyond one edge of the box, so that they can't overlap.
 pub fn is_clear_of(outline: [Point], box: Bounds) -> Bool {
+  claim if result { are_disjoint(outline, box) }
+
   outline.all(point => point.x < box.left)
     or outline.all(point => point.x > box.right)
     or outline.all(point => point.y < box.top)

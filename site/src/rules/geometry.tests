@@ -22,3 +22,10 @@ test "an outline isn't clear of a box that's in it, round it or over its corner"
 }
 
 expect not is_clear_of(square, Bounds(0.0, 30.0, 99.0, 2.0))
+
+test "a slanting edge parts the inside from the outside" {
+  diamond = [Point(10.0, 0.0), Point(20.0, 10.0), Point(10.0, 20.0), Point(0.0, 10.0)]
+  (x, y) = (each(-1.0, 1.0), each(-1.0, 1.0))
+  expect encloses(diamond, Point(10.0 + 6.9 * x, 10.0 + 3.0 * y))
+  expect not encloses(diamond, Point(10.0 + 7.1 * x, 10.0 + 3.0 * y))
+}

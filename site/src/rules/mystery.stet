@@ -2,7 +2,7 @@
 import random { Rng }
 import ./alibi { Alibi }
 import ./basket { Basket, Scrap }
-import ./evidence { Damage, Torn, is_dispensable, tear_up }
+import ./evidence { Damage, Torn, is_dispensable, is_evidence, tear_up }
 import ./paper { Ink, Paper, Stock }
 import ./story { Story }
 import ./tickets
@@ -31,6 +31,11 @@ pub type Mystery {
 }
   claim every torn in @papers {
     every piece in torn.lost { is_dispensable(piece, torn.paper, @alibi) }
+  }
+  claim every torn in @papers {
+    every mark in torn.paper.marks {
+      if is_evidence(mark.meaning, @alibi) { torn.keeps(mark) }
+    }
   }
 
 pub fn Mystery.new(number: CaseNumber, rank: Rank) -> Mystery {

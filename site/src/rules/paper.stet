@@ -1,6 +1,6 @@
 // A paper and what's printed on its two sides.
 import ./alibi { LegIndex }
-import ./geometry { Bounds }
+import ./geometry { Bounds, Point }
 import ./railway { Column, Row }
 
 pub type Side = front | back
@@ -42,11 +42,20 @@ pub fn Paper.bounds(self) -> Bounds { Bounds(0.0, 0.0, @width, @height) }
 // Tears are measured on the front. This is where a mark lies from there, seen through the paper if
 // it's on the back.
 pub fn Paper.footprint(self, mark: Mark) -> Bounds {
+  claim every spot: Point {
+    if @width.is_finite() and mark.box.has(spot) { result.has(@seen_from_front(spot, mark.side)) }
+  }
+
   box = mark.box
   match mark.side {
     :front => box
     :back => Bounds { ..box, left: @width - box.right, right: @width - box.left }
   }
+}
+
+// A paper is turned over from left to right.
+pub spec fn Paper.seen_from_front(self, spot: Point, side: Side) -> Point {
+  if side == :back { Point(@width - spot.x, spot.y) } else { spot }
 }
 
 // Collects the marks of one side.
