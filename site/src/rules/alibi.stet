@@ -14,6 +14,11 @@ pub type Change = Int where 0 <= it < change_count
 
 pub type Alibi { pub readonly legs: List<Leg> }
   claim @legs.size == leg_count
+  // It's one unbroken journey, after noon.
+  claim every leg in @legs { leg.is_real_ride() and leg.departure() > 0 }
+  claim every change in 0..change_count {
+    @legs[change].destination() == @legs[change + 1].origin()
+  }
   // Exactly one connecting train leaves before the train that it connects with has arrived.
   claim any lie in 0..change_count {
     every change in 0..change_count {

@@ -28,14 +28,33 @@ pub fn Leg.destination(self) -> Text { @line.stations[@alights] }
 pub fn Leg.departure(self) -> Int { @line.trains[@column].times[@boards] }
 pub fn Leg.arrival(self) -> Int { @line.trains[@column].times[@alights] }
 
+// The train stops at both ends of the ride, and arrives after it leaves.
+pub spec fn Leg.is_real_ride(self) -> Bool {
+  @boards < middle_row < @alights and @departure() < @arrival()
+}
+
 // A time as the timetable prints it, such as 7.05.
-pub fn clock(minutes: Int) -> Text { "{minutes / 60}.{(minutes % 60).zero_pad(2)}" }
+pub fn clock(minutes: Int) -> Text {
+  claim if minutes >= 0 { read_clock(result) == some(minutes) }
+
+  "{minutes / 60}.{(minutes % 60).zero_pad(2)}"
+}
+
+// What a reader makes of a printed time: the hour, a point, and two figures that are under 60.
+pub spec fn read_clock(text: Str) -> Int? {
+  (hour, some(rest)) = text.cut('.') else return none
+  minute = try rest.parse_digits(10)
+  if rest.size != 2 or minute >= 60 { return none }
+  60 * (try hour.parse_digits(10)) + minute
+}
 
 // Invents a line, and a ride on it that leaves at `departure`. The ride is from the first of
 // `places` to the last, and the trains' numbers are in the given hundred.
 pub fn invent_leg(edit rng: Rng, places: [Text], hundred: Int, departure: Int) -> Leg {
   require places.size == stop_count
   claim result.departure() == departure
+  claim result.is_real_ride()
+  claim result.origin() == places[0] and result.destination() == places[stop_count - 1]
 
   boards: Row = rng.below(middle_row)
   alights: Row = rng.between(middle_row + 1, stop_count - 1)
@@ -53,6 +72,9 @@ pub fn invent_leg(edit rng: Rng, places: [Text], hundred: Int, departure: Int) -
 // The trains of one line, of which the first leaves at minute 0.
 fn invent_service(edit rng: Rng, hundred: Int) -> List<Train> {
   claim result.size == train_count
+  claim every train in result {
+    every row in 1..stop_count { train.times[row - 1] < train.times[row] }
+  }
 
   hops = List.filled_by(stop_count - 1, _ => rng.between(6, 9))
   var trains = List<Train>(), start = 0, number = hundred * 100
