@@ -2,8 +2,8 @@
 import ./game
 import ./inquiry
 import ./rules/hints { Step }
-import ./rules/notebook { Blank, station_in, time_in, train_in }
-import ./rules/paper { Cell }
+import ./rules/notebook { Blank }
+import ./rules/paper { Cell, station_in, time_in, train_in }
 import ./rules/railway { clock }
 
 live alibi = game.mystery.alibi

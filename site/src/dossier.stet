@@ -3,7 +3,8 @@ import icons { Icon }
 import ./game
 import ./inquiry
 import ./rules/alibi { Change, change_count }
-import ./rules/notebook { Blank, Verdict, time_in, train_in }
+import ./rules/notebook { Blank, Verdict }
+import ./rules/paper { time_in, train_in }
 import ./rules/railway { clock }
 
 live alibi = game.mystery.alibi

@@ -45,7 +45,6 @@ pub spec fn Torn.keeps(self, mark: Mark) -> Bool {
 }
 
 pub fn tear_up(edit rng: Rng, take paper: Paper, alibi: Alibi, damage: Damage) -> Torn {
-  proved require paper.width.is_finite()
   claim identical(result.paper, paper)
   claim every piece in result.lost { is_dispensable(piece, result.paper, alibi) }
   claim every mark in paper.marks {

@@ -1,6 +1,6 @@
 // The times that the detective has noted, and what comes of putting them to the suspect.
 import ./alibi { Alibi, Change, LegIndex, change_count }
-import ./paper { Cell }
+import ./paper { Cell, time_in }
 
 // A connection has two halves: one train's arrival, and the next one's departure.
 pub type Half = arrival | departure
@@ -21,18 +21,6 @@ pub type Notebook { pub readonly notes: List<Note>, pub failed_challenges: u32 }
 
 pub fn Notebook.new() -> Notebook {
   Notebook { notes: List.filled(change_count, Note {}), failed_challenges: 0 }
-}
-
-pub fn time_in(cell: Cell, alibi: Alibi) -> Int {
-  alibi.legs[cell.table].line.trains[cell.column].times[cell.row]
-}
-
-pub fn train_in(cell: Cell, alibi: Alibi) -> Int {
-  alibi.legs[cell.table].line.trains[cell.column].number
-}
-
-pub fn station_in(cell: Cell, alibi: Alibi) -> Text {
-  alibi.legs[cell.table].line.stations[cell.row]
 }
 
 pub fn judge(alibi: Alibi, change: Change, arrival: Cell, departure: Cell) -> Verdict {

@@ -1,5 +1,5 @@
 // A paper and what's printed on its two sides.
-import ./alibi { LegIndex }
+import ./alibi { Alibi, LegIndex }
 import ./geometry { Bounds, Point }
 import ./railway { Column, Row }
 
@@ -24,6 +24,18 @@ pub type Figure = words(Words) | block | tint | dots | engine
 // One place in the timetable, which has a table for each leg of the journey.
 pub data Cell { table: LegIndex, row: Row, column: Column }
 
+pub fn time_in(cell: Cell, alibi: Alibi) -> Int {
+  alibi.legs[cell.table].line.trains[cell.column].times[cell.row]
+}
+
+pub fn train_in(cell: Cell, alibi: Alibi) -> Int {
+  alibi.legs[cell.table].line.trains[cell.column].number
+}
+
+pub fn station_in(cell: Cell, alibi: Alibi) -> Text {
+  alibi.legs[cell.table].line.stations[cell.row]
+}
+
 // What a mark tells a detective.
 pub type Meaning =
   | nothing
@@ -35,7 +47,9 @@ pub type Meaning =
 // The box is measured on the mark's own side, as someone who's reading that side sees it.
 pub data Mark { side: Side, box: Bounds, figure: Figure, ink: Ink, meaning: Meaning = :nothing }
 
-pub data Paper { width: F64, height: F64, stock: Stock, marks: List<Mark> }
+pub spec fn Mark.says(self, text: [u8]) -> Bool { @figure is :words(words) and words.text == text }
+
+pub data Paper { width: F64, height: F64, stock: Stock, marks: List<Mark> } where width.is_finite()
 
 pub fn Paper.bounds(self) -> Bounds { Bounds(0.0, 0.0, @width, @height) }
 
@@ -43,7 +57,7 @@ pub fn Paper.bounds(self) -> Bounds { Bounds(0.0, 0.0, @width, @height) }
 // it's on the back.
 pub fn Paper.footprint(self, mark: Mark) -> Bounds {
   claim every spot: Point {
-    if @width.is_finite() and mark.box.has(spot) { result.has(@seen_from_front(spot, mark.side)) }
+    if mark.box.has(spot) { result.has(@seen_from_front(spot, mark.side)) }
   }
 
   box = mark.box

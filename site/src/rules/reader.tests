@@ -59,7 +59,7 @@ pub fn is_time(mark: Mark) -> Bool {
 }
 
 // Runs a finger down from the train's number, and across from the station's name.
-fn look_up(timetable: Paper, train: Str, station: Str, label: Str) -> Text? {
+pub fn look_up(timetable: Paper, train: Str, station: Str, label: Str) -> Text? {
   heading = try timetable.marks.first_where(mark => text_of(mark) == train)
   below = timetable.marks.filter(mark => {
     mark.side == heading.side and 0.0 < mark.box.top - heading.box.top < 200.0

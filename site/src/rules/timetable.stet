@@ -3,6 +3,7 @@
 import ./alibi { Alibi, LegIndex }
 import ./geometry { Bounds }
 import ./paper { Cell, Ink, Paper, Press }
+import ./proofreading { adds_facts, adds_ornament, has_headings, has_row, has_table, is_accurate }
 import ./railway { Line, Row, clock, middle_row, stop_count }
 import ./story { Story }
 
@@ -16,6 +17,9 @@ const column_width = 72.0
 const times_left = 274.0
 
 pub fn print(story: Story, alibi: Alibi, back_ink: Ink) -> Paper {
+  claim every mark in result.marks { is_accurate(mark, alibi) }
+  claim every table: LegIndex { has_table(result.marks, alibi.legs[table].line, table) }
+
   var front = Press { side: :front, ink: :black }
   border(edit front, :red)
   masthead(edit front, story)
@@ -36,18 +40,25 @@ pub fn print(story: Story, alibi: Alibi, back_ink: Ink) -> Paper {
 fn across(top: F64, size: F64) -> Bounds { Bounds(margin, top, measure, size) }
 
 fn border(edit press: Press, ink: Ink) {
+  claim adds_ornament(old press, press)
+
   sheet = Bounds(0.0, 0.0, width, height)
   press.frame(sheet.grown(-20.0), 5.0, ink: ink)
   press.frame(sheet.grown(-29.0), 1.2, ink: ink)
 }
 
 fn masthead(edit press: Press, story: Story) {
+  claim adds_ornament(old press, press)
+
   press.words("{story.railway.upper_ascii()} RAILWAY", across(50.0, 27.0), :gothic)
   press.words("EVENING TRAINS", across(86.0, 66.0), :bold, ink: :red)
   press.words("Daily from 1 {story.month} 1934, until further notice", across(157.0, 22.0), :italic)
 }
 
 fn line_table(edit press: Press, line: Line, table: LegIndex, top: F64) {
+  claim adds_facts(old press, press, line, table)
+  claim has_table(press.marks, line, table)
+
   route = "{line.stations[0]} to {line.stations[stop_count - 1]}".upper_ascii()
   press.figure(:block, across(top, row_height))
   press.words("TABLE {table + 1}  ·  {route}", across(top + 8.0, 19.0), :gothic, ink: :blank)
@@ -60,6 +71,9 @@ fn line_table(edit press: Press, line: Line, table: LegIndex, top: F64) {
 }
 
 fn train_headings(edit press: Press, line: Line, table: LegIndex, top: F64) {
+  claim adds_facts(old press, press, line, table)
+  claim has_headings(press.marks, line, table)
+
   press.words(
     "Number of train",
     Bounds(margin + 12.0, top + 7.0, 200.0, 20.0),
@@ -75,6 +89,9 @@ fn train_headings(edit press: Press, line: Line, table: LegIndex, top: F64) {
 }
 
 fn station_row(edit press: Press, line: Line, table: LegIndex, row: Row, top: F64) {
+  claim adds_facts(old press, press, line, table)
+  claim has_row(press.marks, line, table, row)
+
   if row % 2 == 1 { press.figure(:tint, across(top, row_height)) }
   name_box = Bounds(margin + 12.0, top + 6.0, 168.0, 23.0)
   press.words(line.stations[row], name_box, :bold, align: :left, meaning: :station(table, row))
@@ -99,6 +116,8 @@ fn cell_box(column: Int, top: F64) -> Bounds {
 }
 
 fn seaside_advertisement(edit press: Press, resort: Str, top: F64) {
+  claim adds_ornament(old press, press)
+
   press.figure(:engine, Bounds(margin + 4.0, top + 6.0, 250.0, 125.0))
   press.words("It’s quicker by rail to", Bounds(316.0, top + 14.0, 314.0, 25.0), :italic)
   press.words(resort.upper_ascii(), Bounds(316.0, top + 48.0, 314.0, 44.0), :gothic, ink: :red)
@@ -110,6 +129,8 @@ fn seaside_advertisement(edit press: Press, resort: Str, top: F64) {
 }
 
 fn cocoa_advertisement(edit press: Press, top: F64) {
+  claim adds_ornament(old press, press)
+
   press.figure(:tint, across(top, 158.0))
   press.frame(across(top, 158.0).grown(-6.0), 1.2)
   press.words("Something on your conscience?", across(top + 18.0, 25.0), :italic)
@@ -128,6 +149,8 @@ const small_print: List<Text> = [
 ]
 
 fn notices(edit press: Press, top: F64) {
+  claim adds_ornament(old press, press)
+
   press.words("NOTICE TO PASSENGERS", across(top, 22.0), :gothic, ink: :red)
   for i, notice in small_print {
     press.words(notice, across(top + 32.0 + 25.0 * F64(i), 19.0), :roman)

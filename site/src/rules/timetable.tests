@@ -15,6 +15,22 @@ test "the papers print the alibi's journey, which stale tickets don't disturb" (
   expect rides.map(ride => reader.minutes(ride.arrives)) == alibi.legs.map(leg => leg.arrival())
 }
 
+// The claims say what each mark means and says. This checks that it's where a reader would look.
+test "every time is under its train's number, and level with its station" {
+  var rng = random.new(each(1..=10))
+  alibi = Alibi.invent(edit rng)
+  sheet = print(Story.invent(edit rng), alibi, :blue)
+  for leg in alibi.legs {
+    for train in leg.line.trains {
+      for row, station in leg.line.stations {
+        label = if row < 3 { "dep." } else { "arr." }
+        expected = if train.is_express and row == 2 { "" } else { clock(train.times[row]) }
+        expect reader.look_up(sheet, "{train.number}", station.upper_ascii(), label) == expected
+      }
+    }
+  }
+}
+
 test "words stay on their paper, and off each other" {
   var rng = random.new(1)
   story = Story.invent(edit rng)
