@@ -44,12 +44,17 @@ pub spec fn Torn.keeps(self, mark: Mark) -> Bool {
   }
 }
 
+pub spec fn Torn.keeps_evidence(self, alibi: Alibi) -> Bool {
+  opaque
+  every mark in @paper.marks {
+    if is_evidence(mark.meaning, alibi) { @keeps(mark) }
+  }
+}
+
 pub fn tear_up(edit rng: Rng, take paper: Paper, alibi: Alibi, damage: Damage) -> Torn {
   claim identical(result.paper, paper)
   claim every piece in result.lost { is_dispensable(piece, result.paper, alibi) }
-  claim every mark in paper.marks {
-    if is_evidence(mark.meaning, alibi) { result.keeps(mark) }
-  }
+  claim result.keeps_evidence(alibi)
 
   needed = needed_boxes(paper, alibi)
   var rest = tearing.whole(paper.bounds()), lost = List<Outline>()

@@ -1,9 +1,10 @@
 // One whole case. Its number and its rank decide everything about it.
 import random { Rng }
-import ./alibi { Alibi }
+import ./alibi { Alibi, Change, LegIndex }
 import ./basket { Basket, Scrap }
-import ./evidence { Damage, Torn, is_dispensable, is_evidence, tear_up }
+import ./evidence { Damage, Torn, is_dispensable, tear_up }
 import ./paper { Ink, Paper, Stock }
+import ./proofreading { is_accurate, printed_wait, ride_survives, shows_ride, times_read_back }
 import ./story { Story }
 import ./tickets
 import ./timetable
@@ -32,9 +33,16 @@ pub type Mystery {
   claim every torn in @papers {
     every piece in torn.lost { is_dispensable(piece, torn.paper, @alibi) }
   }
-  claim every torn in @papers {
-    every mark in torn.paper.marks {
-      if is_evidence(mark.meaning, @alibi) { torn.keeps(mark) }
+  claim every torn in @papers { torn.keeps_evidence(@alibi) }
+  claim @papers.size > 0
+  claim every mark in @papers[0].paper.marks { is_accurate(mark, @alibi) }
+  // What's left of the timetable shows the whole journey.
+  claim every table: LegIndex { shows_ride(@papers[0], table, @alibi) }
+  // By the printed times, exactly one connection is impossible, and none is a near thing.
+  claim any lie: Change {
+    every change: Change {
+      printed_wait(@papers[0].paper, change, @alibi) is some(wait)
+        and if change == lie { wait <= -3 } else { wait >= 4 }
     }
   }
 
@@ -43,16 +51,35 @@ pub fn Mystery.new(number: CaseNumber, rank: Rank) -> Mystery {
   story = Story.invent(edit rng)
   alibi = Alibi.invent(edit rng)
 
-  sheet = timetable.print(story, alibi, rank.back_ink)
-  to_sheet = Damage { pieces: rank.sheet_pieces, lost_edges: 4, reach: 340.0 }
-  var papers: List<Torn> = [tear_up(edit rng, sheet, alibi, to_sheet)]
+  var papers: List<Torn> = [torn_timetable(edit rng, story, alibi, rank)]
   to_ticket = Damage { pieces: rank.ticket_pieces, lost_edges: 1, reach: 110.0 }
   for ticket in print_tickets(edit rng, story, alibi, rank) {
+    invariant every torn in papers { torn.keeps_evidence(alibi) }
+
     papers.push(tear_up(edit rng, ticket, alibi, to_ticket))
   }
 
   basket = Basket(found_scraps(papers))
   Mystery { number, rank, story, alibi, papers, basket }
+}
+
+fn torn_timetable(edit rng: Rng, story: Story, alibi: Alibi, rank: Rank) -> Torn {
+  claim result.keeps_evidence(alibi)
+  claim every mark in result.paper.marks { is_accurate(mark, alibi) }
+  claim every table: LegIndex { shows_ride(result, table, alibi) } by {
+    ride_survives(result, table, alibi)
+  }
+
+  claim every change: Change {
+    printed_wait(result.paper, change, alibi)
+      == some(alibi.legs[change + 1].departure() - alibi.legs[change].arrival())
+  } by {
+    times_read_back(result.paper, change, alibi)
+    times_read_back(result.paper, change + 1, alibi)
+  }
+
+  damage = Damage { pieces: rank.sheet_pieces, lost_edges: 4, reach: 340.0 }
+  tear_up(edit rng, timetable.print(story, alibi, rank.back_ink), alibi, damage)
 }
 
 // The tickets are shuffled so that a card's color says nothing about its leg, or whether it's

@@ -1,7 +1,8 @@
 // What a case's papers have to say. The claims of the code that prints them are in these terms.
-import ./alibi { Alibi, LegIndex }
-import ./paper { Cell, Mark, Meaning, Press }
-import ./railway { Line, Row, clock, middle_row }
+import ./alibi { Alibi, Change, LegIndex }
+import ./evidence { Torn }
+import ./paper { Cell, Mark, Meaning, Paper, Press }
+import ./railway { Leg, Line, Row, clock, middle_row, read_clock }
 
 // The mark means nothing, or else it's a true statement about this table's line.
 pub spec fn is_true_of(mark: Mark, line: Line, table: LegIndex) -> Bool {
@@ -44,6 +45,68 @@ pub spec fn has_row(marks: [Mark], line: Line, table: LegIndex, row: Row) -> Boo
 
 pub spec fn has_table(marks: [Mark], line: Line, table: LegIndex) -> Bool {
   has_headings(marks, line, table) and every row: Row { has_row(marks, line, table, row) }
+}
+
+pub spec fn departure_cell(table: LegIndex, alibi: Alibi) -> Cell {
+  Cell { table, row: alibi.legs[table].boards, column: alibi.legs[table].column }
+}
+
+pub spec fn arrival_cell(table: LegIndex, alibi: Alibi) -> Cell {
+  Cell { table, row: alibi.legs[table].alights, column: alibi.legs[table].column }
+}
+
+// These words are printed, and no part of them is lost.
+pub spec fn still_shows(torn: Torn, meaning: Meaning, text: [u8]) -> Bool {
+  any mark in torn.paper.marks {
+    mark.meaning == meaning and mark.says(text) and torn.keeps(mark)
+  }
+}
+
+// This lists what it takes to look up a ride, and doesn't trust `is_evidence` to have it all.
+pub spec fn shows_ride(sheet: Torn, table: LegIndex, alibi: Alibi) -> Bool {
+  leg = alibi.legs[table]
+  still_shows(sheet, :train(table, leg.column), "{leg.train_number()}")
+    and still_shows(sheet, :station(table, leg.boards), leg.origin())
+    and still_shows(sheet, :station(table, leg.boards), "dep.")
+    and still_shows(sheet, :time(departure_cell(table, alibi)), clock(leg.departure()))
+    and still_shows(sheet, :station(table, leg.alights), leg.destination())
+    and still_shows(sheet, :station(table, leg.alights), "arr.")
+    and still_shows(sheet, :time(arrival_cell(table, alibi)), clock(leg.arrival()))
+}
+
+pub proof fn ride_survives(sheet: Torn, table: LegIndex, alibi: Alibi) {
+  require has_table(sheet.paper.marks, alibi.legs[table].line, table)
+  require sheet.keeps_evidence(alibi)
+
+  claim shows_ride(sheet, table, alibi)
+
+  leg = alibi.legs[table]
+  prove has_row(sheet.paper.marks, leg.line, table, leg.boards)
+  prove has_row(sheet.paper.marks, leg.line, table, leg.alights)
+}
+
+// The time that a reader gets from the figures in a cell.
+pub spec fn printed_time(sheet: Paper, cell: Cell) -> Int? {
+  at = try sheet.marks.find_where(mark => mark.meaning == :time(cell))
+  :words(words) = sheet.marks[at].figure else return none
+  read_clock(words.text)
+}
+
+// The minutes from one train's printed arrival to the next one's printed departure.
+pub spec fn printed_wait(sheet: Paper, change: Change, alibi: Alibi) -> Int? {
+  arrival = try printed_time(sheet, arrival_cell(change, alibi))
+  (try printed_time(sheet, departure_cell(change + 1, alibi))) - arrival
+}
+
+pub proof fn times_read_back(sheet: Paper, table: LegIndex, alibi: Alibi) {
+  require has_table(sheet.marks, alibi.legs[table].line, table)
+  require every mark in sheet.marks { is_accurate(mark, alibi) }
+  claim printed_time(sheet, departure_cell(table, alibi)) == some(alibi.legs[table].departure())
+  claim printed_time(sheet, arrival_cell(table, alibi)) == some(alibi.legs[table].arrival())
+
+  leg = alibi.legs[table]
+  prove has_row(sheet.marks, leg.line, table, leg.boards)
+  prove has_row(sheet.marks, leg.line, table, leg.alights)
 }
 
 // The press has all the marks that it had before, and the new ones mean nothing.
