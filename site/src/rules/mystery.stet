@@ -4,7 +4,10 @@ import ./alibi { Alibi, Change, LegIndex }
 import ./basket { Basket, Scrap }
 import ./evidence { Damage, Torn, is_dispensable, tear_up }
 import ./paper { Ink, Paper, Stock }
-import ./proofreading { is_accurate, printed_wait, ride_survives, shows_ride, times_read_back }
+import ./proofreading {
+  is_accurate, is_fair_ticket, is_ticket_for, printed_wait, ride_survives, shows_ride,
+  times_read_back,
+}
 import ./story { Story }
 import ./tickets
 import ./timetable
@@ -38,6 +41,11 @@ pub type Mystery {
   claim every mark in @papers[0].paper.marks { is_accurate(mark, @alibi) }
   // What's left of the timetable shows the whole journey.
   claim every table: LegIndex { shows_ride(@papers[0], table, @alibi) }
+  // Each ride has a ticket of that night, and no other train has one.
+  claim every leg in @alibi.legs {
+    any i in 1..@papers.size { is_ticket_for(@papers[i].paper, leg, @story.day, @story) }
+  }
+  claim every i in 1..@papers.size { is_fair_ticket(@papers[i].paper, @alibi, @story) }
   // By the printed times, exactly one connection is impossible, and none is a near thing.
   claim any lie: Change {
     every change: Change {
@@ -85,6 +93,12 @@ fn torn_timetable(edit rng: Rng, story: Story, alibi: Alibi, rank: Rank) -> Torn
 // The tickets are shuffled so that a card's color says nothing about its leg, or whether it's
 // stale.
 fn print_tickets(edit rng: Rng, story: Story, alibi: Alibi, rank: Rank) -> List<Paper> {
+  claim every leg in alibi.legs {
+    any card in result { is_ticket_for(card, leg, story.day, story) }
+  }
+
+  claim every card in result { is_fair_ticket(card, alibi, story) }
+
   var issued = tickets.issue(edit rng, alibi, story.day, rank.stale_tickets)
   rng.shuffle(edit issued)
   List.filled_by(issued.size, i => issued[i].print(story, cards[i % cards.size]))

@@ -3,6 +3,7 @@ import ./alibi { Alibi, Change, LegIndex }
 import ./evidence { Torn }
 import ./paper { Cell, Mark, Meaning, Paper, Press }
 import ./railway { Leg, Line, Row, clock, middle_row, read_clock }
+import ./story { Story }
 
 // The mark means nothing, or else it's a true statement about this table's line.
 pub spec fn is_true_of(mark: Mark, line: Line, table: LegIndex) -> Bool {
@@ -107,6 +108,38 @@ pub proof fn times_read_back(sheet: Paper, table: LegIndex, alibi: Alibi) {
   leg = alibi.legs[table]
   prove has_row(sheet.marks, leg.line, table, leg.boards)
   prove has_row(sheet.marks, leg.line, table, leg.alights)
+}
+
+// The words on a ticket that count as evidence.
+pub spec fn booking_in(marks: [Mark]) -> [Text] {
+  marks.filter(mark => mark.meaning == :booking).map(words_of)
+}
+
+spec fn words_of(mark: Mark) -> Text {
+  if mark.figure is :words(words) { words.text } else { "" }
+}
+
+pub spec fn names_route_and_date(words: [Text], leg: Leg, day: Int, story: Story) -> Bool {
+  words.size == 3
+    and words[0] == "{leg.origin().upper_ascii()} to"
+    and words[1] == leg.destination().upper_ascii()
+    and words[2] == "{day} {story.month.first_bytes(3).upper_ascii()} 34"
+}
+
+pub spec fn is_ticket_for(card: Paper, leg: Leg, day: Int, story: Story) -> Bool {
+  opaque
+  words = booking_in(card.marks)
+  words.size == 4
+    and names_route_and_date(words[..3], leg, day, story)
+    and words[3] == "{leg.train_number()}"
+}
+
+// The ticket is for one of the alibi's rides, or else it's dated before the crime.
+pub spec fn is_fair_ticket(card: Paper, alibi: Alibi, story: Story) -> Bool {
+  opaque
+  (any leg in alibi.legs { is_ticket_for(card, leg, story.day, story) }) or any leg: Leg {
+    any day: Int { day < story.day and is_ticket_for(card, leg, day, story) }
+  }
 }
 
 // The press has all the marks that it had before, and the new ones mean nothing.
