@@ -24,6 +24,8 @@ pub spec fn was_shared(seam: Seam, scraps: [Scrap]) -> Bool {
 }
 
 pub fn Basket.new(take scraps: List<Scrap>) -> Basket {
+  claim identical(result.scraps, scraps)
+
   var seams = List<Seam>()
   for second in 0..scraps.size {
     for first in 0..second {

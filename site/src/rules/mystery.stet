@@ -53,6 +53,21 @@ pub type Mystery {
         and if change == lie { wait <= -3 } else { wait >= 4 }
     }
   }
+  claim are_found_pieces(@basket.scraps, @papers)
+
+// Every piece that was found is among the scraps, under its own paper, and nothing else is.
+spec fn are_found_pieces(scraps: [Scrap], papers: [Torn]) -> Bool {
+  opaque
+  (every paper, torn in papers {
+    every outline in torn.found {
+      any scrap in scraps { scrap.paper == paper and identical(scrap.outline, outline) }
+    }
+  })
+    and every scrap in scraps {
+      0 <= scrap.paper < papers.size
+        and any outline in papers[scrap.paper].found { identical(scrap.outline, outline) }
+    }
+}
 
 pub fn Mystery.new(number: CaseNumber, rank: Rank) -> Mystery {
   var rng = random.stream(number, Int(rank))
@@ -105,6 +120,8 @@ fn print_tickets(edit rng: Rng, story: Story, alibi: Alibi, rank: Rank) -> List<
 }
 
 fn found_scraps(papers: [Torn]) -> List<Scrap> {
+  claim are_found_pieces(result, papers)
+
   var scraps = List<Scrap>()
   for paper, torn in papers {
     for outline in torn.found { scraps.push(Scrap { paper, outline }) }
