@@ -31,8 +31,19 @@ pub type Desk {
           and part.has(seam.first) != part.has(seam.second)
       }
   }
+  // The scraps and their tears never change, and tape never comes off.
+  claim every method { identical(@basket, old @basket) and @has_joins_of(old self) }
+
+spec fn Desk.has_joins_of(self, before: Desk) -> Bool {
+  @group_of.size == before.group_of.size and every one in 0..@group_of.size {
+    every other in 0..@group_of.size {
+      if before.are_joined(one, other) { @are_joined(one, other) }
+    }
+  }
+}
 
 pub fn Desk.new(take basket: Basket) -> Desk {
+  claim identical(result.basket, basket)
   claim every scrap in 0..result.group_of.size { result.group_of[scrap] == scrap }
 
   loose = List.filled_by(basket.scraps.size, scrap => scrap)
@@ -124,15 +135,8 @@ pub fn Desk.tape(edit self, index: Int, anchor: Int) {
   require 0 <= index < @basket.seams.size
   spec seam = old @basket.seams[index]
   claim was_shared(seam, @basket.scraps)
-
-  // The groups on the seam's two sides become one, and nothing else is joined or parted.
-  claim every one in 0..@group_of.size {
-    every other in 0..@group_of.size {
-      @are_joined(one, other)
-        == ((old self).are_joined(one, other)
-          or ((old self).borders(seam, one) and (old self).borders(seam, other)))
-    }
-  }
+  claim @is_joined_along(seam, old self)
+  claim @leaves_the_rest(seam.first, old self)
 
   first = @group_of[@basket.seams[index].first]
   second = @group_of[@basket.seams[index].second]
@@ -141,12 +145,50 @@ pub fn Desk.tape(edit self, index: Int, anchor: Int) {
   @poses[kept] = @poses[kept].about(Bounds.around(@points(kept)).middle())
 }
 
+// The groups on the seam's two sides have become one, and nothing else is joined or parted.
+spec fn Desk.is_joined_along(self, seam: Seam, before: Desk) -> Bool {
+  every one in 0..@group_of.size {
+    every other in 0..@group_of.size {
+      @are_joined(one, other)
+        == (before.are_joined(one, other)
+          or (before.borders(seam, one) and before.borders(seam, other)))
+    }
+  }
+}
+
+// Outside this scrap's group, every scrap is in the group and the place that it was in before.
+spec fn Desk.leaves_the_rest(self, scrap: Int, before: Desk) -> Bool {
+  @group_of.size == before.group_of.size and every other in 0..@group_of.size {
+    @are_joined(scrap, other)
+      or (@group_of[other] == before.group_of[other]
+        and identical(@pose_of(other), before.pose_of(other)))
+  }
+}
+
 spec fn Desk.borders(self, seam: Seam, scrap: Int) -> Bool {
   @are_joined(scrap, seam.first) or @are_joined(scrap, seam.second)
 }
 
+// The seam is an open edge of this scrap's group. Its two sides are the same way up, within 15° of
+// each other, and no more than 30 apart.
+spec fn Desk.fits(self, seam: Seam, scrap: Int) -> Bool {
+  (one, other) = (@pose_of(seam.first), @pose_of(seam.second))
+  @borders(seam, scrap)
+    and not @is_taped(seam)
+    and one.side == other.side
+    and (one.turn - other.turn).floor_mod(24) is 0 | 1 | 23
+    and one.place(seam.middle()).distance_to(other.place(seam.middle())) <= 30.0
+}
+
 // A seam of this scrap's group whose two sides are close enough to tape.
 pub fn Desk.fitting_seam(self, scrap: Int) -> Int? {
+  require 0 <= scrap < @group_of.size
+  claim if result is some(index) {
+    0 <= index < @basket.seams.size and @fits(@basket.seams[index], scrap)
+  } else {
+    every seam in @basket.seams { not @fits(seam, scrap) }
+  }
+
   @basket.seams.find_where(seam => {
     @is_open_edge(seam, scrap)
       and @pose_of(seam.first).lines_up_with(@pose_of(seam.second), seam.middle(), reach)
@@ -161,18 +203,60 @@ pub fn Desk.partner(self, index: Int, scrap: Int) -> Int {
 
 // Tapes a group to all that it fits, and says whether there was any.
 pub fn Desk.settle(edit self, scrap: Int) -> Bool {
+  require 0 <= scrap < @group_of.size
+  claim result == any seam in old @basket.seams { (old self).fits(seam, scrap) }
+  claim result == any seam in @basket.seams { @is_taped(seam) and not (old self).is_taped(seam) }
+  claim result or identical(self, old self)
+  claim every seam in @basket.seams { not @fits(seam, scrap) }
+  claim @leaves_the_rest(scrap, old self)
+  claim before Desk.tape(desk, index, _) {
+    desk.basket.seams.get(index) is some(seam) and desk.fits(seam, scrap)
+  }
+
+  claim terminates
+
   var has_taped = false
   while @fitting_seam(scrap) is some(index) {
+    invariant if has_taped {
+      any seam in old @basket.seams { (old self).fits(seam, scrap) and @is_taped(seam) }
+    }
+
+    decreases @open_count(@basket.seams)
+
+    spec before = self
     @close(index, scrap)
+    proof taping_leaves_fewer_open(before, self, @basket.seams)
     has_taped = true
   }
 
   has_taped
 }
 
+spec fn Desk.open_count(self, seams: [Seam]) -> Int {
+  seams.count(seam => @group_of.get(seam.first) != @group_of.get(seam.second))
+}
+
+proof fn taping_leaves_fewer_open(before: Desk, after: Desk, seams: [Seam]) {
+  require after.has_joins_of(before)
+  require every seam in seams { 0 <= seam.first < seam.second < after.group_of.size }
+  claim after.open_count(seams) <= before.open_count(seams)
+  claim if any seam in seams { after.is_taped(seam) and not before.is_taped(seam) } {
+    after.open_count(seams) < before.open_count(seams)
+  }
+
+  if seams.size > 0 {
+    taping_leaves_fewer_open(before, after, seams[..seams.size - 1])
+  }
+}
+
 // Tapes up one of a group's open edges. The smaller group shifts to meet the larger, so that a
 // crooked scrap doesn't tilt a half-finished sheet. A finished one is set straight, to be read.
 pub fn Desk.close(edit self, index: Int, scrap: Int) {
+  require 0 <= index < @basket.seams.size and 0 <= scrap < @group_of.size
+  require @is_open_edge(@basket.seams[index], scrap)
+  claim @is_joined_along(old @basket.seams[index], old self)
+  claim @leaves_the_rest(scrap, old self)
+
   partner = @partner(index, scrap)
   @tape(index, if @members(scrap).size > @members(partner).size { scrap } else { partner })
   if @is_whole(scrap) { @lay(scrap, Pose { ..@pose_of(scrap), turn: 0 }) }
