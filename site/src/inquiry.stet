@@ -8,7 +8,7 @@ import ./rules/geometry { Point }
 import ./rules/notebook { Blank, Notebook }
 import ./rules/saved { Saved }
 
-pub var notebook = Notebook()
+pub var notebook = Notebook(game.mystery.alibi)
 
 // While the pencil is in hand, this is the blank that it will fill.
 pub var blank: Blank? = none
@@ -93,5 +93,5 @@ fn ring(entry: Entry) {
 
 pub fn challenge(change: Change) {
   put_pencil_away()
-  @notebook.challenge(change, game.mystery.alibi)
+  @notebook.challenge(change)
 }

@@ -1,6 +1,7 @@
 // The times that the detective has noted, and what comes of putting them to the suspect.
 import ./alibi { Alibi, Change, LegIndex, change_count }
 import ./paper { Cell, time_in }
+import ./proofreading { arrival_cell, departure_cell }
 
 // A connection has two halves: one train's arrival, and the next one's departure.
 pub type Half = arrival | departure
@@ -16,11 +17,23 @@ pub type Verdict =
 
 pub data Note { arrival: Cell? = none, departure: Cell? = none, verdict: Verdict? = none }
 
-pub type Notebook { pub readonly notes: List<Note>, pub failed_challenges: u32 }
-  where notes.size == change_count
+pub type Notebook {
+  pub readonly alibi: Alibi,
+  pub readonly notes: List<Note>,
+  pub failed_challenges: u32,
+} where notes.size == change_count
+  // A verdict is always on the two times that are beside it now.
+  claim every change: Change {
+    note = @notes[change]
+    if note.verdict is some(verdict) {
+      note.arrival is some(arrival)
+        and note.departure is some(departure)
+        and verdict == judge(@alibi, change, arrival, departure)
+    }
+  }
 
-pub fn Notebook.new() -> Notebook {
-  Notebook { notes: List.filled(change_count, Note {}), failed_challenges: 0 }
+pub fn Notebook.new(take alibi: Alibi) -> Notebook {
+  Notebook { alibi, notes: List.filled(change_count, Note {}), failed_challenges: 0 }
 }
 
 pub fn judge(alibi: Alibi, change: Change, arrival: Cell, departure: Cell) -> Verdict {
@@ -37,6 +50,13 @@ pub fn judge(alibi: Alibi, change: Change, arrival: Cell, departure: Cell) -> Ve
   // Nobody is convicted on times that don't show it.
   claim if result is :broken(missed_by) {
     missed_by > 0 and missed_by == time_in(arrival, alibi) - time_in(departure, alibi)
+  }
+
+  // A connection that holds is closed to the player, so the impossible one must never hold.
+  claim if result is :holds(spare) {
+    spare > 0
+      and spare == after.departure() - before.arrival()
+      and spare == time_in(departure, alibi) - time_in(arrival, alibi)
   }
 
   if not is_train_of(change, arrival, alibi) { return :wrong_train(:arrival) }
@@ -60,25 +80,50 @@ pub fn Note.can_challenge(self) -> Bool {
   @arrival is not none and @departure is not none and @verdict is none
 }
 
+// This is the impossible connection, and the notebook has the two times that show it.
+pub spec fn Notebook.has_proof_at(self, change: Change) -> Bool {
+  @alibi.legs[change + 1].departure() < @alibi.legs[change].arrival()
+    and @notes[change].arrival == arrival_cell(change, @alibi)
+    and @notes[change].departure == departure_cell(change + 1, @alibi)
+}
+
 // The connection that has been shown to be impossible, once the case is solved.
 pub fn Notebook.broken_at(self) -> Int? {
+  claim if result is some(lie) { 0 <= lie < change_count and @has_proof_at(lie) }
+
   @notes.find_where(note => note.verdict is some(:broken(_)))
 }
 
-pub fn Notebook.is_solved(self) -> Bool { @broken_at() is not none }
+pub fn Notebook.is_solved(self) -> Bool {
+  claim result == any lie: Change { @has_proof_at(lie) and @notes[lie].verdict is not none }
+
+  @broken_at() is not none
+}
+
+pub fn Notebook.cell_in(self, blank: Blank) -> Cell? { @notes[blank.change].cell(blank.half) }
 
 pub fn Notebook.write(edit self, blank: Blank, cell: Cell) {
-  if @is_solved() or @notes[blank.change].cell(blank.half) == cell { return }
+  claim if (old self).is_solved() { identical(self, old self) } else { @cell_in(blank) == cell }
+  claim @is_solved() == (old self).is_solved() and @alibi == old @alibi
+  claim every other: Blank {
+    other == blank or @cell_in(other) == (old self).cell_in(other)
+  }
+
+  if @is_solved() or @cell_in(blank) == cell { return }
   edit note = @notes[blank.change]
   if blank.half == :arrival { note.arrival = cell } else { note.departure = cell }
   note.verdict = none
 }
 
-pub fn Notebook.challenge(edit self, change: Change, alibi: Alibi) {
+pub fn Notebook.challenge(edit self, change: Change) {
+  claim @is_solved() == ((old self).is_solved() or (old self).has_proof_at(change))
+  claim @alibi == old @alibi
+  claim every blank: Blank { @cell_in(blank) == (old self).cell_in(blank) }
+
   if @is_solved() or @notes[change].verdict is not none { return }
   arrival = @notes[change].arrival else return
   departure = @notes[change].departure else return
-  @notes[change].verdict = judge(alibi, change, arrival, departure)
+  @notes[change].verdict = judge(@alibi, change, arrival, departure)
   if not @is_solved() { @failed_challenges += 1 }
 }
 

@@ -11,17 +11,17 @@ fn true_cells(alibi: Alibi, change: Change) -> (Cell, Cell) {
   (arrival, Cell { table: change + 1, row: after.boards, column: after.column })
 }
 
-pub fn put_to_suspect(edit notebook: Notebook, alibi: Alibi, change: Change) {
-  (arrival, departure) = true_cells(alibi, change)
+pub fn put_to_suspect(edit notebook: Notebook, change: Change) {
+  (arrival, departure) = true_cells(notebook.alibi, change)
   notebook.write(Blank { change, half: :arrival }, arrival)
   notebook.write(Blank { change, half: :departure }, departure)
-  notebook.challenge(change, alibi)
+  notebook.challenge(change)
 }
 
 test "just one of the three connections solves the case" (seed: Int) {
   solving = [0, 1, 2].count(change => {
-    var notebook = Notebook()
-    put_to_suspect(edit notebook, alibi_of(seed), change)
+    var notebook = Notebook(alibi_of(seed))
+    put_to_suspect(edit notebook, change)
     notebook.is_solved()
   })
 
@@ -39,9 +39,8 @@ test "the suspect says what's wrong with a misread time" (seed: Int, change: Cha
 }
 
 test "a repeated challenge counts once, and none counts after the case is solved" (seed: Int) {
-  alibi = alibi_of(seed)
-  var notebook = Notebook()
-  for change in [0, 0, 1, 1, 2, 2] { put_to_suspect(edit notebook, alibi, change) }
+  var notebook = Notebook(alibi_of(seed))
+  for change in [0, 0, 1, 1, 2, 2] { put_to_suspect(edit notebook, change) }
   lie = notebook.broken_at() else panic("every connection was challenged")
   expect notebook.failed_challenges == lie
 
@@ -50,8 +49,8 @@ test "a repeated challenge counts once, and none counts after the case is solved
 }
 
 test "one time isn't enough for a challenge" {
-  var notebook = Notebook()
+  var notebook = Notebook(alibi_of(1))
   notebook.write(Blank { change: 0, half: :arrival }, true_cells(alibi_of(1), 0).0)
-  notebook.challenge(0, alibi_of(1))
+  notebook.challenge(0)
   expect notebook.notes[0].verdict is none and notebook.failed_challenges == 0
 }

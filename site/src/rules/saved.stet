@@ -41,7 +41,7 @@ pub fn Saved.desk(self, mystery: Mystery) -> Desk? {
 }
 
 pub fn Saved.notebook(self, mystery: Mystery) -> Notebook {
-  var restored = Notebook()
+  var restored = Notebook(mystery.alibi)
   notes = @notes.first_items(restored.notes.size)
   for change, note in notes {
     if note.arrival is some(cell) { restored.write(Blank { change, half: :arrival }, cell) }
@@ -52,7 +52,7 @@ pub fn Saved.notebook(self, mystery: Mystery) -> Notebook {
   for is_final in [false, true] {
     for change, note in notes {
       verdict = note.verdict else continue
-      if (verdict is :broken(_)) == is_final { restored.challenge(change, mystery.alibi) }
+      if (verdict is :broken(_)) == is_final { restored.challenge(change) }
     }
   }
 

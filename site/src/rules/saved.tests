@@ -31,8 +31,8 @@ test "a forged save can't tape different papers together, or solve the case" {
 
 test "a notebook comes back as it was left" (changes: List<Change>) {
   mystery = sample()
-  var book = Notebook()
-  for change in changes { put_to_suspect(edit book, mystery.alibi, change) }
+  var book = Notebook(mystery.alibi)
+  for change in changes { put_to_suspect(edit book, change) }
   kept = Saved { notes: book.notes, failed_challenges: book.failed_challenges }
   expect kept.notebook(mystery) == book
 }
