@@ -1,29 +1,100 @@
 // The times that survive in the timetable, and when each can be read.
+import ./alibi { LegIndex }
 import ./desk { Desk }
 import ./geometry { Bounds, Point, overlaps }
 import ./mystery { Mystery }
 import ./paper { Cell, Meaning, Paper, Side }
+import ./proofreading { arrival_cell, departure_cell }
 
 // The box is measured on the front. The carriers are the scraps that have any part of the time, of
 // its station's name or of its train's number.
-pub data Entry { cell: Cell, side: Side, box: Bounds, carriers: List<Int> }
+pub type Entry {
+  pub readonly cell: Cell,
+  pub readonly side: Side,
+  pub readonly box: Bounds,
+  pub readonly carriers: List<Int>,
+}
+
+// The piece has some of this time, of its station or of its train's number.
+spec fn has_part_of(piece: [Point], cell: Cell, sheet: Paper) -> Bool {
+  any mark in sheet.marks {
+    is_part_of(mark.meaning, cell) and overlaps(piece, sheet.footprint(mark))
+  }
+}
+
+spec fn is_part_of(meaning: Meaning, cell: Cell) -> Bool {
+  match meaning {
+    :time(its_cell) => its_cell == cell
+    :station(table, row) => table == cell.table and row == cell.row
+    :train(table, column) => table == cell.table and column == cell.column
+    else => false
+  }
+}
+
+spec fn is_intact(cell: Cell, mystery: Mystery) -> Bool {
+  (any mark in mystery.timetable().marks { mark.meaning == :time(cell) })
+    and every piece in mystery.papers[0].lost { not has_part_of(piece, cell, mystery.timetable()) }
+}
+
+spec fn carries(scrap: Int, cell: Cell, mystery: Mystery) -> Bool {
+  mystery.basket.scraps.get(scrap) is some(piece)
+    and piece.paper == 0
+    and has_part_of(piece.outline, cell, mystery.timetable())
+}
+
+// None of the time, its station or its train's number is lost, and it's all taped together.
+pub spec fn can_be_read(cell: Cell, mystery: Mystery, desk: Desk) -> Bool {
+  is_intact(cell, mystery) and every one in 0..desk.group_of.size {
+    every other in 0..desk.group_of.size {
+      if carries(one, cell, mystery) and carries(other, cell, mystery) {
+        desk.are_joined(one, other)
+      }
+    }
+  }
+}
+
+pub spec fn Entry.is_of(self, mystery: Mystery) -> Bool {
+  opaque
+  is_intact(@cell, mystery)
+    and every scrap: Int { @carriers.has(scrap) == carries(scrap, @cell, mystery) }
+}
 
 // A time is left out if a lost edge took any of it, of its station's name or of its train's number.
 pub fn find_all(mystery: Mystery) -> List<Entry> {
+  claim every entry in result { entry.is_of(mystery) }
+  claim every cell: Cell {
+    if is_intact(cell, mystery) {
+      any entry in result { entry.cell == cell }
+    }
+  }
+
   sheet = mystery.timetable()
   var entries = List<Entry>()
   for mark in sheet.marks {
+    invariant every entry in entries { entry.is_of(mystery) }
+
     :time(cell) = mark.meaning else continue
     boxes = boxes_to_read(cell, sheet)
     if mystery.papers[0].lost.any(piece => boxes.any(box => overlaps(piece, box))) { continue }
     carriers = carriers_of(boxes, mystery)
+    prove every scrap: Int { carriers.has(scrap) == carries(scrap, cell, mystery) }
     entries.push(Entry { cell, side: mark.side, box: sheet.footprint(mark), carriers })
   }
 
   entries
 }
 
+// So `find_all` never leaves out a time that the journey needs.
+pub proof fn the_journey_is_intact(mystery: Mystery, table: LegIndex) {
+  claim is_intact(departure_cell(table, mystery.alibi), mystery)
+  claim is_intact(arrival_cell(table, mystery.alibi), mystery)
+}
+
 fn boxes_to_read(cell: Cell, sheet: Paper) -> List<Bounds> {
+  claim every piece: List<Point> {
+    result.any(box => overlaps(piece, box)) == has_part_of(piece, cell, sheet)
+  }
+
   parts: List<Meaning> = [
     :time(cell),
     :station(cell.table, cell.row),
@@ -33,6 +104,13 @@ fn boxes_to_read(cell: Cell, sheet: Paper) -> List<Bounds> {
 }
 
 fn carriers_of(boxes: [Bounds], mystery: Mystery) -> List<Int> {
+  claim every scrap: Int {
+    result.has(scrap)
+      == (mystery.basket.scraps.get(scrap) is some(piece)
+        and piece.paper == 0
+        and boxes.any(box => overlaps(piece.outline, box)))
+  }
+
   var carriers = List<Int>()
   for index, scrap in mystery.basket.scraps {
     if scrap.paper == 0 and boxes.any(box => overlaps(scrap.outline, box)) { carriers.push(index) }

@@ -111,5 +111,8 @@ pub fn is_clear_of(outline: [Point], box: Bounds) -> Bool {
 
 // Whether some of the box is inside an outline whose corners are closer together than the box's.
 pub fn overlaps(outline: [Point], box: Bounds) -> Bool {
+  claim if result { not is_clear_of(outline, box) }
+
+  if is_clear_of(outline, box) { return false }
   outline.any(point => box.has(point)) or encloses(outline, box.middle())
 }
