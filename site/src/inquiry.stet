@@ -18,6 +18,13 @@ var last_aimed: Entry? = none
 
 pub live times = entries.find_all(game.mystery)
 
+// The rules are proved of whatever case and desk they're given, so check that it's the open ones.
+tested claim @notebook.alibi == game.mystery.alibi
+
+tested claim every entry in @times {
+  if @notebook.has_noted(entry.cell) { entry.is_readable(game.desk) }
+}
+
 // The times that the pencil can ring now.
 pub live offered: List<Entry> = if @blank is none {
   []
@@ -29,7 +36,7 @@ pub live aimed: Entry? = @offered.first_where(entry => @last_aimed == entry)
 
 pub fn open(from: Saved) {
   put_pencil_away()
-  @notebook = from.notebook(game.mystery)
+  @notebook = from.notebook(game.mystery, game.desk)
 }
 
 pub fn toggle_pencil(chosen: Blank) {
@@ -87,7 +94,7 @@ fn spot_of(entry: Entry) -> Point {
 pub fn ring_aimed() { ring(@aimed else return) }
 
 fn ring(entry: Entry) {
-  @notebook.write(@blank else return, entry.cell)
+  @notebook.write(@blank else return, entry, game.desk)
   put_pencil_away()
 }
 

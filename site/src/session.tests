@@ -1,5 +1,9 @@
-import test_tabs { open_blank_tab }
-import ./player { Player }
+import json
+import test_tabs { BrowserTab, css, open_blank_tab, wait }
+import ./player { Player, first_case }
+import ./rules/layout
+import ./rules/notebook { Note, Verdict }
+import ./rules/paper { Cell }
 
 with test_tabs
 
@@ -28,4 +32,31 @@ test "a damaged save gives the first case" {
   tab.store(:local, "case", `{"number": 0, "scraps": 7`)
   tab.visit("/")
   expect tab.is_visible("The Dunleigh Letters")
+}
+
+fn opened_with(save: Saved) -> BrowserTab {
+  tab = open_blank_tab()
+  tab.store(:local, "case", json.encode(save))
+  tab.visit("/")
+  tab.set_frame_rate(2)
+  wait(3s)
+  tab
+}
+
+test "a save with the right two times is solved only if it has the tape to read them" {
+  proof_of_lie = Note {
+    arrival: Cell { table: 1, row: 4, column: 4 },
+    departure: Cell { table: 2, row: 0, column: 0 },
+    verdict: Verdict.broken(6),
+  }
+
+  var save = Saved { notes: [Note {}, proof_of_lie] }, desk = layout.tip_out(first_case(), 1.3)
+  scraps = each("missing", "loose", "taped")
+  if scraps == "taped" {
+    for seam in 0..desk.basket.seams.size { desk.tape(seam, 0) }
+  }
+
+  if scraps != "missing" { save.scraps = placings(desk) }
+  shown = opened_with(save).texts(css(".stamp, .blank b, .newspaper h2")).join(", ")
+  expect shown == if scraps == "taped" { "Impossible, 7.02, 6.56, Alibi in Shreds" } else { "" }
 }

@@ -44,6 +44,7 @@ spec fn carries(scrap: Int, cell: Cell, mystery: Mystery) -> Bool {
 
 // None of the time, its station or its train's number is lost, and it's all taped together.
 pub spec fn can_be_read(cell: Cell, mystery: Mystery, desk: Desk) -> Bool {
+  opaque
   is_intact(cell, mystery) and every one in 0..desk.group_of.size {
     every other in 0..desk.group_of.size {
       if carries(one, cell, mystery) and carries(other, cell, mystery) {
@@ -121,6 +122,12 @@ fn carriers_of(boxes: [Bounds], mystery: Mystery) -> List<Int> {
 
 // A time proves nothing until it's taped to its station and its train.
 pub fn Entry.is_readable(self, desk: Desk) -> Bool {
+  claim every mystery: Mystery {
+    if @is_of(mystery) and desk.group_of.size == mystery.basket.scraps.size {
+      result == can_be_read(@cell, mystery, desk)
+    }
+  }
+
   @carriers.all(scrap => desk.are_joined(scrap, @carriers[0]))
 }
 

@@ -1,14 +1,8 @@
+import ./detective { mended }
 import ./evidence { is_evidence }
 import ./layout
 import ./mystery { CaseNumber, Rank }
 import ./reader
-
-fn mended(mystery: Mystery) -> Desk {
-  var desk = Desk(mystery.basket)
-  for index in 0..mystery.basket.seams.size { desk.tape(index, 0) }
-  layout.tidy(edit desk, 1.0)
-  desk
-}
 
 test "the journey's eight times can all be read after mending, but not before" (
   number: CaseNumber,
@@ -76,6 +70,7 @@ test "a time whose train's number went with a lost edge can't be noted" {
 test "pointing finds the time on the side that's up" {
   mystery = Mystery(1, :constable)
   var desk = mended(mystery)
+  layout.tidy(edit desk, 1.0)
   entries = find_all(mystery)
 
   // These are the top left times of tables 1 and 2, measured from the corner that's at the top

@@ -1,5 +1,7 @@
 // The times that the detective has noted, and what comes of putting them to the suspect.
 import ./alibi { Alibi, Change, LegIndex, change_count }
+import ./desk { Desk }
+import ./entries { Entry }
 import ./paper { Cell, time_in }
 import ./proofreading { arrival_cell, departure_cell }
 
@@ -20,7 +22,7 @@ pub data Note { arrival: Cell? = none, departure: Cell? = none, verdict: Verdict
 pub type Notebook {
   pub readonly alibi: Alibi,
   pub readonly notes: List<Note>,
-  pub failed_challenges: u32,
+  pub readonly failed_challenges: u32,
 } where notes.size == change_count
   // A verdict is always on the two times that are beside it now.
   claim every change: Change {
@@ -30,6 +32,10 @@ pub type Notebook {
         and note.departure is some(departure)
         and verdict == judge(@alibi, change, arrival, departure)
     }
+  }
+  claim every method { @alibi == old @alibi }
+  claim every method except [write] {
+    every blank: Blank { @cell_in(blank) == (old self).cell_in(blank) }
   }
 
 pub fn Notebook.new(take alibi: Alibi) -> Notebook {
@@ -102,14 +108,21 @@ pub fn Notebook.is_solved(self) -> Bool {
 
 pub fn Notebook.cell_in(self, blank: Blank) -> Cell? { @notes[blank.change].cell(blank.half) }
 
-pub fn Notebook.write(edit self, blank: Blank, cell: Cell) {
-  claim if (old self).is_solved() { identical(self, old self) } else { @cell_in(blank) == cell }
-  claim @is_solved() == (old self).is_solved() and @alibi == old @alibi
+// This is the only way for a time to get into a notebook, and it refuses one that can't be read.
+pub fn Notebook.write(edit self, blank: Blank, entry: Entry, desk: Desk) {
+  claim if (old self).is_solved() or not entry.is_readable(desk) {
+    identical(self, old self)
+  } else {
+    @cell_in(blank) == entry.cell
+  }
+
+  claim @is_solved() == (old self).is_solved()
   claim every other: Blank {
     other == blank or @cell_in(other) == (old self).cell_in(other)
   }
 
-  if @is_solved() or @cell_in(blank) == cell { return }
+  cell = entry.cell
+  if @is_solved() or not entry.is_readable(desk) or @cell_in(blank) == cell { return }
   edit note = @notes[blank.change]
   if blank.half == :arrival { note.arrival = cell } else { note.departure = cell }
   note.verdict = none
@@ -117,8 +130,6 @@ pub fn Notebook.write(edit self, blank: Blank, cell: Cell) {
 
 pub fn Notebook.challenge(edit self, change: Change) {
   claim @is_solved() == ((old self).is_solved() or (old self).has_proof_at(change))
-  claim @alibi == old @alibi
-  claim every blank: Blank { @cell_in(blank) == (old self).cell_in(blank) }
 
   if @is_solved() or @notes[change].verdict is not none { return }
   arrival = @notes[change].arrival else return
@@ -126,6 +137,9 @@ pub fn Notebook.challenge(edit self, change: Change) {
   @notes[change].verdict = judge(@alibi, change, arrival, departure)
   if not @is_solved() { @failed_challenges += 1 }
 }
+
+// A save also counts the failed challenges whose times have since been rubbed out.
+pub fn Notebook.restore_failures(edit self, count: u32) { @failed_challenges = count }
 
 pub fn Notebook.has_noted(self, cell: Cell) -> Bool {
   @notes.any(note => note.arrival == cell or note.departure == cell)

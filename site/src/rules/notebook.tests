@@ -1,28 +1,18 @@
 import random
+import ./detective { Detective, true_cells }
+import ./mystery { CaseNumber, Mystery }
 
 fn alibi_of(seed: Int) -> Alibi {
   var rng = random.new(seed)
   Alibi.invent(edit rng)
 }
 
-fn true_cells(alibi: Alibi, change: Change) -> (Cell, Cell) {
-  (before, after) = (alibi.legs[change], alibi.legs[change + 1])
-  arrival = Cell { table: change, row: before.alights, column: before.column }
-  (arrival, Cell { table: change + 1, row: after.boards, column: after.column })
-}
-
-pub fn put_to_suspect(edit notebook: Notebook, change: Change) {
-  (arrival, departure) = true_cells(notebook.alibi, change)
-  notebook.write(Blank { change, half: :arrival }, arrival)
-  notebook.write(Blank { change, half: :departure }, departure)
-  notebook.challenge(change)
-}
-
-test "just one of the three connections solves the case" (seed: Int) {
+test "just one of the three connections solves the case" (number: CaseNumber) {
+  fresh = Detective(Mystery(number, :constable))
   solving = [0, 1, 2].count(change => {
-    var notebook = Notebook(alibi_of(seed))
-    put_to_suspect(edit notebook, change)
-    notebook.is_solved()
+    var detective = copy fresh
+    detective.put_to_suspect(change)
+    detective.notebook.is_solved()
   })
 
   expect solving == 1
@@ -38,19 +28,28 @@ test "the suspect says what's wrong with a misread time" (seed: Int, change: Cha
   expect judge(alibi, change, arrival, Cell { ..departure, row: 2 }) == :wrong_station(:departure)
 }
 
-test "a repeated challenge counts once, and none counts after the case is solved" (seed: Int) {
-  var notebook = Notebook(alibi_of(seed))
-  for change in [0, 0, 1, 1, 2, 2] { put_to_suspect(edit notebook, change) }
-  lie = notebook.broken_at() else panic("every connection was challenged")
-  expect notebook.failed_challenges == lie
+test "a repeated challenge counts once, and none counts after the case is solved" (
+  number: CaseNumber,
+) {
+  var detective = Detective(Mystery(number, :constable))
+  for change in [0, 0, 1, 1, 2, 2] { detective.put_to_suspect(change) }
+  lie = detective.notebook.broken_at() else panic("every connection was challenged")
+  expect detective.notebook.failed_challenges == lie
 
-  notebook.write(Blank { change: lie, half: :arrival }, Cell { table: 0, row: 2, column: 0 })
-  expect notebook.is_solved()
+  detective.note(Blank { change: lie, half: :arrival }, true_cells(detective.notebook.alibi, 0).1)
+  expect detective.notebook.is_solved()
 }
 
 test "one time isn't enough for a challenge" {
-  var notebook = Notebook(alibi_of(1))
-  notebook.write(Blank { change: 0, half: :arrival }, true_cells(alibi_of(1), 0).0)
-  notebook.challenge(0)
-  expect notebook.notes[0].verdict is none and notebook.failed_challenges == 0
+  var detective = Detective(Mystery(1, :constable))
+  detective.note(Blank { change: 0, half: :arrival }, true_cells(detective.notebook.alibi, 0).0)
+  detective.notebook.challenge(0)
+  expect detective.notebook.notes[0].verdict is none and detective.notebook.failed_challenges == 0
+}
+
+test "the notebook itself refuses a time that's torn from its station" {
+  var detective = Detective(Mystery(1, :constable))
+  detective.desk = Desk(detective.desk.basket)
+  detective.put_to_suspect(1)
+  expect detective.notebook == Notebook(detective.notebook.alibi)
 }

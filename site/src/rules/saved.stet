@@ -1,9 +1,11 @@
-// What's kept of a case between visits. It's restored by doing the taping and the challenges again,
-// so even a save that was edited by hand can't get round the rules.
+// What's kept of a case between visits. It's restored by doing the taping, the noting and the
+// challenges again. So a save that was edited by hand can skip the work, but it can't tape scraps
+// that shared no tear, note a time that can't be read, or solve a case with the wrong times.
 import json { Json }
 import ./desk { Desk }
+import ./entries { can_be_read }
 import ./mystery { CaseNumber, Mystery, Rank }
-import ./notebook { Blank, Note, Notebook }
+import ./notebook { Blank, Half, Note, Notebook }
 import ./pose { Pose, notches }
 
 pub data Placed { group: Int, pose: Pose } where 0 <= pose.turn < notches
@@ -26,6 +28,8 @@ pub fn placings(desk: Desk) -> List<Placed> {
 
 // This is none if the case hasn't been started, or the save doesn't fit it.
 pub fn Saved.desk(self, mystery: Mystery) -> Desk? {
+  claim if result is some(desk) { identical(desk.basket, mystery.basket) }
+
   if @scraps.size != mystery.basket.scraps.size { return none }
   var restored = Desk(mystery.basket)
   for index, seam in mystery.basket.seams {
@@ -40,12 +44,22 @@ pub fn Saved.desk(self, mystery: Mystery) -> Desk? {
   restored
 }
 
-pub fn Saved.notebook(self, mystery: Mystery) -> Notebook {
+// A time that can't be read on this desk is dropped, and its verdict with it.
+pub fn Saved.notebook(self, mystery: Mystery, desk: Desk) -> Notebook {
+  require desk.group_of.size == mystery.basket.scraps.size
+  claim result.alibi == mystery.alibi
+  claim every blank: Blank {
+    if result.cell_in(blank) is some(cell) { can_be_read(cell, mystery, desk) }
+  }
+
+  times = entries.find_all(mystery)
   var restored = Notebook(mystery.alibi)
   notes = @notes.first_items(restored.notes.size)
   for change, note in notes {
-    if note.arrival is some(cell) { restored.write(Blank { change, half: :arrival }, cell) }
-    if note.departure is some(cell) { restored.write(Blank { change, half: :departure }, cell) }
+    for half in Half.all {
+      entry = times.first_where(it => note.cell(half) == it.cell) else continue
+      restored.write(Blank { change, half }, entry, desk)
+    }
   }
 
   // The challenge that solved the case has to come last, since none is heard after it.
@@ -56,6 +70,6 @@ pub fn Saved.notebook(self, mystery: Mystery) -> Notebook {
     }
   }
 
-  restored.failed_challenges = @failed_challenges
+  restored.restore_failures(@failed_challenges)
   restored
 }

@@ -1,6 +1,7 @@
 import ./alibi { Change }
+import ./detective { Detective, mended }
 import ./layout
-import ./notebook { Verdict, put_to_suspect }
+import ./notebook { Verdict }
 import ./paper { Cell }
 
 fn sample() -> Mystery { Mystery(1, :constable) }
@@ -26,13 +27,41 @@ test "a forged save can't tape different papers together, or solve the case" {
   note = Note { arrival: cell, departure: cell, verdict: Verdict.broken(5) }
   forged = Saved { scraps, pile: [-1, 99], notes: List.filled(9, note) }
   expect forged.desk(sample())?.groups().size == 5
-  expect not forged.notebook(sample()).is_solved()
+  expect not forged.notebook(sample(), mended(sample())).is_solved()
 }
 
-test "a notebook comes back as it was left" (changes: List<Change>) {
+test "a save with the right two times and a verdict, but no tape, comes back unsolved" {
   mystery = sample()
-  var book = Notebook(mystery.alibi)
-  for change in changes { put_to_suspect(edit book, change) }
-  kept = Saved { notes: book.notes, failed_challenges: book.failed_challenges }
-  expect kept.notebook(mystery) == book
+  var detective = Detective(mystery)
+  detective.put_to_suspect(1)
+  forged = Saved { notes: detective.notebook.notes }
+  expect forged.notebook(mystery, detective.desk).is_solved()
+  expect forged.notebook(mystery, Desk(mystery.basket)) == Notebook(mystery.alibi)
+}
+
+type Move = tape(u8) | note(Blank, u8) | challenge(Change) | put_to_suspect(Change)
+
+test "a notebook comes back as it was left" (starts_mended: Bool, moves: List<Move>) {
+  mystery = sample()
+  var detective = Detective(mystery)
+  if not starts_mended { detective.desk = Desk(mystery.basket) }
+  for move in moves {
+    match move {
+      :tape(seam) => detective.desk.tape(Int(seam) % mystery.basket.seams.size, 0)
+      :note(blank, time) =>
+        detective.note(blank, detective.times[Int(time) % detective.times.size].cell)
+      :challenge(change) => detective.notebook.challenge(change)
+      :put_to_suspect(change) => detective.put_to_suspect(change)
+    }
+  }
+
+  book = detective.notebook
+  text = json.encode(Saved {
+    scraps: placings(detective.desk),
+    notes: book.notes,
+    failed_challenges: book.failed_challenges,
+  })
+
+  kept = json.decode<Saved>(text)
+  expect kept.notebook(mystery, kept.desk(mystery) else panic("the save fits")) == book
 }

@@ -1,0 +1,42 @@
+// A detective who knows the answers, for the tests of the rules.
+import ./alibi { Alibi, Change }
+import ./desk { Desk }
+import ./entries { Entry }
+import ./mystery { Mystery }
+import ./notebook { Blank, Notebook }
+import ./paper { Cell }
+
+pub fn mended(mystery: Mystery) -> Desk {
+  var desk = Desk(mystery.basket)
+  for index in 0..mystery.basket.seams.size { desk.tape(index, 0) }
+  desk
+}
+
+pub fn true_cells(alibi: Alibi, change: Change) -> (Cell, Cell) {
+  (before, after) = (alibi.legs[change], alibi.legs[change + 1])
+  arrival = Cell { table: change, row: before.alights, column: before.column }
+  (arrival, Cell { table: change + 1, row: after.boards, column: after.column })
+}
+
+pub data Detective { desk: Desk, times: List<Entry>, notebook: Notebook }
+
+// The papers are all mended, and the notebook is empty.
+pub fn Detective.new(mystery: Mystery) -> Detective {
+  Detective {
+    desk: mended(mystery),
+    times: entries.find_all(mystery),
+    notebook: Notebook(mystery.alibi),
+  }
+}
+
+pub fn Detective.note(edit self, blank: Blank, cell: Cell) {
+  entry = @times.first_where(it => it.cell == cell) else panic("that time isn't in the timetable")
+  @notebook.write(blank, entry, @desk)
+}
+
+pub fn Detective.put_to_suspect(edit self, change: Change) {
+  (arrival, departure) = true_cells(@notebook.alibi, change)
+  @note(Blank { change, half: :arrival }, arrival)
+  @note(Blank { change, half: :departure }, departure)
+  @notebook.challenge(change)
+}
