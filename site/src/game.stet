@@ -113,7 +113,7 @@ pub fn ask_for_hint() {
     settle()
   } else if hints.choose(@desk, @selected) is some(index) {
     @last_hint = index
-    @hints_taken += 1
+    @hints_taken = @hints_taken.saturating_add(1)
   }
 
   show_all()

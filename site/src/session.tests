@@ -60,3 +60,9 @@ test "a save with the right two times is solved only if it has the tape to read 
   shown = opened_with(save).texts(css(".stamp, .blank b, .newspaper h2")).join(", ")
   expect shown == if scraps == "taped" { "Impossible, 7.02, 6.56, Alibi in Shreds" } else { "" }
 }
+
+test "a hint is still given when a save has counted all the hints that it can" {
+  tab = opened_with(Saved { hints_taken: u32.max_value() })
+  tab.click("Hint")
+  expect tab.is_visible("Tape it")
+}

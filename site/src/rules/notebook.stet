@@ -135,7 +135,7 @@ pub fn Notebook.challenge(edit self, change: Change) {
   arrival = @notes[change].arrival else return
   departure = @notes[change].departure else return
   @notes[change].verdict = judge(@alibi, change, arrival, departure)
-  if not @is_solved() { @failed_challenges += 1 }
+  if not @is_solved() { @failed_challenges = @failed_challenges.saturating_add(1) }
 }
 
 // A save also counts the failed challenges whose times have since been rubbed out.

@@ -8,6 +8,9 @@ import ./mystery { CaseNumber, Mystery, Rank }
 import ./notebook { Blank, Half, Note, Notebook }
 import ./pose { Pose, notches }
 
+// Nobody could drag a scrap this far. Much farther out, rounding would swallow every move.
+const farthest = 1e9
+
 pub data Placed { group: Int, pose: Pose } where 0 <= pose.turn < notches
 
 pub data Saved {
@@ -31,6 +34,10 @@ pub fn Saved.desk(self, mystery: Mystery) -> Desk? {
   claim if result is some(desk) { identical(desk.basket, mystery.basket) }
 
   if @scraps.size != mystery.basket.scraps.size { return none }
+  for placed in @scraps {
+    if max(placed.pose.at.length(), placed.pose.pivot.length()) > farthest { return none }
+  }
+
   var restored = Desk(mystery.basket)
   for index, seam in mystery.basket.seams {
     if @scraps[seam.first].group == @scraps[seam.second].group { restored.tape(index, seam.first) }

@@ -1,5 +1,6 @@
 import ./alibi { Change }
 import ./detective { Detective, mended }
+import ./geometry { Point }
 import ./layout
 import ./notebook { Verdict }
 import ./paper { Cell }
@@ -64,4 +65,28 @@ test "a notebook comes back as it was left" (starts_mended: Bool, moves: List<Mo
 
   kept = json.decode<Saved>(text)
   expect kept.notebook(mystery, kept.desk(mystery) else panic("the save fits")) == book
+}
+
+// Tidying never ended on such a desk, since no step that it tried could part two scraps.
+test "a save that puts a scrap impossibly far off doesn't fit" {
+  var scraps = placings(Desk(sample().basket))
+  far = each(Point(1e300, 0.0), Point(0.0, -1e20))
+  if each(false, true) { scraps[13].pose.pivot = far } else { scraps[13].pose.at = far }
+  expect Saved { scraps }.desk(sample()) is none
+}
+
+test "scraps that were dragged a very long way come back, and can be tidied" {
+  var scraps = placings(Desk(sample().basket))
+  for edit placed in scraps { placed.pose.at = Point(1e8, -1e8) }
+  var desk = Saved { scraps }.desk(sample()) else panic("the save fits")
+  layout.tidy(edit desk, 1.3)
+  expect layout.extent(desk, desk.groups()).corners().all(corner => corner.length() < 3000.0)
+}
+
+test "a challenge is still heard when a save has counted all the failures that it can" {
+  var detective = Detective(sample())
+  detective.notebook =
+    Saved { failed_challenges: u32.max_value() }.notebook(sample(), detective.desk)
+  detective.put_to_suspect(0)
+  expect detective.notebook.notes[0].verdict == Verdict.holds(11)
 }
