@@ -67,6 +67,16 @@ test "a time whose train's number went with a lost edge can't be noted" {
   expect can_be_noted(mystery, Cell { table: 0, row: 4, column: 2 })
 }
 
+test "the pencil is offered a time only once it's readable, and only on the side that's up" {
+  mystery = Mystery(1, :constable)
+  entry = find_all(mystery).first_where(it => it.cell == Cell { table: 0, row: 3, column: 3 })
+    else panic("it's evidence")
+  var desk = mended(mystery)
+  expect entry.is_on_show(desk) and not entry.is_on_show(Desk(mystery.basket))
+  desk.flip(0)
+  expect not entry.is_on_show(desk)
+}
+
 test "pointing finds the time on the side that's up" {
   mystery = Mystery(1, :constable)
   var desk = mended(mystery)
