@@ -1,6 +1,7 @@
 // A player for the page's tests. It keeps a desk of its own in step with the page's, so that it
 // knows where on the canvas to press and to look.
-import test_tabs { BrowserTab, TestColor, css, open_tab, wait }
+import json
+import test_tabs { BrowserTab, TestColor, css, open_blank_tab, open_tab, wait }
 import extra/gestures { Placement }
 import ./camera
 import ./rules/desk { Desk }
@@ -8,10 +9,20 @@ import ./rules/geometry { Bounds, Point, encloses }
 import ./rules/layout
 import ./rules/mystery { Mystery }
 import ./rules/paper { Cell }
+import ./rules/saved { Saved }
 
 pub fn first_case() -> Mystery { Mystery(1, :constable) }
 
 pub const canvas = css("#desk")
+
+pub fn opened_with(save: Saved) -> BrowserTab {
+  tab = open_blank_tab()
+  tab.store(:local, "case", json.encode(save))
+  tab.visit("/")
+  tab.set_frame_rate(2)
+  wait(3s)
+  tab
+}
 
 pub data Player { tab: BrowserTab, desk: Desk, view: Placement = Placement {} }
 

@@ -1,6 +1,5 @@
-import json
-import test_tabs { BrowserTab, css, open_blank_tab, wait }
-import ./player { Player, first_case }
+import test_tabs { css, open_blank_tab }
+import ./player { Player, first_case, opened_with }
 import ./rules/layout
 import ./rules/notebook { Note, Verdict }
 import ./rules/paper { Cell }
@@ -18,6 +17,19 @@ test "the desk is as it was left after a reload" {
   expect player.sees_scrap(0) and player.sees_scrap(1)
 }
 
+test "a case's rank and number come back after a reload, with its tape" {
+  player = Player()
+  player.tab.click("New case")
+  player.tab.click("Sergeant")
+  player.tab.type("Case number", "7")
+  player.tab.click("Tip it out")
+  player.tab.click("Hint")
+  player.tab.click("Tape it")
+  player.tab.reload()
+  expect player.tab.texts(css("hgroup p")) == ["Case 7 · Sergeant"]
+  expect player.piece_count() == 21
+}
+
 test "two tabs don't disturb each other, and the last one played is kept" {
   (first, second) = (Player(), Player())
   for _ in 0..4 { first.tab.press("h") }
@@ -32,15 +44,6 @@ test "a damaged save gives the first case" {
   tab.store(:local, "case", `{"number": 0, "scraps": 7`)
   tab.visit("/")
   expect tab.is_visible("The Dunleigh Letters")
-}
-
-fn opened_with(save: Saved) -> BrowserTab {
-  tab = open_blank_tab()
-  tab.store(:local, "case", json.encode(save))
-  tab.visit("/")
-  tab.set_frame_rate(2)
-  wait(3s)
-  tab
 }
 
 test "a save with the right two times is solved only if it has the tape to read them" {
