@@ -11,8 +11,8 @@ import ./rules/saved { Saved, placings }
 
 with test_tabs
 
-// One of its tickets is to Nethermere, which has to be squeezed to fit.
-fn sample() -> Mystery { Mystery(13, :constable) }
+// One of its tickets is to Netherminster, which has to be squeezed to fit.
+fn sample() -> Mystery { Mystery(115, :constable) }
 
 // Every paper is mended and straight, with this side up.
 fn laid_out(mystery: Mystery, side: Side) -> Player {
@@ -54,9 +54,10 @@ test "all the evidence is drawn in its box, and none of it spills toward a lost 
   (mystery, side) = (sample(), each(Side.front, Side.back))
   player = laid_out(mystery, side)
   for paper, torn in mystery.papers {
+    gutter = if paper == 0 { 4.0 } else { 11.0 }
     for mark in torn.paper.marks {
       if mark.side != side or not is_evidence(mark.meaning, mystery.alibi) { continue }
-      beyond = Bounds(mark.box.right + 2.0, mark.box.top, 4.0, mark.box.height())
+      beyond = Bounds(mark.box.right + 2.0, mark.box.top, gutter, mark.box.height())
       expect sees_ink(player, mystery, paper, mark.box)
       expect not sees_ink(player, mystery, paper, beyond)
     }
@@ -71,11 +72,11 @@ fn stock_at(player: Player, pixel: Point) -> Stock {
   if color.g - color.b > color.r - color.g { :buff_card } else { :pink_card }
 }
 
-// A spot between a ticket's two names, and away from its tears, which are whitened.
+// A spot between a ticket's two names, and out of reach of the yellow tape on its tear.
 fn bare_spot(torn: Torn) -> Point {
   edges = torn.found.flat_map(outline => outline)
   spots = List.filled_by(5, i => Point(80.0 + 40.0 * F64(i), 78.0))
-  spots.first_where(spot => edges.all(point => point.distance_to(spot) > 10.0))
+  spots.first_where(spot => edges.all(point => point.distance_to(spot) > 35.0))
     else panic("it's torn all along")
 }
 
