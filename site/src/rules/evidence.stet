@@ -9,6 +9,9 @@ import ./tearing
 // Evidence is everything that it takes to check the whole alibi, and not just its weak point. That
 // is what the tickets say, and the number, two stations and two times of each of the four trains.
 pub fn is_evidence(meaning: Meaning, alibi: Alibi) -> Bool {
+  // The timetable's evidence is checked against a list of its own, in `shows_ride`.
+  claim if meaning == :booking { result }
+
   match meaning {
     :nothing => false
     :booking => true
