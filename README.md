@@ -8,7 +8,7 @@ connection that the suspect couldn't have made.
    flip it. Edges that fit light up, and are taped when you let go. Hint shows you a tear.
 2. **Read the tickets.** The front has the route and the date, and the back has the train.
 3. **Note the times.** Choose a blank in the case file, and tap that time in the timetable. It has
-   to be taped to its station's name and its train's number first.
+   to be taped to its station's name and its train's number first, with no part of them lost.
 4. **Challenge** the connection whose train had already left.
 
 It takes a mouse, fingers or keys, which are listed under the question mark. There are three ranks,
@@ -24,47 +24,87 @@ It's written in Stet, whose pages are experimental, and it has only been tried i
 
 ## The rules that it keeps
 
-**Exactly one connection is impossible.**
-- Proved: in every alibi, exactly one train leaves before the previous one arrives. It's missed by
-  at least three minutes, and the other connections have at least four to spare, so there are no
-  ties. The verdict on a challenge is "impossible" for the right two times at that connection, and
-  for nothing else.
-- Only tested: that the papers print those times, and that the page passes on the times that you
-  tapped. A reader that sees just the words and their positions works out the journey again.
+The proofs cover every rank and number. They're about papers as lists of marks, each with its words
+and its box, and they stop short of the canvas. They say nothing of a call that panics.
+
+**Exactly one connection is impossible, by the printed times.**
+- Proved: the timetable has every train's number, every station and every stop's time, and none of
+  them is wrong. The alibi is one unbroken journey. Each ride has a ticket of that night with its
+  route and its train, and any ticket for another ride has an earlier date.
+- Proved: when the printed figures are read back, exactly one train leaves before the previous one
+  arrives. It's missed by at least three minutes, and the other connections have at least four to
+  spare, so there are no ties.
+- Only tested: where the words are, such as that a time is under its train and level with its
+  station. A reader that sees just the words and their positions looks up every time, and works out
+  the journey again. So is that no train's number or station's name is used twice.
 
 A connection is between the trains on that night's tickets, so a later train doesn't save the alibi.
 The higher ranks add tickets from earlier days, which aren't part of it.
 
 **Lost scraps carry nothing that's needed.**
-- Proved: every lost scrap lies clear of every mark that's counted as evidence, on either side.
-- Only tested: that the right marks are counted and are where the proof takes them to be, that the
-  geometry of "clear" is right, that nothing else goes missing, and that the scraps which are left
-  all link up. The same reader solves generated cases from what survives.
+- Proved: each ride's train number, two stations, "dep.", "arr." and two times are printed, and no
+  point of their boxes is inside a lost scrap, whichever side they're on. The same goes for every
+  ticket's route, date and train. Every piece that the tearing calls found is in the basket.
+- Only tested: that the found and the lost pieces make up the whole paper, that the found ones all
+  link up, and `encloses`, which says what's inside an outline. The same reader solves generated
+  cases from what survives.
 
 **Scraps are taped only along a tear that they shared.**
-- Proved: a seam is five or more points that are on the outlines of two scraps of one paper. Taping
-  joins the groups on a seam's two sides and no others. Every group on the desk is held together by
-  seams, and none mixes two papers.
-- Only tested: that the outlines tile the paper, and that tape takes just when two edges are close,
-  the same side up, and within 15° of each other.
+- Proved: a seam is five or more points that are on the outlines of two scraps of one paper. Every
+  group on the desk is held together by seams, none mixes two papers, and tape never comes off.
+  Closing a seam, by hand or by a hint, joins the groups on its two sides and moves no others.
+- Proved: settling a group, as the page does when you let go, tapes only seams that fit, and leaves
+  none of its seams open that does. It always ends, and changes nothing if none fits. A seam fits
+  when its edges are the same side up, within 15° of each other, and 30 units or less apart.
+- Only tested: that the outlines tile the paper, that every shared tear becomes a seam, the
+  arithmetic that places an edge on the desk, and which of two groups shifts to meet the other.
 
 **Flipping keeps both sides aligned.**
 - Proved: a flip shows the other side of every scrap in the group, mirrors all their points about
   one line, and moves no other scrap.
 - Only tested: that the canvas draws it so, with the back reading the right way round.
 
-The gestures, the hints, the notebook, saving and all of the drawing are only tested.
+**A time is noted only once it can be read.**
+- Proved: the notebook takes a time just if the case is unsolved, and the scraps with any part of
+  that time, its station or its train's number are taped together. A time can't be noted at all if
+  a lost edge took part of any of the three. That never happens to the journey's eight times.
+- Only tested: `overlaps`, which says whether a scrap has part of a box, and may miss the very tip
+  of a corner. So is finding the time that you tapped.
+
+**A case is solved only by the right two times.**
+- Proved: a solved notebook holds the true arrival and departure at the impossible connection, and
+  challenging with those two always solves it. That connection is never said to hold.
+- Only tested: that the page gives the notebook the open case and desk. That's checked after every
+  event in the page's tests.
+
+**A save can't get round those rules.**
+- Proved: whatever a save says, the desk and the notebook that come back keep the rules above, and
+  every time in the notebook can be read on that desk. Other times are dropped.
+- Only tested: that an honest save comes back as it was left, that one with a scrap impossibly far
+  off is tipped out afresh, and that a rank and a number give the case that they always have. For
+  that, nine cases of each rank are pinned by a digest.
+
+Someone who edits a save can still skip the work, by writing in tape and times that they could have
+reached by playing. Its counts of hints and failed challenges are taken on trust.
+
+**Checked at run time:** that a seam which is being closed is an open edge of its group, that a
+scrap's number is in range, and the ranges of a save's numbers.
+
+The gestures, the hints and all of the drawing are only tested. Those tests look for ink in the box
+of each piece of evidence, but don't read it.
 
 ## The code
 
 - site/src/rules/ has the rules and their claims, with no vars or views. mystery.stet makes a case,
-  desk.stet moves and tapes its scraps, and notebook.stet judges a challenge.
+  desk.stet moves and tapes its scraps, and notebook.stet judges a challenge. proofreading.stet
+  defines what the papers have to say, for the claims.
 - site/src/paint/ draws on the canvas.
 - site/src/ has the state (game, inquiry, camera, hand and session) and the views. player.tests is
   the player that the page's tests share.
 
 A save holds a case's number and not its scraps. So a change to how cases are invented or torn
-needs a new storage key in session.stet, and new expectations in the tests that play case 1.
+needs a new storage key in session.stet, new digests in mystery.tests, and new expectations in the
+tests that play particular cases.
 
 The page uses Stet's look, icons, dialog, toasts, tooltips, shortcuts and extra/gestures. It leaves
 out extra/data_table because the timetable is ink on torn paper, extra/zoomable because the desk has
