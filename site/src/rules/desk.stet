@@ -223,7 +223,11 @@ pub fn Desk.settle(edit self, scrap: Int) -> Bool {
 
     decreases @open_count(@basket.seams)
 
+    spec before = self
     @close(index, scrap)
+
+    // This seam is now taped and no other has come open, so the loop can't go on forever.
+    proof taping_leaves_fewer_open(before, self, @basket.seams)
     has_taped = true
   }
 
@@ -232,6 +236,19 @@ pub fn Desk.settle(edit self, scrap: Int) -> Bool {
 
 spec fn Desk.open_count(self, seams: [Seam]) -> Int {
   seams.count(seam => @group_of.get(seam.first) != @group_of.get(seam.second))
+}
+
+proof fn taping_leaves_fewer_open(before: Desk, after: Desk, seams: [Seam]) {
+  require after.has_joins_of(before)
+  require every seam in seams { 0 <= seam.first < seam.second < after.group_of.size }
+  claim after.open_count(seams) <= before.open_count(seams)
+  claim if any seam in seams { after.is_taped(seam) and not before.is_taped(seam) } {
+    after.open_count(seams) < before.open_count(seams)
+  }
+
+  if seams.size > 0 {
+    taping_leaves_fewer_open(before, after, seams[..seams.size - 1])
+  }
 }
 
 // Tapes up one of a group's open edges. The smaller group shifts to meet the larger, so that a
