@@ -39,6 +39,14 @@ test "two tabs don't disturb each other, and the last one played is kept" {
   expect first.piece_count() == 13
 }
 
+test "a touch in a tab that was left open doesn't undo the taping done in another" {
+  (left_open, played) = (Player(), Player())
+  for _ in 0..6 { played.tab.press("h") }
+  left_open.tab.press("n")
+  played.tab.reload()
+  expect played.piece_count() == 11
+}
+
 test "a damaged save gives the first case" {
   tab = open_blank_tab()
   tab.store(:local, "case", `{"number": 0, "scraps": 7`)
