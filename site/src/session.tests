@@ -1,4 +1,6 @@
-import test_tabs { css, open_blank_tab }
+import json
+import random
+import test_tabs { BrowserTab, css, open_blank_tab }
 import ./player { Player, first_case, opened_with }
 import ./rules/layout
 import ./rules/notebook { Note, Verdict }
@@ -45,6 +47,60 @@ test "a touch in a tab that was left open doesn't undo the taping done in anothe
   left_open.tab.press("n")
   played.tab.reload()
   expect played.piece_count() == 11
+}
+
+// A frozen tab isn't told what the others save.
+test "nor does a touch in a tab that never heard of that taping" {
+  player = Player()
+  var desk = copy player.desk
+  for seam in 0..3 { desk.tape(seam, 0) }
+  player.tab.store(:local, "case", json.encode(Saved { scraps: placings(desk) }), is_heard: false)
+  player.tab.press("n")
+  player.tab.reload()
+  expect player.piece_count() == desk.groups().size
+}
+
+type Move = pick | flip | hint | note_time | challenge | reload | new_case
+
+fn play(tab: BrowserTab, move: Move, blank: Int) {
+  connection = ".connection:nth-child({2 + blank / 2})"
+  match move {
+    :pick => tab.press("n")
+    :flip => for key in ["n", "f"] { tab.press(key) }
+    :hint => tab.press("h")
+    :note_time => {
+      tab.click(css("{connection} .blank:nth-of-type({1 + blank % 2})"))
+      tab.press("right")
+      if tab.has_text(css(".coach"), "Press Enter") { tab.press("enter") }
+    }
+    :challenge => {
+      button = css("{connection} header button:enabled")
+      if tab.count(button) > 0 { tab.click(button) }
+    }
+    :reload => tab.reload()
+    :new_case => for button in ["New case", "Tip it out"] { tab.click(button) }
+  }
+
+  // The pencil and the selected scrap are the tab's own.
+  for _ in 0..2 { tab.press("escape") }
+}
+
+fn work_shown(tab: BrowserTab) -> List<Text> { tab.texts(css(".coach label, .sheet")) }
+
+test "whichever tab a move is made in, the other shows it, and a reload loses nothing" {
+  set_time_limit(120s)
+  var rng = random.new(each(1, 2))
+  tabs = [Player().tab, Player().tab]
+  others: List<Move> = [:pick, :flip, :challenge, :reload]
+  var moves = List.filled(11, Move.hint) + List.filled(8, Move.note_time) + others + others
+  rng.shuffle(edit moves)
+  for step, move in moves + [:challenge, :new_case, :hint, :hint, :reload] {
+    at = rng.below(2)
+    before = work_shown(tabs[at])
+    play(tabs[at], move, step % 2)
+    if move is :pick | :flip | :reload { expect work_shown(tabs[at]) == before }
+    expect work_shown(tabs[1 - at]) == work_shown(tabs[at])
+  }
 }
 
 test "a damaged save gives the first case" {
