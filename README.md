@@ -13,7 +13,7 @@ connection that the suspect couldn't have made.
 
 It takes a mouse, fingers or keys, which are listed under the question mark. There are three ranks,
 of 14, 22 and 38 scraps, and a rank and a number always give the same case. The open case is kept in
-the browser. With several tabs open, that's the one that was played last.
+the browser, and all of its tabs play that one case, so a move in one shows in the others.
 
 It's written in Stet, whose pages are experimental, and it has only been tried in Chromium.
 

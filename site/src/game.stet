@@ -36,11 +36,13 @@ pub live hinted_seam: Int? = if @last_hint is some(index)
 
 pub live is_all_mended = @desk.groups().size == @mystery.papers.size
 
+pub fn is_open(save: Saved) -> Bool { save.number == @mystery.number and save.rank == @mystery.rank }
+
 pub fn open(from: Saved) {
   select(none)
   @last_hint = none
   @hints_taken = from.hints_taken
-  @mystery = Mystery(from.number, from.rank)
+  if not is_open(from) { @mystery = Mystery(from.number, from.rank) }
   (width, height) = Window.size()
   @desk = from.desk(@mystery) else layout.tip_out(@mystery, if width > height { 1.3 } else { 0.9 })
 }

@@ -32,13 +32,13 @@ test "a case's rank and number come back after a reload, with its tape" {
   expect player.piece_count() == 21
 }
 
-test "two tabs don't disturb each other, and the last one played is kept" {
+test "the tape from two tabs adds up" {
   (first, second) = (Player(), Player())
   for _ in 0..4 { first.tab.press("h") }
   for _ in 0..2 { second.tab.press("h") }
-  expect (first.piece_count(), second.piece_count()) == (12, 13)
+  expect (first.piece_count(), second.piece_count()) == (11, 11)
   first.tab.reload()
-  expect first.piece_count() == 13
+  expect first.piece_count() == 11
 }
 
 test "a touch in a tab that was left open doesn't undo the taping done in another" {
@@ -58,6 +58,31 @@ test "nor does a touch in a tab that never heard of that taping" {
   player.tab.press("n")
   player.tab.reload()
   expect player.piece_count() == desk.groups().size
+}
+
+test "opening another tab doesn't take the scrap out of the player's hand" {
+  var player = Player()
+  player.offer(1, 0)
+  player.let_go(1)
+  _ = Player()
+  expect player.tab.is_enabled("Flip")
+}
+
+test "the work stays on the desk when it can't be saved, and is saved by the next move" {
+  player = Player()
+  for _ in 0..2 { player.tab.press("h") }
+  match each("full", "erased", "unreadable") {
+    "full" => player.tab.set_storage_full(true)
+    "erased" => player.tab.store(:local, "case", none)
+    else => player.tab.store(:local, "case", "?")
+  }
+
+  for _ in 0..4 { player.tab.press("h") }
+  expect player.piece_count() == 11
+  player.tab.set_storage_full(false)
+  player.tab.press("f")
+  player.tab.reload()
+  expect player.piece_count() == 11
 }
 
 type Move = pick | flip | hint | note_time | challenge | reload | new_case
