@@ -32,6 +32,15 @@ test "a case's rank and number come back after a reload, with its tape" {
   expect player.piece_count() == 21
 }
 
+test "a hint that was asked for is still lit after a reload, and isn't counted again" {
+  player = Player()
+  player.tab.click("Hint")
+  player.tab.reload()
+  player.tab.click("Tape it")
+  expect player.piece_count() == 13
+  expect json.decode<Saved>(player.tab.stored(:local, "case") else "").hints_taken == 1
+}
+
 test "the tape from two tabs adds up" {
   (first, second) = (Player(), Player())
   for _ in 0..4 { first.tab.press("h") }
