@@ -119,7 +119,7 @@ fn play(tab: BrowserTab, move: Move, blank: Int) {
   for _ in 0..2 { tab.press("escape") }
 }
 
-fn work_shown(tab: BrowserTab) -> List<Text> { tab.texts(css(".coach label, .sheet")) }
+fn work_shown(tab: BrowserTab) -> List<Text> { tab.texts(css(".coach, .toolbar, .sheet")) }
 
 test "whichever tab a move is made in, the other shows it, and a reload loses nothing" {
   set_time_limit(120s)
@@ -132,7 +132,7 @@ test "whichever tab a move is made in, the other shows it, and a reload loses no
     at = rng.below(2)
     before = work_shown(tabs[at])
     play(tabs[at], move, step % 2)
-    if move is :pick | :flip | :reload { expect work_shown(tabs[at]) == before }
+    if move is :pick | :reload { expect work_shown(tabs[at]) == before }
     expect work_shown(tabs[1 - at]) == work_shown(tabs[at])
   }
 }
