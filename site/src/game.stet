@@ -40,9 +40,9 @@ pub fn is_open(save: Saved) -> Bool { save.number == @mystery.number and save.ra
 
 pub fn open(from: Saved) {
   select(none)
-  @last_hint = none
-  @hints_taken = from.hints_taken
   if not is_open(from) { @mystery = Mystery(from.number, from.rank) }
+  @last_hint = from.hint(@mystery)
+  @hints_taken = from.hints_taken
   (width, height) = Window.size()
   @desk = from.desk(@mystery) else layout.tip_out(@mystery, if width > height { 1.3 } else { 0.9 })
 }

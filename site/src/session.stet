@@ -18,6 +18,7 @@ live progress = Saved {
   notes: inquiry.notebook.notes,
   failed_challenges: inquiry.notebook.failed_challenges,
   hints_taken: game.hints_taken,
+  hinted_seam: game.hinted_seam,
 }
 
 // The progress that this tab last took from the save. Saving that again would only disturb the

@@ -21,6 +21,7 @@ pub data Saved {
   notes: List<Note> = [],
   failed_challenges: u32 = 0,
   hints_taken: u32 = 0,
+  hinted_seam: Int? = none,
 }
 
 pub Saved is Json
@@ -49,6 +50,13 @@ pub fn Saved.desk(self, mystery: Mystery) -> Desk? {
   }
 
   restored
+}
+
+pub fn Saved.hint(self, mystery: Mystery) -> Int? {
+  claim if result is some(index) { 0 <= index < mystery.basket.seams.size }
+
+  index = try @hinted_seam
+  if 0 <= index < mystery.basket.seams.size { index } else { none }
 }
 
 // A time that can't be read on this desk is dropped, and its verdict with it.

@@ -83,6 +83,11 @@ test "scraps that were dragged a very long way come back, and can be tidied" {
   expect layout.extent(desk, desk.groups()).corners().all(corner => corner.length() < 3000.0)
 }
 
+test "a hint about a seam that the case doesn't have is dropped" {
+  expect Saved { hinted_seam: 12 }.hint(sample()) == 12
+  expect Saved { hinted_seam: each(-1, 13) }.hint(sample()) is none
+}
+
 test "a challenge is still heard when a save has counted all the failures that it can" {
   var detective = Detective(sample())
   detective.notebook =
