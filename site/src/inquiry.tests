@@ -1,10 +1,13 @@
 // In the first case, the suspect claims trains 153, 275, 319 and 404. They meet at Quenfield (6.14
 // and 6.25), Thornbury (7.02 and 6.56) and Kingsholt (7.24 and 7.33).
 import test_tabs { css, wait }
-import ./player { Player, blank, canvas }
+import ./player { Player, blank, canvas, first_case }
+import ./rules/detective { mended }
 import ./rules/geometry { Point, encloses }
 import ./rules/hints
+import ./rules/layout
 import ./rules/paper { Cell }
+import ./rules/pose { Pose }
 
 with test_tabs
 
@@ -124,6 +127,17 @@ test "a time can be noted with the keys, and Escape puts the pencil away" {
   player.tab.press("escape")
   player.click(player.time_at(out_of_thornbury))
   expect player.tab.texts(css(".blank b")) == ["5.59"]
+}
+
+// The pencil brings the timetable to the top, and letting go of it brings the ticket back up.
+test "a tap notes a time that has a ticket buried under it" {
+  cell = Cell { table: 0, row: 3, column: 3 }
+  var desk = mended(first_case())
+  layout.tidy(edit desk, 1.3)
+  desk.lay(6, Pose { ..desk.pose_of(6), at: desk.pose_of(0).place(Point(526.0, 383.0)) })
+  player = Player.at(desk)
+  note(player, "In from Dunleigh", cell)
+  expect player.tab.texts(css(".blank b")) == ["6.14"]
 }
 
 test "a time that's torn from its station can't be noted" {

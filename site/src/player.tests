@@ -7,9 +7,9 @@ import ./camera
 import ./rules/desk { Desk }
 import ./rules/geometry { Bounds, Point, encloses }
 import ./rules/layout
-import ./rules/mystery { Mystery }
+import ./rules/mystery { CaseNumber, Mystery }
 import ./rules/paper { Cell }
-import ./rules/saved { Saved }
+import ./rules/saved { Saved, placings }
 
 pub fn first_case() -> Mystery { Mystery(1, :constable) }
 
@@ -30,6 +30,17 @@ pub fn Player.new() -> Player {
   tab = open_tab("/")
   tab.set_frame_rate(2)
   var player = Player { tab, desk: layout.tip_out(first_case(), 1.3) }
+  player.take_in_whole_desk()
+  player
+}
+
+// Takes up a case that was left like this.
+pub fn Player.at(desk: Desk, number: CaseNumber = 1) -> Player {
+  var player = Player {
+    tab: opened_with(Saved { number, scraps: placings(desk), pile: desk.groups() }),
+    desk,
+  }
+
   player.take_in_whole_desk()
   player
 }

@@ -1,13 +1,12 @@
 // The proofs about print stop at a paper's marks. These check that the canvas shows them.
 import test_tabs
-import ./player { Player, opened_with }
+import ./player { Player }
 import ./rules/detective { mended }
 import ./rules/evidence { Torn, is_evidence }
 import ./rules/geometry { Bounds }
 import ./rules/layout
 import ./rules/mystery { Mystery }
 import ./rules/paper { Side, Stock }
-import ./rules/saved { Saved, placings }
 
 with test_tabs
 
@@ -22,13 +21,7 @@ fn laid_out(mystery: Mystery, side: Side) -> Player {
   }
 
   layout.tidy(edit desk, 1.3)
-  var player = Player {
-    tab: opened_with(Saved { number: mystery.number, scraps: placings(desk) }),
-    desk,
-  }
-
-  player.take_in_whole_desk()
-  player
+  Player.at(desk, number: mystery.number)
 }
 
 // The pixel of a spot that's measured from the paper's top left corner, as it lies.
