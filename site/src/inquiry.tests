@@ -1,13 +1,17 @@
 // In the first case, the suspect claims trains 153, 275, 319 and 404. They meet at Quenfield (6.14
 // and 6.25), Thornbury (7.02 and 6.56) and Kingsholt (7.24 and 7.33).
+import random { Rng }
 import test_tabs { css, wait }
 import ./player { Player, blank, canvas, first_case }
+import ./rules/desk { Desk }
 import ./rules/detective { mended }
+import ./rules/entries
 import ./rules/geometry { Point, encloses }
 import ./rules/hints
 import ./rules/layout
-import ./rules/paper { Cell }
-import ./rules/pose { Pose }
+import ./rules/paper { Cell, time_in, train_in }
+import ./rules/pose { Pose, notches }
+import ./rules/railway { clock }
 
 with test_tabs
 
@@ -138,6 +142,42 @@ test "a tap notes a time that has a ticket buried under it" {
   player = Player.at(desk)
   note(player, "In from Dunleigh", cell)
   expect player.tab.texts(css(".blank b")) == ["6.14"]
+}
+
+// The timetable is at any angle, with the tickets strewn over it. Its last scrap is in place but
+// not yet taped, so letting go of it will also set it straight.
+fn cluttered_desk(edit rng: Rng) -> Desk {
+  var desk = Desk(first_case().basket)
+  for index, seam in first_case().basket.seams {
+    if seam.second != 5 { desk.tape(index, 0) }
+  }
+
+  for ticket in desk.groups() {
+    at = Point(F64(rng.between(-200, 200)), F64(rng.between(-200, 200)))
+    desk.lay(ticket, Pose { ..desk.pose_of(ticket), at })
+  }
+
+  desk.lay(0, desk.pose_of(0).turned(rng.below(notches)))
+  if rng.chance(0.5) { desk.flip(0) }
+  desk.lay(5, desk.pose_of(0))
+  desk
+}
+
+test "a tap notes the time that was under it, whatever else is on the desk" {
+  set_time_limit(120s)
+  var rng = random.new(each(1, 2))
+  var player = Player.at(cluttered_desk(edit rng))
+  (alibi, printed) = (first_case().alibi, entries.find_all(first_case()))
+  for entry in rng.sample(printed.filter(it => it.is_on_show(player.desk)), 6) {
+    player.tab.click(blank("In from Dunleigh"))
+    player.tab.press("0")
+    player.take_in_whole_desk()
+    player.point_at(player.time_at(entry.cell))
+    player.tab.pointer_down()
+    player.let_go(0)
+    expect player.tab.texts(css(".blank span:has(b)"))
+      == ["{clock(time_in(entry.cell, alibi))} train {train_in(entry.cell, alibi)}"]
+  }
 }
 
 test "a time that's torn from its station can't be noted" {
