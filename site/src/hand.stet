@@ -44,9 +44,11 @@ pub fn move(event: PointerEvent) {
 
 pub fn lift(event: PointerEvent) {
   was_tap = @pointers.lift(event)
+
+  // The pencil goes first, since letting go can shift the paper or bring another scrap over it.
+  has_noted = was_tap and inquiry.point_at(camera.spot_under(event))
   let_go()
-  if not was_tap or inquiry.point_at(camera.spot_under(event)) { return }
-  if @taps.is_double(event) { flip_under(event) }
+  if was_tap and not has_noted and @taps.is_double(event) { flip_under(event) }
 }
 
 pub fn cancel(event: PointerEvent) {
