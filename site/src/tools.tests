@@ -96,3 +96,11 @@ test "showing everything undoes a zoom" {
   wait(1s)
   expect player.sees_scrap(6)
 }
+
+test "holding H down asks for one hint" {
+  player = Player()
+  player.tab.key_down("h")
+  for _ in 0..20 { player.tab.key_repeat("h") }
+  player.tab.key_up("h")
+  expect player.piece_count() == 14 and player.tab.is_visible("Tape it")
+}
