@@ -1,5 +1,7 @@
+import json
 import test_tabs { css, wait }
 import ./player { Player, canvas }
+import ./rules/saved { Saved }
 
 with test_tabs
 
@@ -103,4 +105,24 @@ test "holding H down asks for one hint" {
   for _ in 0..20 { player.tab.key_repeat("h") }
   player.tab.key_up("h")
   expect player.piece_count() == 14 and player.tab.is_visible("Tape it")
+}
+
+fn last_save(player: Player) -> Saved {
+  json.decode<Saved>(player.tab.stored(:local, "case") else "")
+}
+
+test "a key that's held goes on moving or turning a piece, but none goes on taking hints" {
+  set_time_limit(120s)
+  player = Player()
+  player.tab.press("n")
+  for command in commands {
+    key = command.keys.strip_prefix("shift+") else command.keys.replace("plus", "+")
+    player.tab.key_down(key)
+    (pressed, pieces) = (last_save(player), player.piece_count())
+    player.tab.key_repeat(key)
+    player.tab.key_up(key)
+    held = last_save(player)
+    expect (held.hints_taken, player.piece_count()) == (pressed.hints_taken, pieces)
+    if command.id is :nudge(_) | :turn(_) { expect held.scraps != pressed.scraps }
+  }
 }
