@@ -44,9 +44,10 @@ pub const commands: List<Command<Tool>> = [
 var listener = shortcuts.Listener()
 
 pub fn press_key(event: KeyEvent) {
-  if @listener.press(event, commands.filter(command => applies(command.id))) is some(tool) {
-    apply(tool)
-  }
+  tool = @listener.press(event, commands.filter(command => applies(command.id))) else return
+
+  // Tape never comes off, so a key that's held down mustn't mend the whole desk.
+  if not (event.repeat and tool == :hint) { apply(tool) }
 }
 
 // With nothing selected, the arrow keys are left to scroll the page.
