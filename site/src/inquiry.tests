@@ -133,6 +133,24 @@ test "a time can be noted with the keys, and Escape puts the pencil away" {
   expect player.tab.texts(css(".blank b")) == ["5.59"]
 }
 
+fn with_all_mended() -> Player {
+  var desk = mended(first_case())
+  layout.tidy(edit desk, 1.3)
+  Player.at(desk)
+}
+
+test "Enter on the Flip button flips the timetable, though the pencil was on a time" {
+  player = with_all_mended()
+  player.tab.press_in(blank("Out to Thornbury"), "enter")
+  player.tab.press("right")
+  player.tab.press_in("Flip", "enter")
+  expect player.tab.count(css(".blank b")) == 0
+  player.tab.press("right")
+  expect player.advice().starts_with("Train 2")
+  player.tab.press("enter")
+  expect player.tab.count(css(".blank b")) == 1
+}
+
 // The pencil brings the timetable to the top, and letting go of it brings the ticket back up.
 test "a tap notes a time that has a ticket buried under it" {
   cell = Cell { table: 0, row: 3, column: 3 }
