@@ -151,6 +151,22 @@ test "Enter on the Flip button flips the timetable, though the pencil was on a t
   expect player.tab.count(css(".blank b")) == 1
 }
 
+test "Enter notes no time once the player has gone on to another button" {
+  set_time_limit(120s)
+  player = with_all_mended()
+  for button in [
+    "Turn left", "Turn right", "Tidy", "Zoom out", "Show everything", "Zoom in", "How to play",
+    "New case", blank("Out to Kingsholt"),
+  ] {
+    player.tab.press_in(blank("In from Dunleigh"), "enter")
+    player.tab.press("right")
+    expect player.advice().ends_with("Press Enter to note it.")
+    player.tab.press_in(button, "enter")
+    expect player.tab.count(css(".blank b")) == 0
+    for _ in 0..2 { player.tab.press("escape") }
+  }
+}
+
 // The pencil brings the timetable to the top, and letting go of it brings the ticket back up.
 test "a tap notes a time that has a ticket buried under it" {
   cell = Cell { table: 0, row: 3, column: 3 }
