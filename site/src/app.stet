@@ -28,7 +28,8 @@ task break_the_news {
 }
 
 view Page() {
-  <main class="office light" on.keydown={tools.press_key(event)}>
+  // Enter notes the time under the pencil, until the player goes on to a button that needs that key.
+  <main class="office light" on.keydown={tools.press_key(event)} on.focusin={inquiry.stop_aiming()}>
     <section class="desk" aria-label="Desk">
       <Coach/>
       <div class="blotter">

@@ -49,8 +49,10 @@ pub fn toggle_pencil(chosen: Blank) {
 
 pub fn put_pencil_away() {
   @blank = none
-  @last_aimed = none
+  stop_aiming()
 }
+
+pub fn stop_aiming() { @last_aimed = none }
 
 // Returns whether the pencil rang a time at this spot.
 pub fn point_at(spot: Point) -> Bool {
