@@ -28,7 +28,7 @@ task break_the_news {
 }
 
 view Page() {
-  // Enter notes the time under the pencil, until the player goes on to a button that needs that key.
+  // Enter notes the time under the pencil, but not once the player has gone on to a button.
   <main class="office light" on.keydown={tools.press_key(event)} on.focusin={inquiry.stop_aiming()}>
     <section class="desk" aria-label="Desk">
       <Coach/>

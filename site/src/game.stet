@@ -36,7 +36,9 @@ pub live hinted_seam: Int? = if @last_hint is some(index)
 
 pub live is_all_mended = @desk.groups().size == @mystery.papers.size
 
-pub fn is_open(save: Saved) -> Bool { save.number == @mystery.number and save.rank == @mystery.rank }
+pub fn is_open(save: Saved) -> Bool {
+  save.number == @mystery.number and save.rank == @mystery.rank
+}
 
 pub fn open(from: Saved) {
   select(none)

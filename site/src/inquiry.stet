@@ -2,6 +2,7 @@
 import widgets/toasts
 import ./camera
 import ./game
+import ./rules/aiming
 import ./rules/alibi { Change }
 import ./rules/entries { Entry }
 import ./rules/geometry { Point }
@@ -67,30 +68,16 @@ pub fn point_at(spot: Point) -> Bool {
   true
 }
 
-// Moves the pencil to the next time in a direction, keeping to its row or column if it can.
-pub fn aim(direction: Point) {
+pub fn aim(arrow: Point) {
   next: Entry? = if @aimed is some(current) {
-    neighbor(current, direction)
+    aiming.neighbor(@offered, current, arrow, game.desk)
   } else {
     @offered.first()
   }
 
   entry = next else return
   @last_aimed = entry
-  camera.bring_into_view(spot_of(entry))
-}
-
-fn neighbor(current: Entry, direction: Point) -> Entry? {
-  from = spot_of(current)
-  ahead = @offered.filter(entry => (spot_of(entry) - from).dot(direction) > 20.0)
-  ahead.min_by(entry => {
-    step = spot_of(entry) - from
-    step.length() + 4.0 * step.cross(direction).abs()
-  })
-}
-
-fn spot_of(entry: Entry) -> Point {
-  game.desk.pose_of(entry.carriers[0]).place(entry.box.middle())
+  camera.bring_into_view(entry.spot_on(game.desk))
 }
 
 pub fn ring_aimed() { ring(@aimed else return) }

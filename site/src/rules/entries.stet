@@ -132,6 +132,8 @@ pub fn Entry.is_on_show(self, desk: Desk) -> Bool {
   @is_readable(desk) and desk.pose_of(@carriers[0]).side == @side
 }
 
+pub fn Entry.spot_on(self, desk: Desk) -> Point { desk.pose_of(@carriers[0]).place(@box.middle()) }
+
 // The time that's printed at a spot on the desk, on the side that's showing.
 pub fn at_spot(entries: [Entry], desk: Desk, spot: Point) -> Entry? {
   scrap = try desk.scrap_at(spot)
