@@ -2,13 +2,27 @@
 import ./desk { Desk }
 import ./entries { Entry }
 import ./geometry { Point }
+import ./pose { Pose, notches }
 
-// The next time in a direction, keeping to its row or column if it can.
+const quarter_turn = notches / 4
+
+// The times are in the order that they were printed. Along a row, the pencil takes them in that
+// order, as in reading a page, so it comes to every one. Otherwise it keeps to its column.
 pub fn neighbor(times: [Entry], current: Entry, arrow: Point, desk: Desk) -> Entry? {
-  from = current.spot_on(desk)
-  ahead = times.filter(entry => (entry.spot_on(desk) - from).dot(arrow) > 20.0)
-  ahead.min_by(entry => {
-    step = entry.spot_on(desk) - from
-    step.length() + 4.0 * step.cross(arrow).abs()
-  })
+  at = times.find(current) else panic("the pencil is on one of the times")
+  way = on_the_page(arrow, desk.pose_of(current.carriers[0]))
+  if way.x > 0.5 { return times.get(at + 1) }
+  if way.x < -0.5 { return times[..at].last() }
+  if way.y > 0.0 {
+    times[at + 1..].first_where(entry => entry.cell.column == current.cell.column)
+  } else {
+    times[..at].last_where(entry => entry.cell.column == current.cell.column)
+  }
+}
+
+// Which way an arrow points for a reader of the side that's showing, to the nearest quarter turn.
+fn on_the_page(arrow: Point, pose: Pose) -> Point {
+  turn = (pose.turn + quarter_turn / 2) / quarter_turn * quarter_turn
+  way = Pose { pivot: Point {}, turn, side: pose.side }.locate(arrow)
+  if pose.side == :back { Point(-way.x, way.y) } else { way }
 }
