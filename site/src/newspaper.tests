@@ -1,0 +1,26 @@
+import test_tabs { BrowserTab, css, wait }
+import ./player { first_case, opened_with }
+import ./rules/detective { Detective }
+import ./rules/notebook { Note }
+import ./rules/saved { Saved, placings }
+
+with test_tabs
+
+// The right two times are noted, and have just been put to the suspect.
+fn just_solved() -> BrowserTab {
+  var detective = Detective(first_case())
+  detective.put_to_suspect(1)
+  notes = detective.notebook.notes.map(note => Note { ..note, verdict: none })
+  tab = opened_with(Saved { scraps: placings(detective.desk), notes })
+  tab.click("Challenge the change at Thornbury")
+  tab
+}
+
+test "the newspaper still comes if the player looked at the help first" {
+  tab = just_solved()
+  tab.click("How to play")
+  wait(3s)
+  tab.click("To work")
+  wait(3s)
+  expect tab.texts(css("dialog h2")) == ["Alibi in Shreds"]
+}
