@@ -24,3 +24,27 @@ test "the newspaper still comes if the player looked at the help first" {
   wait(3s)
   expect tab.texts(css("dialog h2")) == ["Alibi in Shreds"]
 }
+
+test "it comes exactly once, and never over another dialog, however long that stays open" {
+  (opener, closer) = each(("How to play", "To work"), ("New case", "Cancel"))
+  tab = just_solved()
+  tab.click(opener)
+  wait(each(1s, 5s))
+  expect tab.count(css("dialog")) == 1 and not tab.is_visible("Alibi in Shreds")
+  tab.click(closer)
+  wait(3s)
+  tab.click("Back to the desk")
+
+  for button in [opener, closer] { tab.click(button) }
+  wait(3s)
+  expect tab.count(css("dialog")) == 0
+}
+
+test "it doesn't come for a case that has been swept away" {
+  tab = just_solved()
+  tab.click("New case")
+  wait(each(1s, 5s))
+  tab.click("Tip it out")
+  wait(3s)
+  expect tab.count(css("dialog")) == 0
+}
