@@ -13,18 +13,28 @@ import ./session
 import ./stage { Stage }
 import ./tools { Toolbar }
 
-type Overlay = nothing | help | new_case | newspaper
+type Overlay = nothing | help | new_case
 
 var overlay = Overlay.nothing
 
+// The newspaper has come, and is shown as soon as no other dialog is open.
+var has_news = false
+
 fn close() { @overlay = :nothing }
+
+fn take_another_case() {
+  @has_news = false
+  @overlay = :new_case
+}
 
 // The pause leaves time to read the suspect's last words.
 task break_the_news {
-  run while inquiry.notebook.is_solved()
+  restart on inquiry.notebook.is_solved()
 
+  @has_news = false
+  if not inquiry.notebook.is_solved() { return }
   await sleep(2.5s)
-  if @overlay == :nothing { @overlay = :newspaper }
+  @has_news = true
 }
 
 view Page() {
@@ -54,11 +64,10 @@ view Page() {
       <Dossier/>
     </aside>
     match @overlay {
-      :nothing => {}
       :help => <Help on.close={close()}/>
       :new_case => <NewCase on.close={close()}/>
-      :newspaper => if inquiry.notebook.broken_at() is some(lie) {
-        <Newspaper lie={lie} on.close={close()} on.next_case={@overlay = :new_case}/>
+      :nothing => if @has_news and inquiry.notebook.broken_at() is some(lie) {
+        <Newspaper lie={lie} on.close={@has_news = false} on.next_case={take_another_case()}/>
       }
     }
     <ToastList/>
