@@ -19,6 +19,10 @@ pub type Desk {
 }
   claim @group_of.size == @basket.scraps.size and @poses.size == @group_of.size
   claim every group in @group_of { 0 <= group < @group_of.size }
+  // No scrap ever drops off the desk: it's in the pile, and so is the scrap that names its group.
+  claim every scrap in 0..@group_of.size {
+    @pile.has(scrap) and @group_of[@group_of[scrap]] == @group_of[scrap]
+  }
   // No group ever mixes two papers.
   claim every scrap in 0..@group_of.size {
     @basket.scraps[scrap].paper == @basket.scraps[@group_of[scrap]].paper
@@ -51,7 +55,11 @@ pub fn Desk.new(take basket: Basket) -> Desk {
   Desk { basket, group_of: loose, poses, pile: loose }
 }
 
-pub fn Desk.groups(self) -> List<Int> { @pile.filter(scrap => @group_of[scrap] == scrap) }
+pub fn Desk.groups(self) -> List<Int> {
+  claim every group in @group_of { result.has(group) }
+
+  @pile.filter(scrap => @group_of[scrap] == scrap)
+}
 
 pub fn Desk.pose_of(self, scrap: Int) -> Pose { @poses[@group_of[scrap]] }
 
@@ -70,6 +78,10 @@ pub fn Desk.is_whole(self, scrap: Int) -> Bool {
 }
 
 pub fn Desk.members(self, scrap: Int) -> List<Int> {
+  claim every other in 0..@group_of.size {
+    if 0 <= scrap < @group_of.size { result.has(other) == @are_joined(scrap, other) }
+  }
+
   @pile.filter(other => @are_joined(scrap, other))
 }
 
