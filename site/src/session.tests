@@ -1,7 +1,8 @@
 import json
 import random
-import test_tabs { BrowserTab, css, open_blank_tab }
+import test_tabs { BrowserTab, css, open_blank_tab, wait }
 import ./player { Player, first_case, opened_with }
+import ./rules/desk { Desk }
 import ./rules/layout
 import ./rules/notebook { Note, Verdict }
 import ./rules/paper { Cell }
@@ -17,6 +18,18 @@ test "the desk is as it was left after a reload" {
   player.take_in_whole_desk()
   expect player.piece_count() == 13
   expect player.sees_scrap(0) and player.sees_scrap(1)
+}
+
+test "the scrap that was on top is still on top after a reload" {
+  var player = Player.at(Desk(first_case().basket))
+  spot = player.middle_of(13)
+  ticket = player.color_at(spot)
+  player.tab.press("n")
+  wait(1s)
+  timetable = player.color_at(spot)
+  player.tab.reload()
+  player.take_in_whole_desk()
+  expect timetable != ticket and player.color_at(spot) == timetable
 }
 
 test "a case's rank and number come back after a reload, with its tape" {

@@ -1,7 +1,9 @@
 import ./detective { mended }
 import ./evidence { is_evidence }
+import ./geometry { encloses }
 import ./layout
 import ./mystery { CaseNumber, Rank }
+import ./pose { Pose }
 import ./reader
 
 test "the journey's eight times can all be read after mending, but not before" (
@@ -95,4 +97,22 @@ test "pointing finds the time on the side that's up" {
   desk.lay(6, desk.pose_of(6).moved(on_back - desk.pose_of(6).at))
   desk.raise(6)
   expect at_spot(entries, desk, on_back) is none
+}
+
+test "a tap just beside a time doesn't find it from a scrap that has none of it" {
+  mystery = Mystery(1, :constable)
+  var desk = Desk(mystery.basket), tries = 0
+  times = find_all(mystery)
+  for entry in times {
+    for corner in entry.box.grown(5.0).corners() {
+      scrap = mystery.papers[0].found.find_where(it => encloses(it, corner)) else continue
+      if entry.carriers.has(scrap) { continue }
+      desk.lay(scrap, Pose { ..desk.pose_of(scrap), side: entry.side })
+      desk.raise(scrap)
+      expect at_spot(times, desk, desk.pose_of(scrap).place(corner)) is none
+      tries += 1
+    }
+  }
+
+  expect tries > 0
 }
