@@ -95,7 +95,8 @@ pub fn select_next() {
 pub fn examine_timetable() {
   put_down()
   pieces = @desk.groups().filter(group => @desk.basket.scraps[group].paper == 0)
-  largest = pieces.max_by(group => @desk.members(group).size) else return
+  largest =
+    pieces.max_by(group => @desk.members(group).size) else panic("the timetable is on the desk")
   select(largest)
   camera.bring_into_view(@desk.pose_of(largest).at)
   if camera.placement.scale < legible_scale { camera.show(layout.extent(@desk, [largest])) }

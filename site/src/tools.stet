@@ -110,7 +110,7 @@ pub view Toolbar() {
 }
 
 view ToolButton(tool: Tool, children: view(), ...button) {
-  command = commands.first_where(it => it.id == tool) else return
+  command = commands.first_where(it => it.id == tool) else panic("every button has a key")
   <button
     class="inlaid"
     disabled={not applies(tool)}

@@ -47,6 +47,8 @@ pub fn lose_edge(edit rng: Rng, edit outline: Outline, needed: [Bounds], reach: 
 // Rips an outline into `count` pieces of roughly equal area, as hands would: in two, and then each
 // half again.
 pub fn shred(edit rng: Rng, outline: [Point], count: Int) -> List<Outline> {
+  claim result.size == max(count, 1)
+
   if count <= 1 { return [outline.list()] }
   first_count = count / 2
   fair_share = F64(first_count) / F64(count)
@@ -58,7 +60,7 @@ pub fn shred(edit rng: Rng, outline: [Point], count: Int) -> List<Outline> {
     return shred(edit rng, first, first_count) + shred(edit rng, second, count - first_count)
   }
 
-  [outline.list()]
+  panic("no case has a piece so awkward that it can't be ripped")
 }
 
 // The shortest of a few ways across that cut off `share` of the area, since long ways leave
