@@ -22,6 +22,23 @@ It's written in Stet, whose pages are experimental, and it has only been tried i
     stet prove
     stet release        # writes the site to site/dist
 
+## Questions for the owner
+
+The spec leaves these open. Each says what the page does today.
+
+- **Should a browser keep more than one case?** It keeps one, so a new case in any tab sweeps the
+  work away in all of them, after a warning. The alternative is a save for each rank and number.
+- **Should a later train save the alibi?** It doesn't, though one may arrive before ten. The small
+  print that says so may be on a lost edge, since the suspect stands by the tickets anyway.
+- **Is a speck worth changing a case for?** In 16 of the 299,997 cases, such as Constable 16025, a
+  tear crosses the edge that it starts from, by under 6 square units of a 680 by 900 sheet. Refusing
+  such tears would tear those cases differently, and spoil their saves.
+- **Should the very tip of a corner count?** A time can be noted without a scrap that has only the
+  tip of its box, or of its station's or its train's. The most seen was under 1% of a time's box.
+  Counting that would drop some notes from old saves.
+- **Should the keys pan the desk?** They don't. They zoom, show everything, and move any piece to
+  where it can be read.
+
 ## The rules that it keeps
 
 The proofs cover every rank and number. They're about papers as lists of marks, each with its words
@@ -44,7 +61,8 @@ The higher ranks add tickets from earlier days, which aren't part of it.
 **Lost scraps carry nothing that's needed.**
 - Proved: each ride's train number, two stations, "dep.", "arr." and two times are printed, and no
   point of their boxes is inside a lost scrap, whichever side they're on. The same goes for every
-  ticket's route, date and train. Every piece that the tearing calls found is in the basket.
+  ticket's route, date and train. Every piece that the tearing calls found is in the basket, and
+  every scrap in the basket is always in one of the desk's groups.
 - Only tested: that the found and the lost pieces make up the whole paper, that the found ones all
   link up, and `encloses`, which says what's inside an outline. The same reader solves generated
   cases from what survives.
@@ -68,8 +86,8 @@ The higher ranks add tickets from earlier days, which aren't part of it.
 - Proved: the notebook takes a time just if the case is unsolved, and the scraps with any part of
   that time, its station or its train's number are taped together. A time can't be noted at all if
   a lost edge took part of any of the three. That never happens to the journey's eight times.
-- Only tested: `overlaps`, which says whether a scrap has part of a box, and may miss the very tip
-  of a corner. So is finding the time that you tapped.
+- Only tested: `overlaps`, which says what counts as a part, and may miss the very tip of a corner.
+  So are finding the time that you tapped, and that the arrow keys reach every time that's offered.
 
 **A case is solved only by the right two times.**
 - Proved: a solved notebook holds the true arrival and departure at the impossible connection, and
@@ -83,12 +101,14 @@ The higher ranks add tickets from earlier days, which aren't part of it.
 - Only tested: that an honest save comes back as it was left, that one with a scrap impossibly far
   off is tipped out afresh, and that a rank and a number give the case that they always have. For
   that, nine cases of each rank are pinned by a digest.
+- Only tested: that tabs keep in step, and that one which was frozen gives up its own move for a
+  newer save. A browser that's killed may lose the last minute of play.
 
 Someone who edits a save can still skip the work, by writing in tape and times that they could have
 reached by playing. Its counts of hints and failed challenges are taken on trust.
 
 **Checked at run time:** that a seam which is being closed is an open edge of its group, that a
-scrap's number is in range, and the ranges of a save's numbers.
+scrap's number is in range, that every piece can be ripped, and the ranges of a save's numbers.
 
 The gestures, the hints and all of the drawing are only tested. Those tests look for ink in the box
 of each piece of evidence, but don't read it.
