@@ -31,8 +31,8 @@ The spec leaves these open. Each says what the page does today.
 - **Should a later train save the alibi?** It doesn't, though one may arrive before ten. The small
   print that says so may be on a lost edge, since the suspect stands by the tickets anyway.
 - **Is a speck worth changing a case for?** In 16 of the 299,997 cases, such as Constable 16025, a
-  tear crosses the edge that it starts from, by under 6 square units of a 680 by 900 sheet. Refusing
-  such tears would tear those cases differently, and spoil their saves.
+  tear crosses the edge that it starts from, by under 6 square units (the timetable is 680 by 900).
+  Refusing such tears would tear those cases differently, and spoil their saves.
 - **Should the very tip of a corner count?** A time can be noted without a scrap that has only the
   tip of its box, or of its station's or its train's. The most seen was under 1% of a time's box.
   Counting that would drop some notes from old saves.

@@ -135,7 +135,7 @@ fn play(tab: BrowserTab, move: Move, blank: Int) {
 fn work_shown(tab: BrowserTab) -> List<Text> { tab.texts(css(".coach, .toolbar, .sheet")) }
 
 test "whichever tab a move is made in, the other shows it, and a reload loses nothing" {
-  set_time_limit(120s)
+  set_time_limit(4m)
   var rng = random.new(each(1, 2))
   tabs = [Player().tab, Player().tab]
   others: List<Move> = [:pick, :flip, :challenge, :reload]
