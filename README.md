@@ -22,22 +22,16 @@ It's written in Stet, whose pages are experimental, and it has only been tried i
     stet prove
     stet release        # writes the site to site/dist
 
-## Questions for the owner
+## Limits
 
-The spec leaves these open. Each says what the page does today.
-
-- **Should a browser keep more than one case?** It keeps one, so a new case in any tab sweeps the
-  work away in all of them, after a warning. The alternative is a save for each rank and number.
-- **Should a later train save the alibi?** It doesn't, though one may arrive before ten. The small
-  print that says so may be on a lost edge, since the suspect stands by the tickets anyway.
-- **Is a speck worth changing a case for?** In 16 of the 299,997 cases, such as Constable 16025, a
-  tear crosses the edge that it starts from, by under 6 square units (the timetable is 680 by 900).
-  Refusing such tears would tear those cases differently, and spoil their saves.
-- **Should the very tip of a corner count?** A time can be noted without a scrap that has only the
-  tip of its box, or of its station's or its train's. The most seen was under 1% of a time's box.
-  Counting that would drop some notes from old saves.
-- **Should the keys pan the desk?** They don't. They zoom, show everything, and move any piece to
-  where it can be read.
+- A browser keeps one case. A new case in any tab sweeps the work away in all of them, after a
+  warning.
+- In 16 of the 299,997 cases, such as Constable 16025, a tear crosses the edge that it starts from,
+  and leaves a speck of under 6 square units (the timetable is 680 by 900).
+- A time can be noted without a scrap that has only the very tip of its box, or of its station's or
+  its train's. The most seen was under 1% of a time's box.
+- The keys don't pan the desk. They zoom, show everything, and move any piece to where it can be
+  read.
 
 ## The rules that it keeps
 
