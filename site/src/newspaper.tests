@@ -1,20 +1,47 @@
 import test_tabs { BrowserTab, css, wait }
-import ./player { first_case, opened_with }
+import ./player { Player, blank, first_case, opened_with }
 import ./rules/detective { Detective }
+import ./rules/layout
 import ./rules/notebook { Note }
+import ./rules/paper { Cell }
 import ./rules/saved { Saved, placings }
 
 with test_tabs
 
-// The right two times are noted, and have just been put to the suspect.
-fn just_solved() -> BrowserTab {
+const challenge = "Challenge the change at Thornbury"
+
+const unaided = "The constable sifted 14 scraps, with no hints and no failed challenges. "
+  + "Promotion is thought certain."
+
+// The timetable has been mended without help, the tickets haven't, and the right two times are
+// noted.
+fn nearly_solved() -> Saved {
   var detective = Detective(first_case())
   detective.put_to_suspect(1)
+  var desk = layout.tip_out(first_case(), 1.3)
+  for index, seam in first_case().basket.seams {
+    if desk.basket.scraps[seam.first].paper == 0 { desk.tape(index, 0) }
+  }
+
   notes = detective.notebook.notes.map(note => Note { ..note, verdict: none })
-  tab = opened_with(Saved { scraps: placings(detective.desk), notes })
-  tab.click("Challenge the change at Thornbury")
+  Saved { scraps: placings(desk), notes }
+}
+
+fn just_solved() -> BrowserTab {
+  tab = opened_with(nearly_solved())
+  tab.click(challenge)
   tab
 }
+
+// Waits for the newspaper, reads what it says of the detective, and goes back to the desk.
+fn read_appraisal(tab: BrowserTab) -> Text {
+  wait(3s)
+  said = tab.texts(css(".report p"))[1]
+  tab.click("Back to the desk")
+  said
+}
+
+fn joins(tab: BrowserTab) -> Text { tab.texts(css(".coach label"))[0] }
 
 test "the newspaper still comes if the player looked at the help first" {
   tab = just_solved()
@@ -47,4 +74,67 @@ test "it doesn't come for a case that has been swept away" {
   tab.click("Tip it out")
   wait(3s)
   expect tab.count(css("dialog")) == 0
+}
+
+test "finishing the tickets by hints after the confession doesn't spoil the newspaper" {
+  tab = just_solved()
+  expect joins(tab) == "5 of 9 joins" and read_appraisal(tab) == unaided
+  for _ in 0..8 { tab.press("h") }
+  expect joins(tab) == "9 of 9 joins"
+  tab.reload()
+  expect read_appraisal(tab) == unaided
+}
+
+test "a hint in the pause before the newspaper lights a tear, and isn't counted" {
+  tab = just_solved()
+  tab.click("Hint")
+  expect tab.has_text(css(".coach"), "The two glowing edges were one tear.")
+  expect read_appraisal(tab) == unaided
+}
+
+test "a hint that was lit before the confession counts once, though it's taped after it" {
+  tab = opened_with(nearly_solved())
+  for button in ["Hint", challenge] { tab.click(button) }
+  before = read_appraisal(tab)
+  expect before.ends_with("with 1 hint and no failed challenges. The Yard is satisfied.")
+  for _ in 0..7 { tab.press("h") }
+  expect joins(tab) == "9 of 9 joins"
+  tab.reload()
+  expect read_appraisal(tab) == before
+}
+
+test "late hints aren't counted in another tab, but hints count again in a fresh case" {
+  set_time_limit(120s)
+  (first, second) = (opened_with(nearly_solved()), Player().tab)
+  first.click(challenge)
+  _ = read_appraisal(second)
+  for _ in 0..2 { second.press("h") }
+  for tab in [first, second] {
+    expect joins(tab) == "6 of 9 joins"
+    tab.reload()
+    expect read_appraisal(tab) == unaided
+  }
+
+  first.close()
+  second.click("New case")
+  second.type("Case number", "1")
+  second.click("Tip it out")
+  var player = Player { tab: second, desk: layout.tip_out(first_case(), 1.3) }
+  player.take_in_whole_desk()
+  player.mend_timetable()
+  second.click(blank("Out to Kingsholt"))
+  player.click(player.time_at(Cell { table: 2, row: 0, column: 0 }))
+  player.flip(0)
+  second.click(blank("In from Quenfield"))
+  player.click(player.time_at(Cell { table: 1, row: 4, column: 4 }))
+  for button in ["Hint", challenge] { second.click(button) }
+  expect read_appraisal(second).contains("with 1 hint and")
+}
+
+test "a case that was saved as solved keeps the count that it has" {
+  var save = Saved { ..nearly_solved(), hints_taken: 4 }
+  save.notes[1].verdict = :broken(6)
+  tab = opened_with(save)
+  expect tab.texts(css(".stamp")) == ["Impossible"]
+  expect read_appraisal(tab).contains("with 4 hints and")
 }
