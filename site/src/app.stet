@@ -9,9 +9,14 @@ import ./inquiry
 import ./knob { Knob }
 import ./new_case { NewCase }
 import ./newspaper { Newspaper }
+import ./rules/notebook
+import ./rules/saved
 import ./session
 import ./stage { Stage }
 import ./tools { Toolbar }
+
+// Only opening a save can set the counts of a case that's solved.
+claim never uses notebook.Notebook.restore_counts except [saved.Saved.notebook]
 
 type Overlay = nothing | help | new_case
 

@@ -25,7 +25,6 @@ pub live fitting_seam = if @is_held and @selected is some(scrap) {
 }
 
 var last_hint: Int? = none
-pub var hints_taken: u32 = 0
 
 pub live hinted_seam: Int? = if @last_hint is some(index)
     and not @desk.is_taped(@desk.basket.seams[index]) {
@@ -44,7 +43,6 @@ pub fn open(from: Saved) {
   select(none)
   if not is_open(from) { @mystery = Mystery(from.number, from.rank) }
   @last_hint = from.hint(@mystery)
-  @hints_taken = from.hints_taken
   (width, height) = Window.size()
   @desk = from.desk(@mystery) else layout.tip_out(@mystery, if width > height { 1.3 } else { 0.9 })
 }
@@ -108,9 +106,10 @@ pub fn tidy() {
   show_all()
 }
 
-// Asking once lights up a seam, and asking again tapes it.
-pub fn ask_for_hint() {
+// Asking once lights up a seam, and asking again tapes it. Returns whether it lit a new one.
+pub fn ask_for_hint() -> Bool {
   put_down()
+  var is_new = false
   if @hinted_seam is some(index) {
     scrap = @desk.basket.seams[index].second
     @desk.close(index, scrap)
@@ -118,10 +117,11 @@ pub fn ask_for_hint() {
     settle()
   } else if hints.choose(@desk, @selected) is some(index) {
     @last_hint = index
-    @hints_taken = @hints_taken.saturating_add(1)
+    is_new = true
   }
 
   show_all()
+  is_new
 }
 
 // Nothing is taped while it's in the hand, so a scrap can be carried past its neighbor.

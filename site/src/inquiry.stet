@@ -87,6 +87,11 @@ fn ring(entry: Entry) {
   put_pencil_away()
 }
 
+pub fn take_hint() {
+  put_pencil_away()
+  if game.ask_for_hint() { @notebook.count_hint() }
+}
+
 pub fn challenge(change: Change) {
   put_pencil_away()
   @notebook.challenge(change)

@@ -34,7 +34,7 @@ fn account_of(lie: Change) -> Text {
 }
 
 fn appraisal() -> Text {
-  (hints, slips) = (Int(game.hints_taken), Int(inquiry.notebook.failed_challenges))
+  (hints, slips) = (Int(inquiry.notebook.hints_taken), Int(inquiry.notebook.failed_challenges))
   outlook = if hints + slips == 0 {
     "Promotion is thought certain."
   } else {

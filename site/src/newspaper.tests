@@ -1,10 +1,13 @@
+import json
+import random
 import test_tabs { BrowserTab, css, wait }
-import ./player { Player, blank, first_case, opened_with }
+import ./player { Player, blank, canvas, first_case, opened_with }
 import ./rules/detective { Detective }
 import ./rules/layout
 import ./rules/notebook { Note }
 import ./rules/paper { Cell }
 import ./rules/saved { Saved, placings }
+import ./tools
 
 with test_tabs
 
@@ -25,6 +28,12 @@ fn nearly_solved() -> Saved {
 
   notes = detective.notebook.notes.map(note => Note { ..note, verdict: none })
   Saved { scraps: placings(desk), notes }
+}
+
+fn solved(hints_taken: u32, failed_challenges: u32 = 0) -> Saved {
+  var save = Saved { ..nearly_solved(), hints_taken, failed_challenges }
+  save.notes[1].verdict = :broken(6)
+  save
 }
 
 fn just_solved() -> BrowserTab {
@@ -132,9 +141,50 @@ test "late hints aren't counted in another tab, but hints count again in a fresh
 }
 
 test "a case that was saved as solved keeps the count that it has" {
-  var save = Saved { ..nearly_solved(), hints_taken: 4 }
-  save.notes[1].verdict = :broken(6)
-  tab = opened_with(save)
+  tab = opened_with(solved(4))
   expect tab.texts(css(".stamp")) == ["Impossible"]
   expect read_appraisal(tab).contains("with 4 hints and")
+}
+
+// A frozen tab isn't told what the others save.
+test "a hint isn't counted in a tab that never heard the confession" {
+  tab = opened_with(nearly_solved())
+  tab.store(:local, "case", json.encode(solved(0)), is_heard: false)
+  tab.press("h")
+  expect read_appraisal(tab) == unaided
+  tab.reload()
+  expect read_appraisal(tab) == unaided
+}
+
+// The keys come from the list of commands, so a new tool is covered too.
+test "nothing that's done on a solved case's desk changes its newspaper, in any tab" {
+  set_time_limit(3m)
+  var rng = random.new(each(1, 2))
+  watching = opened_with(solved(u32(rng.below(3)), failed_challenges: u32(rng.below(3))))
+  printed = watching.texts(css(".newspaper"))
+  playing = Player().tab
+  _ = read_appraisal(playing)
+
+  keys = tools.commands.map(command => command.keys.replace("plus", "+"))
+  var moves = keys + keys + ["drag", "drag", "reload"]
+  rng.shuffle(edit moves)
+  for move in moves + ["reload"] {
+    match move {
+      "drag" => {
+        playing.point_at(canvas, F64(rng.between(200, 600)), F64(rng.between(200, 400)))
+        playing.pointer_down()
+        playing.point_at(canvas, F64(rng.between(200, 600)), F64(rng.between(200, 400)))
+        playing.pointer_up()
+      }
+      "reload" => {
+        playing.reload()
+        wait(3s)
+        expect playing.texts(css(".newspaper")) == printed
+        playing.click("Back to the desk")
+      }
+      else => playing.press(move)
+    }
+
+    expect watching.texts(css(".newspaper")) == printed
+  }
 }

@@ -17,7 +17,7 @@ live progress = Saved {
   pile: game.desk.groups(),
   notes: inquiry.notebook.notes,
   failed_challenges: inquiry.notebook.failed_challenges,
-  hints_taken: game.hints_taken,
+  hints_taken: inquiry.notebook.hints_taken,
   hinted_seam: game.hinted_seam,
 }
 

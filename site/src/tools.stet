@@ -72,10 +72,7 @@ fn apply(tool: Tool) {
     :put_away if inquiry.blank is not none => inquiry.put_pencil_away()
     :put_away => game.select(none)
     :tidy => game.tidy()
-    :hint => {
-      inquiry.put_pencil_away()
-      game.ask_for_hint()
-    }
+    :hint => inquiry.take_hint()
     :zoom(scale) => camera.zoom(scale)
     :show_all => game.show_all()
   }

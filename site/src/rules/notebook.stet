@@ -1,4 +1,5 @@
-// The times that the detective has noted, and what comes of putting them to the suspect.
+// The times that the detective has noted, what comes of putting them to the suspect, and what it
+// took to solve the case.
 import ./alibi { Alibi, Change, LegIndex, change_count }
 import ./desk { Desk }
 import ./entries { Entry }
@@ -23,6 +24,7 @@ pub type Notebook {
   pub readonly alibi: Alibi,
   pub readonly notes: List<Note>,
   pub readonly failed_challenges: u32,
+  pub readonly hints_taken: u32,
 } where notes.size == change_count
   // A verdict is always on the two times that are beside it now.
   claim every change: Change {
@@ -37,9 +39,18 @@ pub type Notebook {
   claim every method except [write] {
     every blank: Blank { @cell_in(blank) == (old self).cell_in(blank) }
   }
+  // The newspaper is written from the notebook, so no play after the confession may change it.
+  claim every method except [restore_counts] {
+    if (old self).is_solved() { identical(self, old self) }
+  }
 
 pub fn Notebook.new(take alibi: Alibi) -> Notebook {
-  Notebook { alibi, notes: List.filled(change_count, Note {}), failed_challenges: 0 }
+  Notebook {
+    alibi,
+    notes: List.filled(change_count, Note {}),
+    failed_challenges: 0,
+    hints_taken: 0,
+  }
 }
 
 pub fn judge(alibi: Alibi, change: Change, arrival: Cell, departure: Cell) -> Verdict {
@@ -138,8 +149,17 @@ pub fn Notebook.challenge(edit self, change: Change) {
   if not @is_solved() { @failed_challenges = @failed_challenges.saturating_add(1) }
 }
 
-// A save also counts the failed challenges whose times have since been rubbed out.
-pub fn Notebook.restore_failures(edit self, count: u32) { @failed_challenges = count }
+pub fn Notebook.count_hint(edit self) {
+  claim if not (old self).is_solved() { @hints_taken == min(old @hints_taken + 1, u32.max_value()) }
+
+  @hints_taken = @hints_taken.saturating_add(1)
+}
+
+// The notes don't show the hints, or the failed challenges whose times have since been rubbed out.
+pub fn Notebook.restore_counts(edit self, failed_challenges: u32, hints_taken: u32) {
+  @failed_challenges = failed_challenges
+  @hints_taken = hints_taken
+}
 
 pub fn Notebook.has_noted(self, cell: Cell) -> Bool {
   @notes.any(note => note.arrival == cell or note.departure == cell)

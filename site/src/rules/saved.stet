@@ -63,6 +63,7 @@ pub fn Saved.hint(self, mystery: Mystery) -> Int? {
 pub fn Saved.notebook(self, mystery: Mystery, desk: Desk) -> Notebook {
   require desk.group_of.size == mystery.basket.scraps.size
   claim result.alibi == mystery.alibi
+  claim result.failed_challenges == @failed_challenges and result.hints_taken == @hints_taken
   claim every blank: Blank {
     if result.cell_in(blank) is some(cell) { can_be_read(cell, mystery, desk) }
   }
@@ -85,6 +86,6 @@ pub fn Saved.notebook(self, mystery: Mystery, desk: Desk) -> Notebook {
     }
   }
 
-  restored.restore_failures(@failed_challenges)
+  restored.restore_counts(@failed_challenges, @hints_taken)
   restored
 }
