@@ -89,6 +89,13 @@ The higher ranks add tickets from earlier days, which aren't part of it.
 - Only tested: that the page gives the notebook the open case and desk. That's checked after every
   event in the page's tests.
 
+**The newspaper says what it took to solve the case.** A hint counts once, when it's lit. After the
+confession, Hint still lights and tapes tears, but isn't counted.
+- Proved: no note, challenge or hint changes a solved notebook, which holds the counts of hints and
+  failed challenges. Only opening a save can set those, and it gives them just as they were saved.
+- Only tested: that the page counts each hint that it lights, saves the counts and prints them, and
+  that the newspaper is the same in every tab and after a reload.
+
 **A save can't get round those rules.**
 - Proved: whatever a save says, the desk and the notebook that come back keep the rules above, and
   every time in the notebook can be read on that desk. Other times are dropped.

@@ -152,7 +152,7 @@ pub fn Notebook.challenge(edit self, change: Change) {
 pub fn Notebook.count_hint(edit self) {
   claim if not (old self).is_solved() { @hints_taken == min(old @hints_taken + 1, u32.max_value()) }
 
-  @hints_taken = @hints_taken.saturating_add(1)
+  if not @is_solved() { @hints_taken = @hints_taken.saturating_add(1) }
 }
 
 // The notes don't show the hints, or the failed challenges whose times have since been rubbed out.
