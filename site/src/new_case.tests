@@ -6,6 +6,8 @@ import ./rules/mystery { Mystery }
 
 with test_tabs
 
+const range_notice = "Case numbers run from 1 to 99999."
+
 test "a new case has as many scraps as was promised, and nothing left from the last" {
   var player = Player()
   (rank, scraps) = each((Rank.constable, 14), (Rank.sergeant, 22), (Rank.inspector, 38))
@@ -36,6 +38,21 @@ test "a bad number is refused, and cancelling keeps the work so far" {
 
   player.tab.click("Cancel")
   expect player.piece_count() == 13 and player.tab.is_visible("The Dunleigh Letters")
+}
+
+test "a bad number is explained beside its field, until it's put right" {
+  tab = Player().tab
+  tab.click("New case")
+  for (bad, good) in [("100000", "1"), ("0", "99999"), ("abc", "1"), ("1.5", "1"), ("", "042")] {
+    tab.type("Case number", bad)
+    expect tab.texts(css("label:has(input) [role=alert]")) == [range_notice]
+    expect tab.is_disabled("Tip it out")
+    tab.type("Case number", good)
+    expect not tab.is_visible(range_notice) and tab.is_enabled("Tip it out")
+  }
+
+  tab.click("Tip it out")
+  expect tab.texts(css("hgroup p")) == ["Case 42 · Constable"]
 }
 
 test "a finger that rested on the last case's desk doesn't jam the new one" {
