@@ -1,4 +1,5 @@
-import test_tabs { css, wait }
+import random
+import test_tabs { css, role, wait }
 import ./player { Player, blank, canvas }
 import ./rules/geometry { Point }
 import ./rules/layout
@@ -53,6 +54,33 @@ test "a bad number is explained beside its field, until it's put right" {
 
   tab.click("Tip it out")
   expect tab.texts(css("hgroup p")) == ["Case 42 · Constable"]
+}
+
+test "whatever is typed, a screen reader is told the range just when the button is dead" {
+  set_time_limit(120s)
+  var rng = random.new(1)
+  tab = Player().tab
+  tab.click("New case")
+  pieces: List<Text> = ["0", "1", "42", "999", " ", "+", "-", ".", ",", "e", "٤"]
+  for _ in 0..40 {
+    tab.type("Case number", rng.sample(pieces, rng.below(4)).join(""))
+    if rng.chance(0.3) { tab.click(Rank.all[rng.below(Rank.all.size)].title) }
+    is_dead = tab.is_disabled("Tip it out")
+    told = if is_dead { range_notice } else { "" }
+    expect tab.texts(role(:alert)).join("") == told
+    expect tab.attribute("Case number", "aria-invalid") == "{is_dead}"
+    description = tab.attribute("Case number", "aria-describedby") else panic("it has none")
+    expect tab.texts(css("#{description}")).join("") == told
+  }
+}
+
+test "a number may have spaces, a sign, a comma or another script's digits" {
+  tab = Player().tab
+  tab.click("New case")
+  for number in [" 42 ", "+5", "1,000", "٤٢"] {
+    tab.type("Case number", number)
+    expect tab.is_enabled("Tip it out")
+  }
 }
 
 test "a finger that rested on the last case's desk doesn't jam the new one" {
