@@ -12,8 +12,9 @@ connection that the suspect couldn't have made.
 4. **Challenge** the connection whose train had already left.
 
 It takes a mouse, fingers or keys, which are listed under the question mark. There are three ranks,
-of 14, 22 and 38 scraps, and a rank and a number always give the same case. The open case is kept in
-the browser, and all of its tabs play that one case, so a move in one shows in the others.
+of 14, 22 and 38 scraps, and a rank and a number always give the same case. Numbers run from 1 to
+99999, and the dialog says so whenever its field holds anything else. The open case is kept in the
+browser, and all of its tabs play that one case, so a move in one shows in the others.
 
 It's written in Stet, whose pages are experimental, and it has only been tried in Chromium.
 

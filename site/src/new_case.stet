@@ -36,7 +36,16 @@ pub view NewCase(on.close) {
       </fieldset>
       <label>
         "Case number"
-        <input inputmode="numeric" aria-label="Case number" value={edit @number}/>
+        <input
+          inputmode="numeric"
+          aria-label="Case number"
+          aria-invalid={@number is none}
+          aria-describedby="number-problem"
+          value={edit @number}
+        />
+        <small id="number-problem" class="danger" role="alert">
+          if @number is none { "Case numbers run from 1 to {last_case}." }
+        </small>
         <small>"A friend who enters the same rank and number gets the same case."</small>
       </label>
       if not inquiry.notebook.is_solved() {
