@@ -1,12 +1,17 @@
 // The proofs about print stop at a paper's marks. These check that the canvas shows them.
+import json
 import test_tabs
-import ./player { Player }
+import ./lettering
+import ./player { Player, first_case }
+import ./rules/desk { Desk }
 import ./rules/detective { mended }
 import ./rules/evidence { Torn, is_evidence }
 import ./rules/geometry { Bounds }
 import ./rules/layout
 import ./rules/mystery { Mystery }
 import ./rules/paper { Side, Stock }
+import ./rules/reader
+import ./rules/saved { Saved, placings }
 
 with test_tabs
 
@@ -14,14 +19,18 @@ with test_tabs
 fn sample() -> Mystery { Mystery(115, :constable) }
 
 // Every paper is mended and straight, with this side up.
-fn laid_out(mystery: Mystery, side: Side) -> Player {
+fn straightened(mystery: Mystery, side: Side) -> Desk {
   var desk = mended(mystery)
   if side == :back {
     for group in desk.groups() { desk.flip(group) }
   }
 
   layout.tidy(edit desk, 1.3)
-  Player.at(desk, number: mystery.number)
+  desk
+}
+
+fn laid_out(mystery: Mystery, side: Side) -> Player {
+  Player.at(straightened(mystery, side), number: mystery.number)
 }
 
 // The pixel of a spot that's measured from the paper's top left corner, as it lies.
@@ -81,4 +90,61 @@ test "each ticket is drawn from its own paper" {
     torn = mystery.papers[paper]
     expect stock_at(player, pixel_on(player, mystery, paper, bare_spot(torn))) == torn.paper.stock
   }
+}
+
+// Reads one side's evidence from the canvas, and gives a line for each paper.
+fn read_evidence(player: Player, mystery: Mystery, side: Side) -> List<Text> {
+  List.filled_by(mystery.papers.size, paper => {
+    marks = mystery.papers[paper].paper.marks.filter(mark => {
+      mark.side == side and is_evidence(mark.meaning, mystery.alibi)
+    })
+
+    words = marks.map(mark => {
+      box = Bounds.around(mark.box.corners().map(it => pixel_on(player, mystery, paper, it)))
+      lettering.read(player, box, reader.text_of(mark))
+    })
+
+    words.join(" ")
+  })
+}
+
+test "the fronts of the first case's papers read as the case is judged" {
+  set_time_limit(6m)
+  expect read_evidence(laid_out(first_case(), :front), first_case(), :front) == [
+    "153 Dunleigh dep. 5.52 Quenfield arr. 6.14 319 Thornbury dep. 6.56 Kingsholt arr. 7.24",
+    "DUNLEIGH to QUENFIELD 14 NOV 34",
+    "QUENFIELD to THORNBURY 14 NOV 34",
+    "KINGSHOLT to ELMSFIELD 14 NOV 34",
+    "THORNBURY to KINGSHOLT 14 NOV 34",
+  ]
+}
+
+test "the backs of the first case's papers read as the case is judged" {
+  set_time_limit(3m)
+  expect read_evidence(laid_out(first_case(), :back), first_case(), :back) == [
+    "275 Quenfield dep. 6.25 Thornbury arr. 7.02 404 Kingsholt dep. 7.33 Elmsfield arr. 7.50",
+    "153",
+    "275",
+    "404",
+    "319",
+  ]
+}
+
+test "a case that takes another's place reads as its own papers, the stale tickets too" {
+  set_time_limit(3m)
+  mystery = Mystery(7, :inspector)
+  var player = Player()
+  player.desk = straightened(mystery, :back)
+  save = Saved { number: 7, rank: :inspector, scraps: placings(player.desk) }
+  player.tab.store(:local, "case", json.encode(save))
+  player.take_in_whole_desk()
+  expect read_evidence(player, mystery, :back) == [
+    "211 Hawkhaven dep. 6.46 Brammere arr. 7.23 458 Ashbury dep. 8.00 Fernholt arr. 8.37",
+    "337",
+    "437",
+    "319",
+    "458",
+    "211",
+    "127",
+  ]
 }
