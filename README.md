@@ -37,7 +37,7 @@ It's written in Stet, whose pages are experimental, and it has only been tried i
 ## The rules that it keeps
 
 The proofs cover every rank and number. They're about papers as lists of marks, each with its words
-and its box, and they stop short of the canvas. They say nothing of a call that panics.
+and its box, and they stop short of the canvas's pixels. They say nothing of a call that panics.
 
 **Exactly one connection is impossible, by the printed times.**
 - Proved: the timetable has every train's number, every station and every stop's time, and none of
@@ -52,6 +52,20 @@ and its box, and they stop short of the canvas. They say nothing of a call that 
 
 A connection is between the trains on that night's tickets, so a later train doesn't save the alibi.
 The higher ranks add tickets from earlier days, which aren't part of it.
+
+**The canvas prints the times, trains, stations and dates that the case is judged by.**
+- Proved: printing a side of any paper gives the pen all of that side's words, unchanged and each
+  with its own box, and no others. A face has just its own side's print, but for a faint ghost of
+  the other's, and each scrap gets the front and the back of its own paper. That ends at `write` in
+  faces.stet, which hands the words to the browser.
+- Only tested: `write` itself, that nothing draws words without it, and all that's done from there
+  to the screen. The tests read the canvas's pixels, with the papers mended and straight. They read
+  both sides of Constable 1, and the backs of Inspector 7: each ride's train, stations, "dep.",
+  "arr." and times, and each ticket's route, date and train. The other times aren't read.
+- That reader tells each word from its lookalikes, which have another figure, another half of a
+  station's name, or another month. It may miss a wrong letter, or a character added or dropped.
+  It has only been tried with the Liberation fonts, and may misread others.
+- Not checked: what the titles, notices and advertisements say, since they aren't evidence.
 
 **Lost scraps carry nothing that's needed.**
 - Proved: each ride's train number, two stations, "dep.", "arr." and two times are printed, and no
@@ -112,17 +126,16 @@ reached by playing. Its counts of hints and failed challenges are taken on trust
 **Checked at run time:** that a seam which is being closed is an open edge of its group, that a
 scrap's number is in range, that every piece can be ripped, and the ranges of a save's numbers.
 
-The gestures, the hints and all of the drawing are only tested. Those tests look for ink in the box
-of each piece of evidence, but don't read it.
+The gestures, the choice of hints and the rest of the drawing are only tested.
 
 ## The code
 
 - site/src/rules/ has the rules and their claims, with no vars or views. mystery.stet makes a case,
   desk.stet moves and tapes its scraps, and notebook.stet judges a challenge. proofreading.stet
   defines what the papers have to say, for the claims.
-- site/src/paint/ draws on the canvas.
+- site/src/paint/ draws on the canvas. All of its words go through `write` in faces.stet.
 - site/src/ has the state (game, inquiry, camera, hand and session) and the views. player.tests is
-  the player that the page's tests share.
+  the player that the page's tests share, and lettering.tests reads words from the canvas.
 
 A save holds a case's number and not its scraps. So a change to how cases are invented or torn
 needs a new storage key in session.stet, new digests in mystery.tests, and new expectations in the

@@ -1,4 +1,4 @@
-// The proofs about print stop at a paper's marks. These check that the canvas shows them.
+// The proofs about print stop at the words that the pen is given. These check the pixels.
 import json
 import test_tabs
 import ./lettering

@@ -10,7 +10,21 @@ import ./faces { Faces }
 pub data Cutout { faces: Faces, sheet: Bounds, outline: Path2D }
 
 pub fn prepare(mystery: Mystery) -> List<Cutout> {
+  // Each scrap is cut from the pictures of its own paper.
+  claim result.size == mystery.basket.scraps.size
+  claim every i, scrap in mystery.basket.scraps {
+    any Faces.new(paper) returned faces {
+      identical(paper, mystery.papers[scrap.paper].paper) and identical(faces, result[i].faces)
+    }
+  }
+
   printed = mystery.papers.map(torn => Faces(torn.paper))
+  prove every i, torn in mystery.papers {
+    any Faces.new(paper) returned faces {
+      identical(paper, torn.paper) and identical(faces, printed[i])
+    }
+  }
+
   mystery.basket.scraps.map(scrap => {
     sheet = mystery.papers[scrap.paper].paper.bounds()
     outline = path_through(scrap.outline)

@@ -3,7 +3,7 @@ import browser
 import math { tau }
 import random
 import ../rules/geometry { Bounds }
-import ../rules/paper { Ink, Mark, Paper, Side, Stock, Typeface, Words }
+import ../rules/paper { Align, Ink, Mark, Paper, Side, Stock, Typeface, Words }
 import ./engine
 
 // Pixels to each unit of paper, which is enough to stay sharp when the player zooms in.
@@ -39,7 +39,15 @@ fn font(typeface: Typeface, size: F64) -> Text {
 pub data Faces { front: HTMLCanvasElement, back: HTMLCanvasElement }
 
 pub fn Faces.new(paper: Paper) -> Faces {
+  claim is_face_of(result.front, paper, :front) and is_face_of(result.back, paper, :back)
+
   Faces { front: paint_face(paper, :front), back: paint_face(paper, :back) }
+}
+
+spec fn is_face_of(picture: HTMLCanvasElement, paper: Paper, side: Side) -> Bool {
+  any paint_face(painted, its_side) returned face {
+    identical(painted, paper) and its_side == side and identical(face, picture)
+  }
 }
 
 // Whitens the paper along a tear, but leaves the ink, so that no figure is wiped out.
@@ -55,6 +63,16 @@ pub fn Faces.fray(self, fringe: Path2D) {
 // Both pictures are in the front's coordinates. So the back's is in mirror writing, which comes
 // right when a scrap is turned over.
 fn paint_face(paper: Paper, side: Side) -> HTMLCanvasElement {
+  // A face has its own side's print, and no more than a ghost of the other's.
+  claim never uses write except [print_side]
+  claim before print_side(_, printed, its_side, strength) {
+    identical(printed, paper) and (its_side == side or strength < 0.05)
+  }
+
+  // Nothing is printed if the browser gives no pen.
+  claim print_side never called
+    or any print_side(_, _, its_side, strength) returned _ { its_side == side and strength > 0.9 }
+
   canvas = document.create_element("canvas")
   canvas.width = paper.width * sharpness
   canvas.height = paper.height * sharpness
@@ -72,6 +90,21 @@ fn paint_face(paper: Paper, side: Side) -> HTMLCanvasElement {
 }
 
 fn print_side(pen: CanvasRenderingContext2D, paper: Paper, side: Side, strength: F64) {
+  // Nothing is written but this side's words, each in its own box, and none of them is left out.
+  claim before write(_, text, _, box) {
+    any mark in paper.marks {
+      mark.side == side
+        and identical(mark.box, box)
+        and (mark.says(text) or (mark.figure is :dots and text == "· · ·"))
+    }
+  }
+
+  claim every mark in paper.marks {
+    if mark.side == side and mark.figure is :words(words) {
+      write(text: words.text, box: mark.box) called
+    }
+  }
+
   pen.save()
   if side == :back { pen.transform(-1, 0, 0, 1, paper.width, 0) }
   for mark in paper.marks {
@@ -93,12 +126,17 @@ fn print_mark(pen: CanvasRenderingContext2D, mark: Mark) {
   }
 }
 
-// Keeping the words in their box, whatever the device's fonts, keeps them off the lost edges.
 fn print_words(pen: CanvasRenderingContext2D, words: Words, box: Bounds) {
   pen.font = font(words.typeface, box.height())
-  pen.text_align = if words.align == :left { :left } else { :center }
-  x = if words.align == :left { box.left } else { box.middle().x }
-  pen.fill_text(words.text, x, box.top + 0.82 * box.height(), max_width: box.width())
+  write(pen, words.text, words.align, box)
+}
+
+// A claim can't name the browser's own calls, so all print has to go through this function.
+// Keeping the words in their box, whatever the device's fonts, keeps them off the lost edges.
+fn write(pen: CanvasRenderingContext2D, text: Str, align: Align, box: Bounds) {
+  pen.text_align = if align == :left { :left } else { :center }
+  x = if align == :left { box.left } else { box.middle().x }
+  pen.fill_text(text, x, box.top + 0.82 * box.height(), max_width: box.width())
 }
 
 // Browns the margins, and flecks the paper and the ink.
