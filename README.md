@@ -11,10 +11,10 @@ connection that the suspect couldn't have made.
    to be taped to its station's name and its train's number first, with no part of them lost.
 4. **Challenge** the connection whose train had already left.
 
-It takes a mouse, fingers or keys, which are listed under the question mark. There are three ranks,
-of 14, 22 and 38 scraps, and a rank and a number always give the same case. Numbers run from 1 to
-99999, and the dialog says so whenever its field holds anything else. The open case is kept in the
-browser, and all of its tabs play that one case, so a move in one shows in the others.
+It takes a mouse, fingers or keys, which are listed under the question mark. There are four ranks,
+of 14, 22, 38 and 44 scraps, and a rank and a number always give the same case. Numbers run from 1
+to 99999, and the dialog says so whenever its field holds anything else. The open case is kept in
+the browser, and all of its tabs play that one case, so a move in one shows in the others.
 
 It's written in Stet, whose pages are experimental, and it has only been tried in Chromium.
 
@@ -22,6 +22,23 @@ It's written in Stet, whose pages are experimental, and it has only been tried i
     stet test           # needs Node 22.15 or later, and Chromium
     stet prove
     stet release        # writes the site to site/dist
+
+## The Superintendent's handbill
+
+A Superintendent has an Inspector's papers, and a handbill of altered trains in six scraps.
+
+- It alters four different trains, two on each side and in any order. Each has its number, two to
+  five days of the crime's month, and a new time at every stop, all 3 to 15 minutes earlier or later.
+- An alteration is **in force** if its dates include the night of the crime, counting both ends. Its
+  times then replace the timetable's. One or two of the suspect's trains have one in force, and just
+  one other has one that isn't. The rest are for other trains, and at least one of them is in force.
+- The case is judged by the times in force, and one of the two that break the alibi, or both, is on
+  the handbill. The timetable alone also shows one missed connection, but the true one is drawn
+  without regard to it.
+- A handbill time can be noted, in force or not, once it's taped to its station, its train's number
+  and its dates. The case file marks it "altered", and only a challenge says whether it's in force.
+- A challenge checks the arrival and then the departure, each for its train, its station and being
+  in force. The first fault gets the reply, and the challenge has failed.
 
 ## Limits
 
