@@ -180,3 +180,35 @@ test "a hint is still given when a save has counted all the hints that it can" {
   tab.click("Hint")
   expect tab.is_visible("Tape it")
 }
+
+// The page wrote this before it had a Superintendent.
+const old_inspector_save: [u8] = embed "old_inspector_save.json"
+
+test "a half-mended Inspector's case from before the handbill opens as it was left" {
+  text = old_inspector_save.utf8() else panic("it's JSON")
+  tab = open_blank_tab()
+  tab.store(:local, "case", text)
+  tab.visit("/")
+  expect tab.texts(css(".coach label, .hint, hgroup p, .blank span:has(b), .reply")) == [
+    "17 of 31 joins",
+    "Tape it",
+    "Case 99999 · Inspector",
+    "6.23 train 215",
+    "6.23 train 215",
+    "“That’s not the train I came in on. Look at that night’s ticket.”",
+  ]
+
+  // Picking the lowest piece has the page save all that it holds, and changes only the pile.
+  tab.press("n")
+  before = json.decode<Saved>(text)
+  after = json.decode<Saved>(tab.stored(:local, "case") else "")
+  expect pieces_in(after) == pieces_in(before)[1..].list() + [pieces_in(before)[0]]
+  expect after.scraps.map(placed => placed.pose) == before.scraps.map(placed => placed.pose)
+  expect Saved { ..after, scraps: before.scraps, pile: before.pile } == before
+}
+
+// The scraps of each group from the bottom up, since opening a save may give a group another name.
+fn pieces_in(save: Saved) -> List<List<Int>> {
+  all = List.filled_by(save.scraps.size, scrap => scrap)
+  save.pile.map(group => all.filter(scrap => save.scraps[scrap].group == group))
+}
