@@ -1,7 +1,9 @@
 // The journey that the suspect claims to have made.
 import random { Rng }
+import ./alterations { Alteration, delay_of, wait_at }
 import ./places
 import ./railway { Leg, invent_leg, stop_count }
+import ./story { Night }
 
 pub const leg_count = 4
 pub const change_count = leg_count - 1
@@ -12,14 +14,19 @@ pub type LegIndex = Int where 0 <= it < leg_count
 // Change n is the connection from leg n to the next.
 pub type Change = Int where 0 <= it < change_count
 
-pub type Alibi { pub readonly legs: List<Leg> }
+// The legs have the timetable's times. Only a Superintendent's case has any alterations to them.
+pub type Alibi {
+  pub readonly legs: List<Leg>,
+  pub readonly night: Night,
+  pub readonly alterations: List<Alteration>,
+}
   claim @legs.size == leg_count
   // It's one unbroken journey, after noon.
   claim every leg in @legs { leg.is_real_ride() and leg.departure() > 0 }
   claim every change in 0..change_count {
     @legs[change].destination() == @legs[change + 1].origin()
   }
-  // Exactly one connecting train leaves before the train that it connects with has arrived.
+  // By the timetable, exactly one connecting train leaves before the one before it has arrived.
   claim any lie in 0..change_count {
     every change in 0..change_count {
       (@legs[change + 1].departure() < @legs[change].arrival()) == (change == lie)
@@ -30,7 +37,7 @@ pub type Alibi { pub readonly legs: List<Leg> }
     not (-3 < @legs[change + 1].departure() - @legs[change].arrival() < 4)
   }
 
-pub fn Alibi.invent(edit rng: Rng) -> Alibi {
+pub fn Alibi.invent(edit rng: Rng, night: Night) -> Alibi {
   hops = stop_count - 1
   names = places.invent(edit rng, leg_count * hops + 1)
   lie = rng.below(change_count)
@@ -43,12 +50,25 @@ pub fn Alibi.invent(edit rng: Rng) -> Alibi {
     legs.push(invent_leg(edit rng, names[junction..junction + stop_count], change + 2, departure))
   }
 
-  Alibi { legs }
+  Alibi { legs, night, alterations: [] }
+}
+
+pub fn Alibi.altered(self, edit rng: Rng) -> Alibi {
+  Alibi { ..self, alterations: alterations.invent(edit rng, @legs, @night) }
 }
 
 pub fn Alibi.junction(self, change: Change) -> Text { @legs[change].destination() }
 
+// These three go by the times in force.
+pub fn Alibi.departure(self, leg: LegIndex) -> Int {
+  @legs[leg].departure() + delay_of(@alterations, @legs, leg, @night)
+}
+
+pub fn Alibi.arrival(self, leg: LegIndex) -> Int {
+  @legs[leg].arrival() + delay_of(@alterations, @legs, leg, @night)
+}
+
 // This is negative if the connecting train had already gone.
 pub fn Alibi.minutes_to_spare(self, change: Change) -> Int {
-  @legs[change + 1].departure() - @legs[change].arrival()
+  wait_at(@alterations, @legs, change, @night)
 }

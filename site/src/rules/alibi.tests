@@ -3,7 +3,7 @@ import ./railway { clock }
 
 fn alibi_of(seed: Int) -> Alibi {
   var rng = random.new(seed)
-  Alibi.invent(edit rng)
+  Alibi.invent(edit rng, 10)
 }
 
 expect clock(7 * 60 + 5) == "7.05"

@@ -72,7 +72,7 @@ spec fn are_found_pieces(scraps: [Scrap], papers: [Torn]) -> Bool {
 pub fn Mystery.new(number: CaseNumber, rank: Rank) -> Mystery {
   var rng = random.stream(number, Int(rank))
   story = Story.invent(edit rng)
-  alibi = Alibi.invent(edit rng)
+  alibi = Alibi.invent(edit rng, story.day)
 
   var papers: List<Torn> = [torn_timetable(edit rng, story, alibi, rank)]
   to_ticket = Damage { pieces: rank.ticket_pieces, lost_edges: 1, reach: 110.0 }

@@ -4,7 +4,7 @@ import ./mystery { CaseNumber, Mystery }
 
 fn alibi_of(seed: Int) -> Alibi {
   var rng = random.new(seed)
-  Alibi.invent(edit rng)
+  Alibi.invent(edit rng, 10)
 }
 
 test "just one of the three connections solves the case" (number: CaseNumber) {

@@ -4,8 +4,10 @@ import random { Rng }
 pub data Suspect { name: Text, calling: Text }
 pub data Loot { name: Text, owner: Text }
 
-// The crime was on this day of the month, which is late enough to have a week before it.
-pub data Story { suspect: Suspect, loot: Loot, railway: Text, day: Int, month: Text }
+// The crime was on this day of the month, which has a week before it and five days after it.
+pub type Night = Int where 8 <= it <= 23
+
+pub data Story { suspect: Suspect, loot: Loot, railway: Text, day: Night, month: Text }
 
 const suspects: List<Suspect> = [
   Suspect { name: "Major Digby Thrale", calling: "retired, of no known regiment" },

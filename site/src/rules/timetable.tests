@@ -6,7 +6,7 @@ import ./tickets
 test "the papers print the alibi's journey, which stale tickets don't disturb" (seed: Int) {
   var rng = random.new(seed)
   story = Story.invent(edit rng)
-  alibi = Alibi.invent(edit rng)
+  alibi = Alibi.invent(edit rng, story.day)
   cards = tickets.issue(edit rng, alibi, story.day, 2).map(it => it.print(story, :buff_card))
   rides =
     reader.journey(print(story, alibi, :blue), cards.reversed(), alibi.legs[0].origin(), story.day)
@@ -18,7 +18,7 @@ test "the papers print the alibi's journey, which stale tickets don't disturb" (
 // The claims say what each mark means and says. This checks that it's where a reader would look.
 test "every time is under its train's number, and level with its station" {
   var rng = random.new(each(1..=10))
-  alibi = Alibi.invent(edit rng)
+  alibi = Alibi.invent(edit rng, 10)
   sheet = print(Story.invent(edit rng), alibi, :blue)
   for leg in alibi.legs {
     for train in leg.line.trains {
@@ -34,7 +34,7 @@ test "every time is under its train's number, and level with its station" {
 test "words stay on their paper, and off each other" {
   var rng = random.new(1)
   story = Story.invent(edit rng)
-  alibi = Alibi.invent(edit rng)
+  alibi = Alibi.invent(edit rng, story.day)
   ticket = tickets.issue(edit rng, alibi, story.day, 0)[0].print(story, :buff_card)
   for sheet in [print(story, alibi, :blue), ticket] {
     words = sheet.marks.filter(mark => mark.figure is :words(_))

@@ -1,0 +1,103 @@
+// Trains that run early or late for a few days, as a Superintendent's handbill announces.
+import random { Rng }
+import ./alibi { Change, LegIndex, change_count, leg_count }
+import ./railway { Column, Leg, train_count }
+import ./story { Night }
+
+pub const alteration_count = 4
+
+const shortest_month = 28
+
+// The train is known by its place in the timetable. Its whole run is `delay` minutes later, or
+// earlier if that's negative, on these days of the crime's month.
+pub data Alteration { table: LegIndex, column: Column, first_day: Int, last_day: Int, delay: Int }
+  where 1 <= first_day < last_day <= shortest_month and (3 <= delay <= 15 or -15 <= delay <= -3)
+
+pub fn Alteration.is_for(self, table: Int, column: Int) -> Bool {
+  @table == table and @column == column
+}
+
+pub fn Alteration.is_in_force(self, night: Int) -> Bool { @first_day <= night <= @last_day }
+
+pub fn find(alterations: [Alteration], table: Int, column: Int) -> Alteration? {
+  alterations.first_where(it => it.is_for(table, column))
+}
+
+// How much later than the timetable says the train of a leg ran that night.
+pub fn delay_of(alterations: [Alteration], legs: [Leg], table: LegIndex, night: Int) -> Int {
+  alteration = find(alterations, table, legs[table].column) else return 0
+  if alteration.is_in_force(night) { alteration.delay } else { 0 }
+}
+
+// The minutes from one train's arrival to the next one's departure, by the times in force.
+pub fn wait_at(alterations: [Alteration], legs: [Leg], change: Change, night: Int) -> Int {
+  departure = legs[change + 1].departure() + delay_of(alterations, legs, change + 1, night)
+  departure - (legs[change].arrival() + delay_of(alterations, legs, change, night))
+}
+
+// The true lie is drawn first, so that the timetable's is no guide to it. Then handbills are drawn
+// until one makes it so, and a test shows that one comes for every case number.
+pub fn invent(edit rng: Rng, legs: [Leg], night: Night) -> List<Alteration> {
+  require legs.size == leg_count
+
+  lie: Change = rng.below(change_count)
+  loop {
+    drawn = draw(edit rng, legs, night)
+    if puts_lie_at(drawn, legs, lie, night) { return drawn }
+  }
+}
+
+// Only this connection is missed, none is a near thing, and it takes the handbill to show that.
+fn puts_lie_at(drawn: [Alteration], legs: [Leg], lie: Change, night: Night) -> Bool {
+  for change in 0..change_count {
+    wait = wait_at(drawn, legs, change, night)
+    is_clear = if change == lie { wait <= -3 } else { wait >= 4 }
+    if not is_clear { return false }
+  }
+
+  delay_of(drawn, legs, lie, night) != 0 or delay_of(drawn, legs, lie + 1, night) != 0
+}
+
+// The alterations are shuffled, so that a place on the handbill says nothing about its kind.
+fn draw(edit rng: Rng, legs: [Leg], night: Night) -> List<Alteration> {
+  require legs.size == leg_count
+
+  tables: List<LegIndex> = [0, 1, 2, 3]
+  ridden = rng.sample(tables, 3).map(table => (table, legs[table].column))
+  others = rng.sample(tables, 2).map(table => (table, other_column(edit rng, legs[table])))
+  (fourth, is_in_force) = if rng.chance(0.5) {
+    (ridden[2], true)
+  } else {
+    (others[1], rng.chance(0.5))
+  }
+
+  var drawn: List<Alteration> = [
+    alter(edit rng, ridden[0], night, true),
+    alter(edit rng, ridden[1], night, false),
+    alter(edit rng, others[0], night, true),
+    alter(edit rng, fourth, night, is_in_force),
+  ]
+
+  rng.shuffle(edit drawn)
+  drawn
+}
+
+fn other_column(edit rng: Rng, leg: Leg) -> Column {
+  (leg.column + rng.between(1, train_count - 1)) % train_count
+}
+
+// Dates that miss the night miss it narrowly, so they have to be read with care.
+fn alter(edit rng: Rng, train: (LegIndex, Column), night: Night, is_in_force: Bool) -> Alteration {
+  span = rng.between(1, 4)
+  first_day = if is_in_force {
+    night - rng.between(0, span)
+  } else if rng.chance(0.5) {
+    night - rng.between(1, 3) - span
+  } else {
+    rng.between(night + 1, min(night + 3, shortest_month - span))
+  }
+
+  minutes = rng.between(3, 15)
+  delay = if rng.chance(0.5) { minutes } else { -minutes }
+  Alteration { table: train.0, column: train.1, first_day, last_day: first_day + span, delay }
+}
