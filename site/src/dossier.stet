@@ -97,6 +97,10 @@ fn reply(verdict: Verdict, change: Change) -> Text {
       "That isn’t when we reached {@alibi.junction(change)}. Try another row."
     :wrong_station(:departure) =>
       "That isn’t when we left {@alibi.junction(change)}. Try another row."
+    :not_in_force(half) => {
+      verb = if half == :arrival { "reach" } else { "leave" }
+      "That night we didn’t {verb} {@alibi.junction(change)} at that time. Look at the handbill."
+    }
     :holds(spare) => "I had {spare} minutes to spare. I believe I bought a bun."
     :broken(missed_by) =>
       "It left {missed_by} minutes before I got in? I… should like my solicitor."

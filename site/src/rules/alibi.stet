@@ -2,7 +2,7 @@
 import random { Rng }
 import ./alterations { Alteration, delay_of, wait_at }
 import ./places
-import ./railway { Leg, invent_leg, stop_count }
+import ./railway { Column, Leg, invent_leg, stop_count }
 import ./story { Night }
 
 pub const leg_count = 4
@@ -58,6 +58,15 @@ pub fn Alibi.altered(self, edit rng: Rng) -> Alibi {
 }
 
 pub fn Alibi.junction(self, change: Change) -> Text { @legs[change].destination() }
+
+pub fn Alibi.alteration_to(self, table: LegIndex, column: Column) -> Alteration? {
+  alterations.find(@alterations, table, column)
+}
+
+// Whether a train ran to the handbill's times that night, and not to the timetable's.
+pub fn Alibi.is_retimed(self, table: LegIndex, column: Column) -> Bool {
+  @alteration_to(table, column) is some(alteration) and alteration.is_in_force(@night)
+}
 
 // These three go by the times in force.
 pub fn Alibi.departure(self, leg: LegIndex) -> Int {

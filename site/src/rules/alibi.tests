@@ -1,9 +1,23 @@
 import random
+import ./mystery { Mystery }
 import ./railway { clock }
 
 fn alibi_of(seed: Int) -> Alibi {
   var rng = random.new(seed)
   Alibi.invent(edit rng, 10)
+}
+
+// On 10 March, trains 117, 230, 329 and 445 meet at Coldstead (6.46 and 6.52), Quendale (7.12 and
+// 7.22) and Crowton (7.43 and 7.36). The alterations are to trains 329, 230, 234 and 406.
+pub fn worked_example() -> Alibi {
+  alterations: List<Alteration> = [
+    Alteration { table: 2, column: 2, first_day: 10, last_day: 14, delay: -14 },
+    Alteration { table: 1, column: 1, first_day: 5, last_day: 9, delay: -10 },
+    Alteration { table: 1, column: 2, first_day: 7, last_day: 10, delay: 5 },
+    Alteration { table: 3, column: 0, first_day: 9, last_day: 12, delay: 3 },
+  ]
+
+  Alibi { ..Mystery(99_999, :inspector).alibi, alterations }
 }
 
 expect clock(7 * 60 + 5) == "7.05"

@@ -1,6 +1,9 @@
 import random
+import ./alibi { worked_example }
 import ./detective { Detective, true_cells }
 import ./mystery { CaseNumber, Mystery }
+import ./paper { station_in, train_in }
+import ./railway { clock }
 
 fn alibi_of(seed: Int) -> Alibi {
   var rng = random.new(seed)
@@ -52,4 +55,38 @@ test "the notebook itself refuses a time that's torn from its station" {
   detective.desk = Desk(detective.desk.basket)
   detective.put_to_suspect(1)
   expect detective.notebook == Notebook(detective.notebook.alibi)
+}
+
+// Finds a time such as "329 Crowton 7.29", on whichever paper has it.
+fn cell_of(printed: Str, alibi: Alibi) -> Cell {
+  for i in 0..200 {
+    cell = Cell { table: i % 4, row: i / 4 % 5, column: i / 20 % 5, is_altered: i >= 100 }
+    if cell.is_altered and alibi.alteration_to(cell.table, cell.column) is none { continue }
+    time = clock(time_in(cell, alibi))
+    if printed == "{train_in(cell, alibi)} {station_in(cell, alibi)} {time}" { return cell }
+  }
+
+  panic("{printed} isn't printed")
+}
+
+fn verdict_on(change: Change, arrival: Str, departure: Str) -> Verdict {
+  alibi = worked_example()
+  judge(alibi, change, cell_of(arrival, alibi), cell_of(departure, alibi))
+}
+
+test verdict_on {
+  2, "329 Crowton 7.43", "445 Crowton 7.36"     => :not_in_force(:arrival)
+  2, "329 Crowton 7.29", "445 Crowton 7.36"     => :holds(7)
+  0, "117 Coldstead 6.46", "230 Coldstead 6.42" => :not_in_force(:departure)
+  0, "117 Coldstead 6.46", "230 Coldstead 6.52" => :holds(6)
+  1, "234 Quendale 7.47", "329 Quendale 7.22"   => :wrong_train(:arrival)
+  1, "230 Quendale 7.02", "329 Quendale 7.22"   => :not_in_force(:arrival)
+  1, "230 Quendale 7.12", "329 Quendale 7.22"   => :not_in_force(:departure)
+  1, "230 Quendale 7.12", "329 Quendale 7.08"   => :broken(4)
+
+  // The first of several faults gets the reply.
+  1, "234 Quendale 7.42", "329 Quendale 7.08"   => :wrong_train(:arrival)
+  1, "230 Coldstead 6.42", "329 Quendale 7.08"  => :wrong_station(:arrival)
+  1, "230 Quendale 7.02", "234 Quendale 7.47"   => :not_in_force(:arrival)
+  1, "230 Quendale 7.12", "329 Crowton 7.43"    => :wrong_station(:departure)
 }

@@ -1,5 +1,6 @@
 // A paper and what's printed on its two sides.
 import ./alibi { Alibi, LegIndex }
+import ./alterations { Alteration }
 import ./geometry { Bounds, Point }
 import ./railway { Column, Row }
 
@@ -21,11 +22,21 @@ pub data Words { text: Text, typeface: Typeface, align: Align }
 
 pub type Figure = words(Words) | block | tint | dots | engine
 
-// One place in the timetable, which has a table for each leg of the journey.
-pub data Cell { table: LegIndex, row: Row, column: Column }
+// One place in the timetable, which has a table for each leg of the journey. An altered cell is
+// the same train at the same station, on the handbill.
+pub data Cell { table: LegIndex, row: Row, column: Column, is_altered: Bool = false }
 
 pub fn time_in(cell: Cell, alibi: Alibi) -> Int {
-  alibi.legs[cell.table].line.trains[cell.column].times[cell.row]
+  usual = alibi.legs[cell.table].line.trains[cell.column].times[cell.row]
+  if cell.is_altered { usual + alteration_in(cell, alibi).delay } else { usual }
+}
+
+pub fn alteration_in(cell: Cell, alibi: Alibi) -> Alteration {
+  alibi.alteration_to(cell.table, cell.column) else panic("the handbill has only altered trains")
+}
+
+pub fn is_in_force(cell: Cell, alibi: Alibi) -> Bool {
+  cell.is_altered == alibi.is_retimed(cell.table, cell.column)
 }
 
 pub fn train_in(cell: Cell, alibi: Alibi) -> Int {

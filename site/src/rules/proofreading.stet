@@ -56,6 +56,17 @@ pub spec fn arrival_cell(table: LegIndex, alibi: Alibi) -> Cell {
   Cell { table, row: alibi.legs[table].alights, column: alibi.legs[table].column }
 }
 
+// The same train at the same station, on the handbill if it has an alteration for that night.
+pub spec fn in_force(cell: Cell, alibi: Alibi) -> Cell {
+  is_altered = any alteration in alibi.alterations {
+    alteration.table == cell.table
+      and alteration.column == cell.column
+      and alteration.first_day <= alibi.night <= alteration.last_day
+  }
+
+  Cell { ..cell, is_altered }
+}
+
 // These words are printed, and no part of them is lost.
 pub spec fn still_shows(torn: Torn, meaning: Meaning, text: [u8]) -> Bool {
   any mark in torn.paper.marks {
