@@ -17,6 +17,7 @@ table color_of(stock: Stock) -> Str {
   :pink_card  => "#eebdb2"
   :buff_card  => "#e9c677"
   :blue_card  => "#aec9d8"
+  :lilac_bill => "#ddcdee"
 }
 
 table ink_color(ink: Ink) -> Str {

@@ -19,6 +19,8 @@ pub fn Alteration.is_for(self, table: Int, column: Int) -> Bool {
 
 pub fn Alteration.is_in_force(self, night: Int) -> Bool { @first_day <= night <= @last_day }
 
+pub fn Alteration.dates(self, month: Str) -> Text { "{@first_day} to {@last_day} {month}" }
+
 pub fn find(alterations: [Alteration], table: Int, column: Int) -> Alteration? {
   alterations.first_where(it => it.is_for(table, column))
 }

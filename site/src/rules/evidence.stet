@@ -2,24 +2,28 @@
 import random { Rng }
 import ./alibi { Alibi }
 import ./geometry { Bounds, Outline, Point, encloses, is_clear_of }
-import ./paper { Mark, Meaning, Paper }
+import ./paper { Mark, Meaning, Paper, is_in_force }
 import ./railway { Leg }
 import ./tearing
 
 // Evidence is everything that it takes to check the whole alibi, and not just its weak point. That
 // is what the tickets say, and the number, two stations and two times of each of the four trains.
+// On a handbill, it's every train and its dates, and the journey's times in force with their
+// stations.
 pub fn is_evidence(meaning: Meaning, alibi: Alibi) -> Bool {
   // The timetable's evidence is checked against a list of its own, in `shows_ride`.
   claim if meaning == :booking { result }
 
   match meaning {
     :nothing => false
-    :booking => true
+    :booking | :alteration(_, _) => true
     :station(table, row) => is_end_of(alibi.legs[table], row)
     :train(table, column) => column == alibi.legs[table].column
-    :time(cell) => {
+    :time(cell) | :stop(cell) => {
       leg = alibi.legs[cell.table]
-      cell.column == leg.column and is_end_of(leg, cell.row)
+      cell.column == leg.column
+        and is_end_of(leg, cell.row)
+        and (not cell.is_altered or is_in_force(cell, alibi))
     }
   }
 }

@@ -10,7 +10,7 @@ pub fn Side.other(self) -> Side {
   if self == :front { :back } else { :front }
 }
 
-pub type Stock = newsprint | green_card | pink_card | buff_card | blue_card
+pub type Stock = newsprint | green_card | pink_card | buff_card | blue_card | lilac_bill
 
 // Words in `blank` are left unprinted in a block of ink.
 pub type Ink = black | red | blue | blank
@@ -47,13 +47,16 @@ pub fn station_in(cell: Cell, alibi: Alibi) -> Text {
   alibi.legs[cell.table].line.stations[cell.row]
 }
 
-// What a mark tells a detective.
+// What a mark tells a detective. On the handbill, an `alteration` is a train's number or its dates,
+// and a `stop` is the station beside one of its times.
 pub type Meaning =
   | nothing
   | station(table: LegIndex, row: Row)
   | train(table: LegIndex, column: Column)
   | time(Cell)
   | booking
+  | alteration(table: LegIndex, column: Column)
+  | stop(Cell)
 
 // The box is measured on the mark's own side, as someone who's reading that side sees it.
 pub data Mark { side: Side, box: Bounds, figure: Figure, ink: Ink, meaning: Meaning = :nothing }

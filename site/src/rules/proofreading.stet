@@ -9,9 +9,10 @@ import ./story { Story }
 pub spec fn is_true_of(mark: Mark, line: Line, table: LegIndex) -> Bool {
   match mark.meaning {
     :nothing => true
-    :booking => false
-    :time(cell) =>
-      cell.table == table and mark.says(clock(line.trains[cell.column].times[cell.row]))
+    :booking | :alteration(_, _) | :stop(_) => false
+    :time(cell) => cell.table == table
+      and not cell.is_altered
+      and mark.says(clock(line.trains[cell.column].times[cell.row]))
     :train(its_table, column) => its_table == table and mark.says("{line.trains[column].number}")
     :station(its_table, row) =>
       its_table == table and (mark.says(line.stations[row]) or mark.says(label_of(row)))

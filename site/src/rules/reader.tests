@@ -1,6 +1,6 @@
 // Reads papers as a person would, from the words and how they line up. It never looks at a mark's
 // meaning or at the alibi, so tests can check those against it.
-import ./paper { Mark, Paper }
+import ./paper { Mark, Paper, Side }
 
 pub fn text_of(mark: Mark) -> Text {
   if mark.figure is :words(words) { words.text } else { "" }
@@ -69,4 +69,58 @@ pub fn look_up(timetable: Paper, train: Str, station: Str, label: Str) -> Text? 
   row = below.filter(mark => mark.box.middle().y.is_near(name.box.middle().y, 3.0))
   if not row.any(mark => text_of(mark) == label) { return none }
   text_of(try row.first_where(mark => mark.box.left == heading.box.left))
+}
+
+pub data Call { station: Text, time: Text }
+
+// One alteration on a handbill.
+pub data Notice {
+  side: Side,
+  train: Text,
+  first_day: Int,
+  last_day: Int,
+  month: Text,
+  calls: List<Call>,
+}
+
+pub fn Notice.text(self) -> Text {
+  calls = @calls.map(call => "{call.station} {call.time}").join(", ")
+  "{@side.name} {@train}, {@first_day} to {@last_day} {@month}: {calls}"
+}
+
+pub fn notices(handbill: Paper) -> List<Notice> {
+  handbill.marks.filter_map(mark => notice_at(handbill, mark))
+}
+
+// Reads the column that has these dates, if that's what the mark is.
+fn notice_at(handbill: Paper, dates: Mark) -> Notice? {
+  text = text_of(dates)
+  [first, "to", last, month] = text.split(' ').list() else return none
+  column = column_of(handbill, dates)
+  train = try column.first_where(mark => text_of(mark).to_int() is not none)
+  calls = column.filter(is_time).filter_map(time => {
+    station = try column.first_where(mark => is_left_of(mark, time))
+    Call { station: text_of(station), time: text_of(time) }
+  })
+
+  (first_day, last_day) = (try first.to_int(), try last.to_int())
+  Notice { side: dates.side, train: text_of(train), first_day, last_day, month, calls }
+}
+
+// The words that are wholly in the same half of the same side.
+fn column_of(handbill: Paper, mark: Mark) -> List<Mark> {
+  middle = handbill.width / 2.0
+  handbill.marks.filter(other => {
+    is_with_it = if mark.box.right < middle {
+      other.box.right < middle
+    } else {
+      other.box.left > middle
+    }
+
+    other.side == mark.side and text_of(other) != "" and is_with_it
+  })
+}
+
+fn is_left_of(mark: Mark, time: Mark) -> Bool {
+  mark.box.right < time.box.left and mark.box.middle().y.is_near(time.box.middle().y, 3.0)
 }
