@@ -60,7 +60,8 @@ pub view NewCase(on.close) {
 }
 
 fn summary(rank: Rank) -> Text {
-  scraps = rank.sheet_pieces + (leg_count + rank.stale_tickets) * rank.ticket_pieces
+  tickets = leg_count + rank.stale_tickets
+  scraps = rank.sheet_pieces + rank.handbill_pieces + tickets * rank.ticket_pieces
   "{scraps} scraps. {twist(rank)}"
 }
 
@@ -68,4 +69,5 @@ table twist(rank: Rank) -> Str {
   :constable => "Each ticket has its own colour."
   :sergeant  => "One ticket is from the wrong day."
   :inspector => "Two stale tickets, and black ink on both sides."
+  :superintendent => "A handbill alters some trains’ times, on some nights."
 }

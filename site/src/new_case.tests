@@ -11,7 +11,7 @@ const range_notice = "Case numbers run from 1 to 99999."
 
 test "a new case has as many scraps as was promised, and nothing left from the last" {
   var player = Player()
-  (rank, scraps) = each((Rank.constable, 14), (Rank.sergeant, 22), (Rank.inspector, 38))
+  (rank, scraps) = each((Rank.constable, 14), (Rank.sergeant, 22), (Rank.inspector, 38), (Rank.superintendent, 44))
   for _ in 0..3 { player.tab.press("h") }
   player.tab.click(blank("In from Dunleigh"))
 
@@ -97,4 +97,11 @@ test "a finger that rested on the last case's desk doesn't jam the new one" {
   player.point_at(Point(8.0, 8.0))
   wait(1.5s)
   expect player.sees_paper_at(Point(8.0, 8.0)) and player.sees_scrap(0)
+}
+
+test "the dialog explains the Superintendent's handbill" {
+  tab = Player().tab
+  tab.click("New case")
+  expect tab.texts(css(".rank small"))[3]
+    == "44 scraps. A handbill alters some trains’ times, on some nights."
 }

@@ -6,9 +6,9 @@ import ./paper { Cell, Meaning, Paper, Press, Side }
 import ./railway { Line, Row, clock, stop_count }
 import ./story { Story }
 
-const width = 580.0
+const width = 600.0
 const height = 460.0
-const margin = 34.0
+const margin = 44.0
 
 const column_width = 240.0
 const right_column = width - margin - column_width

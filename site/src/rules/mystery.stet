@@ -3,6 +3,7 @@ import random { Rng }
 import ./alibi { Alibi, Change, LegIndex }
 import ./basket { Basket, Scrap }
 import ./evidence { Damage, Torn, is_dispensable, tear_up }
+import ./handbill
 import ./paper { Ink, Paper, Stock }
 import ./proofreading {
   is_accurate, is_fair_ticket, is_ticket_for, printed_wait, ride_survives, shows_ride,
@@ -16,15 +17,23 @@ pub const last_case = 99_999
 pub type CaseNumber = Int where 1 <= it <= last_case, "Case numbers run from 1 to 99999."
 
 pub table Rank | title: Str | sheet_pieces: Int | ticket_pieces: Int | stale_tickets: Size
-    | back_ink: Ink {
-  constable | "Constable" | 6  | 2 | 0 | :blue
-  sergeant  | "Sergeant"  | 12 | 2 | 1 | :blue
-  inspector | "Inspector" | 20 | 3 | 2 | :black
+    | back_ink: Ink | handbill_pieces: Int {
+  constable      | "Constable"      | 6  | 2 | 0 | :blue  | 0
+  sergeant       | "Sergeant"       | 12 | 2 | 1 | :blue  | 0
+  inspector      | "Inspector"      | 20 | 3 | 2 | :black | 0
+  superintendent | "Superintendent" | 20 | 3 | 2 | :black | 6
+}
+
+pub fn Rank.has_handbill(self) -> Bool { @handbill_pieces > 0 }
+
+// The sheets are the papers that have times on them.
+pub fn Rank.sheet_count(self) -> Int {
+  if @has_handbill() { 2 } else { 1 }
 }
 
 const cards: List<Stock> = [:green_card, :pink_card, :buff_card, :blue_card]
 
-// The first of the papers is the timetable, and the rest are tickets.
+// The first of the papers is the timetable. Any handbill is next, and the rest are tickets.
 pub type Mystery {
   pub readonly number: CaseNumber,
   pub readonly rank: Rank,
@@ -37,15 +46,19 @@ pub type Mystery {
     every piece in torn.lost { is_dispensable(piece, torn.paper, @alibi) }
   }
   claim every torn in @papers { torn.keeps_evidence(@alibi) }
-  claim @papers.size > 0
+  claim @papers.size >= @rank.sheet_count()
   claim every mark in @papers[0].paper.marks { is_accurate(mark, @alibi) }
   // What's left of the timetable shows the whole journey.
   claim every table: LegIndex { shows_ride(@papers[0], table, @alibi) }
   // Each ride has a ticket of that night, and no other train has one.
   claim every leg in @alibi.legs {
-    any i in 1..@papers.size { is_ticket_for(@papers[i].paper, leg, @story.day, @story) }
+    any i in @rank.sheet_count()..@papers.size {
+      is_ticket_for(@papers[i].paper, leg, @story.day, @story)
+    }
   }
-  claim every i in 1..@papers.size { is_fair_ticket(@papers[i].paper, @alibi, @story) }
+  claim every i in @rank.sheet_count()..@papers.size {
+    is_fair_ticket(@papers[i].paper, @alibi, @story)
+  }
   // By the printed times, exactly one connection is impossible, and none is a near thing.
   claim any lie: Change {
     every change: Change {
@@ -72,9 +85,11 @@ spec fn are_found_pieces(scraps: [Scrap], papers: [Torn]) -> Bool {
 pub fn Mystery.new(number: CaseNumber, rank: Rank) -> Mystery {
   var rng = random.stream(number, Int(rank))
   story = Story.invent(edit rng)
-  alibi = Alibi.invent(edit rng, story.day)
+  usual = Alibi.invent(edit rng, story.day)
+  alibi = if rank.has_handbill() { usual.altered(edit rng) } else { usual }
 
   var papers: List<Torn> = [torn_timetable(edit rng, story, alibi, rank)]
+  if rank.has_handbill() { papers.push(torn_handbill(edit rng, story, alibi, rank)) }
   to_ticket = Damage { pieces: rank.ticket_pieces, lost_edges: 1, reach: 110.0 }
   for ticket in print_tickets(edit rng, story, alibi, rank) {
     invariant every torn in papers { torn.keeps_evidence(alibi) }
@@ -103,6 +118,13 @@ fn torn_timetable(edit rng: Rng, story: Story, alibi: Alibi, rank: Rank) -> Torn
 
   damage = Damage { pieces: rank.sheet_pieces, lost_edges: 4, reach: 340.0 }
   tear_up(edit rng, timetable.print(story, alibi, rank.back_ink), alibi, damage)
+}
+
+fn torn_handbill(edit rng: Rng, story: Story, alibi: Alibi, rank: Rank) -> Torn {
+  claim result.keeps_evidence(alibi)
+
+  damage = Damage { pieces: rank.handbill_pieces, lost_edges: 3, reach: 240.0 }
+  tear_up(edit rng, handbill.print(story, alibi), alibi, damage)
 }
 
 // The tickets are shuffled so that a card's color says nothing about its leg, or whether it's

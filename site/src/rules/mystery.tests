@@ -5,7 +5,7 @@ import ./reader
 
 // The paper with only the words that are wholly on scraps that were found. This turns the paper
 // over for itself, and doesn't trust `footprint`.
-fn what_survives(torn: Torn) -> Paper {
+pub fn what_survives(torn: Torn) -> Paper {
   marks = torn.paper.marks.filter(mark => {
     mark.figure is :words(_) and spots_in(mark.box).all(spot => {
       x = if mark.side == :back { torn.paper.width - spot.x } else { spot.x }
@@ -28,7 +28,8 @@ test "what survives shows the whole journey, and exactly one missed train" (
 ) {
   mystery = Mystery(number, rank)
   papers = mystery.papers.map(what_survives)
-  rides = reader.journey(papers[0], papers[1..], mystery.scene(), mystery.story.day)
+  rides =
+    reader.journey(papers[0], papers[rank.sheet_count()..], mystery.scene(), mystery.story.day)
   expect rides.size == 4
   expect [0, 1, 2].count(
     i => reader.minutes(rides[i + 1].leaves) < reader.minutes(rides[i].arrives)
@@ -39,7 +40,12 @@ test "nothing goes missing but the lost edges" (number: CaseNumber, rank: Rank) 
   mystery = Mystery(number, rank)
   for i, torn in mystery.papers {
     found = mystery.basket.scraps.filter(scrap => scrap.paper == i)
-    expect found.size == (if i == 0 { rank.sheet_pieces } else { rank.ticket_pieces })
+    expect found.size == match i {
+      0 => rank.sheet_pieces
+      1 if rank == :superintendent => 6
+      else => rank.ticket_pieces
+    }
+
     total = found.sum(scrap => area(scrap.outline)) + torn.lost.sum(piece => area(piece))
     expect total.is_near(torn.paper.width * torn.paper.height, 0.001)
   }
@@ -99,7 +105,7 @@ fn traced(outline: [Point]) -> Text {
 test "a rank and a number give the case that they always have" {
   numbers: List<CaseNumber> = [1, 2, 3, 4, 5, 1934, 2301, 45881, last_case]
   expect Rank.all.map(rank => fingerprint(numbers, rank))
-    == ["00bd8e3f0d7132bc", "f60ec7573c9c6e96", "d114a0ef5c67bc57"]
+    == ["00bd8e3f0d7132bc", "f60ec7573c9c6e96", "d114a0ef5c67bc57", "54c18e0671237d9a"]
 }
 
 test "an awkward piece is still ripped, though most tears stray off it" {

@@ -124,3 +124,18 @@ fn column_of(handbill: Paper, mark: Mark) -> List<Mark> {
 fn is_left_of(mark: Mark, time: Mark) -> Bool {
   mark.box.right < time.box.left and mark.box.middle().y.is_near(time.box.middle().y, 3.0)
 }
+
+// The ride by the times in force. It's none if the handbill has lost one that it takes.
+pub fn as_altered(ride: Ride, altered: [Notice], day: Int) -> Ride? {
+  notice = altered.first_where(it => it.train == ride.train and it.first_day <= day <= it.last_day)
+    else return ride
+  leaves = try notice.calls.first_where(call => call.station.upper_ascii() == ride.from)
+  arrives = try notice.calls.first_where(call => call.station.upper_ascii() == ride.to)
+  Ride { ..ride, leaves: leaves.time, arrives: arrives.time }
+}
+
+// The one connection that's missed by three minutes or more, if the rest have four to spare.
+pub fn lie_in(rides: [Ride]) -> Int? {
+  waits = [0, 1, 2].map(i => minutes(rides[i + 1].leaves) - minutes(rides[i].arrives))
+  if waits.count(wait => wait >= 4) == 2 { waits.find_where(wait => wait <= -3) } else { none }
+}
