@@ -66,8 +66,8 @@ fn summary(rank: Rank) -> Text {
 }
 
 table twist(rank: Rank) -> Str {
-  :constable => "Each ticket has its own colour."
-  :sergeant  => "One ticket is from the wrong day."
-  :inspector => "Two stale tickets, and black ink on both sides."
+  :constable      => "Each ticket has its own colour."
+  :sergeant       => "One ticket is from the wrong day."
+  :inspector      => "Two stale tickets, and black ink on both sides."
   :superintendent => "A handbill alters some trains’ times, on some nights."
 }

@@ -11,7 +11,8 @@ const range_notice = "Case numbers run from 1 to 99999."
 
 test "a new case has as many scraps as was promised, and nothing left from the last" {
   var player = Player()
-  (rank, scraps) = each((Rank.constable, 14), (Rank.sergeant, 22), (Rank.inspector, 38), (Rank.superintendent, 44))
+  (rank, scraps) =
+    each((Rank.constable, 14), (Rank.sergeant, 22), (Rank.inspector, 38), (Rank.superintendent, 44))
   for _ in 0..3 { player.tab.press("h") }
   player.tab.click(blank("In from Dunleigh"))
 

@@ -15,7 +15,12 @@ pub fn mended(mystery: Mystery) -> Desk {
 pub fn true_cells(alibi: Alibi, change: Change) -> (Cell, Cell) {
   (before, after) = (alibi.legs[change], alibi.legs[change + 1])
   arrival = Cell { table: change, row: before.alights, column: before.column }
-  (arrival, Cell { table: change + 1, row: after.boards, column: after.column })
+  departure = Cell { table: change + 1, row: after.boards, column: after.column }
+  (as_it_ran(arrival, alibi), as_it_ran(departure, alibi))
+}
+
+fn as_it_ran(cell: Cell, alibi: Alibi) -> Cell {
+  Cell { ..cell, is_altered: alibi.is_retimed(cell.table, cell.column) }
 }
 
 pub data Detective { desk: Desk, times: List<Entry>, notebook: Notebook }
@@ -30,7 +35,7 @@ pub fn Detective.new(mystery: Mystery) -> Detective {
 }
 
 pub fn Detective.note(edit self, blank: Blank, cell: Cell) {
-  entry = @times.first_where(it => it.cell == cell) else panic("that time isn't in the timetable")
+  entry = @times.first_where(it => it.cell == cell) else panic("that time isn't printed")
   @notebook.write(blank, entry, @desk)
 }
 

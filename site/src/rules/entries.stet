@@ -1,4 +1,4 @@
-// The times that survive in the timetable, and when each can be read.
+// The times that survive in the timetable and on any handbill, and when each can be read.
 import ./alibi { LegIndex }
 import ./desk { Desk }
 import ./geometry { Bounds, Point, overlaps }
@@ -6,8 +6,8 @@ import ./mystery { Mystery }
 import ./paper { Cell, Meaning, Paper, Side }
 import ./proofreading { arrival_cell, departure_cell }
 
-// The box is measured on the front. The carriers are the scraps that have any part of the time, of
-// its station's name or of its train's number.
+// The box is measured on the front. The carriers are the scraps that have any part of the time or
+// of its headings: its station's name, its train's number and, on the handbill, its dates.
 pub type Entry {
   pub readonly cell: Cell,
   pub readonly side: Side,
@@ -15,7 +15,7 @@ pub type Entry {
   pub readonly carriers: List<Int>,
 }
 
-// The piece has some of this time, of its station or of its train's number.
+// The piece has some of this time, or of its headings.
 spec fn has_part_of(piece: [Point], cell: Cell, sheet: Paper) -> Bool {
   any mark in sheet.marks {
     is_part_of(mark.meaning, cell) and overlaps(piece, sheet.footprint(mark))
@@ -24,25 +24,29 @@ spec fn has_part_of(piece: [Point], cell: Cell, sheet: Paper) -> Bool {
 
 spec fn is_part_of(meaning: Meaning, cell: Cell) -> Bool {
   match meaning {
-    :time(its_cell) => its_cell == cell
+    :time(its_cell) | :stop(its_cell) => its_cell == cell
     :station(table, row) => table == cell.table and row == cell.row
-    :train(table, column) => table == cell.table and column == cell.column
+    :train(table, column) | :alteration(table, column) =>
+      table == cell.table and column == cell.column
     else => false
   }
 }
 
 spec fn is_intact(cell: Cell, mystery: Mystery) -> Bool {
-  (any mark in mystery.timetable().marks { mark.meaning == :time(cell) })
-    and every piece in mystery.papers[0].lost { not has_part_of(piece, cell, mystery.timetable()) }
+  cell.sheet() < mystery.rank.sheet_count()
+    and (any mark in mystery.sheet_of(cell).marks { mark.meaning == :time(cell) })
+    and every piece in mystery.papers[cell.sheet()].lost {
+      not has_part_of(piece, cell, mystery.sheet_of(cell))
+    }
 }
 
 spec fn carries(scrap: Int, cell: Cell, mystery: Mystery) -> Bool {
   mystery.basket.scraps.get(scrap) is some(piece)
-    and piece.paper == 0
-    and has_part_of(piece.outline, cell, mystery.timetable())
+    and piece.paper == cell.sheet()
+    and has_part_of(piece.outline, cell, mystery.sheet_of(cell))
 }
 
-// None of the time, its station or its train's number is lost, and it's all taped together.
+// None of the time or its headings is lost, and it's all taped together.
 pub spec fn can_be_read(cell: Cell, mystery: Mystery, desk: Desk) -> Bool {
   opaque
   is_intact(cell, mystery) and every one in 0..desk.group_of.size {
@@ -60,7 +64,7 @@ pub spec fn Entry.is_of(self, mystery: Mystery) -> Bool {
     and every scrap: Int { @carriers.has(scrap) == carries(scrap, @cell, mystery) }
 }
 
-// A time is left out if a lost edge took any of it, of its station's name or of its train's number.
+// A time is left out if a lost edge took any of it, or of its headings.
 pub fn find_all(mystery: Mystery) -> List<Entry> {
   claim every entry in result { entry.is_of(mystery) }
   claim every cell: Cell {
@@ -69,14 +73,19 @@ pub fn find_all(mystery: Mystery) -> List<Entry> {
     }
   }
 
-  sheet = mystery.timetable()
+  in_timetable = find_on(0, mystery)
+  if mystery.rank.has_handbill() { in_timetable + find_on(1, mystery) } else { in_timetable }
+}
+
+fn find_on(paper: Int, mystery: Mystery) -> List<Entry> {
+  torn = mystery.papers[paper]
   var entries = List<Entry>()
-  for mark in sheet.marks {
+  for mark in torn.paper.marks {
     :time(cell) = mark.meaning else continue
-    boxes = boxes_to_read(cell, sheet)
-    if mystery.papers[0].lost.any(piece => boxes.any(box => overlaps(piece, box))) { continue }
-    carriers = carriers_of(boxes, mystery)
-    entries.push(Entry { cell, side: mark.side, box: sheet.footprint(mark), carriers })
+    boxes = boxes_to_read(cell, torn.paper)
+    if torn.lost.any(piece => boxes.any(box => overlaps(piece, box))) { continue }
+    carriers = carriers_of(boxes, paper, mystery)
+    entries.push(Entry { cell, side: mark.side, box: torn.paper.footprint(mark), carriers })
   }
 
   entries
@@ -97,27 +106,31 @@ fn boxes_to_read(cell: Cell, sheet: Paper) -> List<Bounds> {
     :time(cell),
     :station(cell.table, cell.row),
     :train(cell.table, cell.column),
+    :stop(cell),
+    :alteration(cell.table, cell.column),
   ]
   sheet.marks.filter(mark => parts.has(mark.meaning)).map(mark => sheet.footprint(mark))
 }
 
-fn carriers_of(boxes: [Bounds], mystery: Mystery) -> List<Int> {
+fn carriers_of(boxes: [Bounds], paper: Int, mystery: Mystery) -> List<Int> {
   claim every scrap: Int {
     result.has(scrap)
       == (mystery.basket.scraps.get(scrap) is some(piece)
-        and piece.paper == 0
+        and piece.paper == paper
         and boxes.any(box => overlaps(piece.outline, box)))
   }
 
   var carriers = List<Int>()
   for index, scrap in mystery.basket.scraps {
-    if scrap.paper == 0 and boxes.any(box => overlaps(scrap.outline, box)) { carriers.push(index) }
+    if scrap.paper == paper and boxes.any(box => overlaps(scrap.outline, box)) {
+      carriers.push(index)
+    }
   }
 
   carriers
 }
 
-// A time proves nothing until it's taped to its station and its train.
+// A time proves nothing until it's taped to its headings.
 pub fn Entry.is_readable(self, desk: Desk) -> Bool {
   claim every mystery: Mystery {
     if @is_of(mystery) and desk.group_of.size == mystery.basket.scraps.size {

@@ -6,14 +6,17 @@ import ./mystery { CaseNumber, Rank }
 import ./pose { Pose }
 import ./reader
 
-test "the journey's eight times can all be read after mending, but not before" (
+test "the journey's eight times, and any new ones in force, can all be read after mending, but not before" (
   number: CaseNumber,
   rank: Rank,
 ) {
   mystery = Mystery(number, rank)
   needed = find_all(mystery).filter(entry => is_evidence(:time(entry.cell), mystery.alibi))
   (torn, whole) = (Desk(mystery.basket), mended(mystery))
-  expect needed.size == 8
+  expect needed.count(entry => not entry.cell.is_altered) == 8
+  expect needed.count(entry => entry.cell.is_altered)
+    == 2
+      * [0, 1, 2, 3].count(leg => mystery.alibi.arrival(leg) != mystery.alibi.legs[leg].arrival())
   expect needed.all(entry => entry.is_readable(whole))
   expect not needed.all(entry => entry.is_readable(torn))
 }
@@ -36,6 +39,33 @@ test "a time can be read just if it's taped to all of its station and its train'
       if boxes.any(box => overlaps(piece, box)) { groups.add(desk.group_of[scrap]) }
     }
 
+    expect entries.any(it => it.side == time.side and it.box == boxes[0] and it.is_readable(desk))
+      == (is_intact and groups.size == 1)
+  }
+}
+
+test "a handbill time can be read just if it's taped to all of its station, train and dates" (
+  number: CaseNumber,
+  seams: List<u8>,
+) {
+  mystery = Mystery(number, :superintendent)
+  (bill, entries) = (mystery.papers[1], find_all(mystery))
+  var desk = Desk(mystery.basket)
+  its_seams = desk.basket.seams.filter(seam => desk.basket.scraps[seam.first].paper == 1)
+  for pick in seams.first_items(6) {
+    seam = its_seams[Int(pick) % its_seams.size]
+    desk.tape(desk.basket.seams.find(seam) else panic("it's one of them"), 0)
+  }
+
+  for time in bill.paper.marks.filter(reader.is_time) {
+    boxes = reader.with_notice(bill.paper, time).map(mark => bill.paper.footprint(mark))
+    is_intact = not bill.lost.any(piece => boxes.any(box => overlaps(piece, box)))
+    var groups = Set<Int>()
+    for i, piece in bill.found {
+      if boxes.any(box => overlaps(piece, box)) { groups.add(desk.group_of[20 + i]) }
+    }
+
+    expect boxes.size == 4
     expect entries.any(it => it.side == time.side and it.box == boxes[0] and it.is_readable(desk))
       == (is_intact and groups.size == 1)
   }

@@ -4,7 +4,7 @@ import ./alibi { Alibi, Change, LegIndex }
 import ./basket { Basket, Scrap }
 import ./evidence { Damage, Torn, is_dispensable, tear_up }
 import ./handbill
-import ./paper { Ink, Paper, Stock }
+import ./paper { Cell, Ink, Paper, Stock }
 import ./proofreading {
   is_accurate, is_fair_ticket, is_ticket_for, printed_wait, ride_survives, shows_ride,
   times_read_back,
@@ -153,6 +153,8 @@ fn found_scraps(papers: [Torn]) -> List<Scrap> {
 }
 
 pub fn Mystery.timetable(self) -> read Paper { @papers[0].paper }
+
+pub fn Mystery.sheet_of(self, cell: Cell) -> read Paper { @papers[cell.sheet()].paper }
 
 // The crime was in the town that the suspect claims to have left.
 pub fn Mystery.scene(self) -> Text { @alibi.legs[0].origin() }

@@ -1,9 +1,10 @@
 import random
 import ./alibi { worked_example }
 import ./detective { Detective, true_cells }
-import ./mystery { CaseNumber, Mystery }
+import ./mystery { CaseNumber, Mystery, what_survives }
 import ./paper { station_in, train_in }
 import ./railway { clock }
+import ./reader { Notice, Ride }
 
 fn alibi_of(seed: Int) -> Alibi {
   var rng = random.new(seed)
@@ -63,7 +64,9 @@ fn cell_of(printed: Str, alibi: Alibi) -> Cell {
     cell = Cell { table: i % 4, row: i / 4 % 5, column: i / 20 % 5, is_altered: i >= 100 }
     if cell.is_altered and alibi.alteration_to(cell.table, cell.column) is none { continue }
     time = clock(time_in(cell, alibi))
-    if printed == "{train_in(cell, alibi)} {station_in(cell, alibi)} {time}" { return cell }
+    if printed.equals_no_case_ascii("{train_in(cell, alibi)} {station_in(cell, alibi)} {time}") {
+      return cell
+    }
   }
 
   panic("{printed} isn't printed")
@@ -89,4 +92,65 @@ test verdict_on {
   1, "230 Coldstead 6.42", "329 Quendale 7.08"  => :wrong_station(:arrival)
   1, "230 Quendale 7.02", "234 Quendale 7.47"   => :not_in_force(:arrival)
   1, "230 Quendale 7.12", "329 Crowton 7.43"    => :wrong_station(:departure)
+}
+
+// What a reader makes of the print that survives in a Superintendent's case.
+data Reading {
+  day: Int,
+  rides: List<Ride>,
+  notices: List<Notice>,
+  seeming_lie: Int,
+  lie: Int,
+  proof: List<Text>,
+}
+
+fn reading_of(mystery: Mystery) -> Reading {
+  (papers, day) = (mystery.papers.map(what_survives), mystery.story.day)
+  rides = reader.journey(papers[0], papers[2..], mystery.scene(), day)
+  notices = reader.notices(papers[1])
+  altered = rides.filter_map(ride => reader.as_altered(ride, notices, day))
+  seeming_lie = reader.lie_in(rides) else panic("the timetable has no clear lie")
+  lie = reader.lie_in(altered) else panic("the times in force have no clear lie")
+  (before, after) = (altered[lie], altered[lie + 1])
+  proof = [
+    "{before.train} {before.to} {before.arrives}",
+    "{after.train} {after.from} {after.leaves}",
+  ]
+  Reading { day, rides, notices, seeming_lie, lie, proof }
+}
+
+test "in 900 Superintendents' cases, a reader finds the lie, and nothing else gives it away" {
+  set_time_limit(10m)
+  var pairings = List.filled(9, 0), near_dates = Set<Text>(), telling_places = Set<Int>()
+  for number in 1..=900 {
+    mystery = Mystery(number, :superintendent)
+    Reading { day, rides, notices, seeming_lie, lie, proof } = reading_of(mystery)
+    expect rides.size == 4 and notices.size == 4 and mystery.papers[1].lost.size > 0
+
+    var detective = Detective(mystery)
+    for half in Half.all {
+      cell = cell_of(proof[Int(half)], mystery.alibi)
+      detective.note(Blank { change: lie, half }, cell)
+    }
+
+    detective.notebook.challenge(lie)
+    expect detective.notebook.broken_at() == lie
+
+    pairings[3 * seeming_lie + lie] += 1
+    var telling = 0
+    for place, notice in notices {
+      leg = rides.find_where(ride => ride.train == notice.train) else continue
+      near_dates.add("begins {notice.first_day - day}")
+      near_dates.add("ends {notice.last_day - day}")
+      if notice.first_day <= day <= notice.last_day and lie <= leg <= lie + 1 {
+        telling_places.add(place)
+        telling += 1
+      }
+    }
+
+    expect telling > 0
+  }
+
+  expect pairings.all(count => count >= 50) and telling_places.size == 4
+  for dates in ["begins 0", "ends 0", "ends -1", "begins 1"] { expect near_dates.has(dates) }
 }

@@ -26,6 +26,11 @@ pub type Figure = words(Words) | block | tint | dots | engine
 // the same train at the same station, on the handbill.
 pub data Cell { table: LegIndex, row: Row, column: Column, is_altered: Bool = false }
 
+// Which of a case's papers it's printed on.
+pub fn Cell.sheet(self) -> Int {
+  if @is_altered { 1 } else { 0 }
+}
+
 pub fn time_in(cell: Cell, alibi: Alibi) -> Int {
   usual = alibi.legs[cell.table].line.trains[cell.column].times[cell.row]
   if cell.is_altered { usual + alteration_in(cell, alibi).delay } else { usual }

@@ -107,6 +107,13 @@ fn notice_at(handbill: Paper, dates: Mark) -> Notice? {
   Notice { side: dates.side, train: text_of(train), first_day, last_day, month, calls }
 }
 
+// A time on a handbill, and then its train's number, its dates and its station.
+pub fn with_notice(handbill: Paper, time: Mark) -> List<Mark> {
+  [time].list() + column_of(handbill, time).filter(mark => {
+    text_of(mark).to_int() is not none or text_of(mark).contains(" to ") or is_left_of(mark, time)
+  })
+}
+
 // The words that are wholly in the same half of the same side.
 fn column_of(handbill: Paper, mark: Mark) -> List<Mark> {
   middle = handbill.width / 2.0

@@ -1,5 +1,5 @@
 import ./alibi { Change }
-import ./detective { Detective, mended }
+import ./detective { Detective, mended, true_cells }
 import ./geometry { Point }
 import ./layout
 import ./notebook { Verdict }
@@ -94,4 +94,33 @@ test "a challenge is still heard when a save has counted all the failures that i
     Saved { failed_challenges: u32.max_value() }.notebook(sample(), detective.desk)
   detective.put_to_suspect(0)
   expect detective.notebook.notes[0].verdict == Verdict.holds(11)
+}
+
+// In Superintendent 1, the third connection is missed, by the handbill's 7.59 and 7.43.
+test "a save can't solve a Superintendent's case without a handbill time that can be read" {
+  mystery = Mystery(1, :superintendent)
+  var detective = Detective(mystery)
+  detective.put_to_suspect(2)
+  var forged = Saved { notes: detective.notebook.notes }
+  expect forged.notebook(mystery, detective.desk).is_solved()
+
+  var desk = Desk(mystery.basket)
+  for index, seam in mystery.basket.seams {
+    if mystery.basket.scraps[seam.first].paper != 1 { desk.tape(index, 0) }
+  }
+
+  expect not forged.notebook(mystery, desk).is_solved()
+
+  // The timetable has a missed connection there too.
+  (arrival, departure) = true_cells(mystery.alibi, 2)
+  forged.notes[2].arrival = Cell { ..arrival, is_altered: false }
+  forged.notes[2].departure = Cell { ..departure, is_altered: false }
+  expect forged.notebook(mystery, detective.desk).notes[2].verdict == Verdict.not_in_force(:arrival)
+}
+
+test "a save's altered time is dropped if no handbill has it" {
+  mystery = Mystery(1, each(Rank.constable, Rank.superintendent))
+  cell = Cell { table: 1, row: 4, column: 4, is_altered: true }
+  forged = Saved { notes: [Note { arrival: cell, departure: cell, verdict: Verdict.broken(5) }] }
+  expect forged.notebook(mystery, mended(mystery)) == Notebook(mystery.alibi)
 }
