@@ -135,7 +135,7 @@ h4 {
 }
 
 .blank span {
-  height: 1.5rem;
+  min-height: 1.5rem;
   color: var(--faded-ink);
   font-style: italic;
   line-height: 1.5rem;

@@ -82,7 +82,11 @@ view TimeBlank(blank: Blank, label: Str) {
   >
     <small>{label}</small>
     if @note.cell(blank.half) is some(cell) {
-      <span><b>{clock(time_in(cell, @alibi))}</b>" train {train_in(cell, @alibi)}"</span>
+      <span>
+        <b>{clock(time_in(cell, @alibi))}</b>
+        " train {train_in(cell, @alibi)}"
+        if cell.is_altered { ", altered" }
+      </span>
     } else {
       <span><Icon name={icons.pencil}/>" Note the time"</span>
     }

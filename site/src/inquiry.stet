@@ -1,4 +1,4 @@
-// The notebook, and the pencil that copies times into it from the timetable.
+// The notebook, and the pencil that copies times into it from the timetable and any handbill.
 import widgets/toasts
 import ./camera
 import ./game
@@ -58,9 +58,20 @@ pub fn stop_aiming() { @last_aimed = none }
 // Returns whether the pencil rang a time at this spot.
 pub fn point_at(spot: Point) -> Bool {
   if @blank is none { return false }
+  if entries.is_spoiled_at(@times, game.mystery, game.desk, spot) {
+    toasts.show("That time proves nothing, since a lost edge took part of it or of its station.")
+    return false
+  }
+
   entry = entries.at_spot(@times, game.desk, spot) else return false
   if not entry.is_readable(game.desk) {
-    toasts.show("That time proves nothing until it’s taped to its station and its train’s number.")
+    needs = if entry.cell.is_altered {
+      "its station, its train’s number and its dates"
+    } else {
+      "its station and its train’s number"
+    }
+
+    toasts.show("That time proves nothing until it’s taped to {needs}.")
     return false
   }
 

@@ -27,10 +27,16 @@ pub view Newspaper(lie: Change, on.close, on.next_case) {
 fn account_of(lie: Change) -> Text {
   alibi = game.mystery.alibi
   (before, after) = (alibi.legs[lie], alibi.legs[lie + 1])
+  papers = if game.mystery.rank.has_handbill() {
+    "a timetable and a handbill"
+  } else {
+    "a timetable"
+  }
+
   "The prisoner claimed to have changed trains at {alibi.junction(lie)}. "
-    + "But a timetable, pieced together with tape, showed that train {before.train_number()} "
-    + "did not arrive until {clock(before.arrival())}. Train {after.train_number()} "
-    + "had left at {clock(after.departure())}, a full {-alibi.minutes_to_spare(lie)} minutes before."
+    + "But {papers}, pieced together with tape, showed that train {before.train_number()} "
+    + "did not arrive until {clock(alibi.arrival(lie))}. Train {after.train_number()} "
+    + "had left at {clock(alibi.departure(lie + 1))}, a full {-alibi.minutes_to_spare(lie)} minutes before."
 }
 
 fn appraisal() -> Text {

@@ -7,7 +7,7 @@ import ./camera
 import ./rules/desk { Desk }
 import ./rules/geometry { Bounds, Point, encloses }
 import ./rules/layout
-import ./rules/mystery { CaseNumber, Mystery }
+import ./rules/mystery { CaseNumber, Mystery, Rank }
 import ./rules/paper { Cell }
 import ./rules/saved { Saved, placings }
 
@@ -35,9 +35,9 @@ pub fn Player.new() -> Player {
 }
 
 // Takes up a case that was left like this.
-pub fn Player.at(desk: Desk, number: CaseNumber = 1) -> Player {
+pub fn Player.at(desk: Desk, number: CaseNumber = 1, rank: Rank = :constable) -> Player {
   var player = Player {
-    tab: opened_with(Saved { number, scraps: placings(desk), pile: desk.groups() }),
+    tab: opened_with(Saved { number, rank, scraps: placings(desk), pile: desk.groups() }),
     desk,
   }
 

@@ -157,3 +157,16 @@ pub fn at_spot(entries: [Entry], desk: Desk, spot: Point) -> Entry? {
       and entry.box.grown(5.5).has(pose.locate(spot))
   })
 }
+
+// Whether the handbill shows a time at this spot that a lost edge has kept out of the entries.
+pub fn is_spoiled_at(entries: [Entry], mystery: Mystery, desk: Desk, spot: Point) -> Bool {
+  scrap = desk.scrap_at(spot) else return false
+  (sheet, pose) = (mystery.papers[desk.basket.scraps[scrap].paper].paper, desk.pose_of(scrap))
+  sheet.marks.any(mark => {
+    mark.meaning is :time(cell)
+      and cell.is_altered
+      and mark.side == pose.side
+      and sheet.footprint(mark).has(pose.locate(spot))
+      and not entries.any(entry => entry.cell == cell)
+  })
+}

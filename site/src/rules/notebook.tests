@@ -59,7 +59,7 @@ test "the notebook itself refuses a time that's torn from its station" {
 }
 
 // Finds a time such as "329 Crowton 7.29", on whichever paper has it.
-fn cell_of(printed: Str, alibi: Alibi) -> Cell {
+pub fn cell_of(printed: Str, alibi: Alibi) -> Cell {
   for i in 0..200 {
     cell = Cell { table: i % 4, row: i / 4 % 5, column: i / 20 % 5, is_altered: i >= 100 }
     if cell.is_altered and alibi.alteration_to(cell.table, cell.column) is none { continue }

@@ -1,0 +1,173 @@
+// Superintendent 743 is on 10 January. By the timetable, trains 138, 209, 311 and 410 meet at
+// Ulverworth (6.43 and 6.48), Rookmere (7.03 and 7.09) and Coldbury (7.37 and 7.33). The handbill's
+// front has 311 (9 to 10 January) and 213 (10 to 13), and its back has 209 (13 to 17) and 343.
+import test_tabs { BrowserTab, css, wait }
+import ./player { Player, blank, opened_with }
+import ./rules/desk { Desk }
+import ./rules/detective { Detective, mended }
+import ./rules/entries { Entry }
+import ./rules/layout
+import ./rules/mystery { Mystery }
+import ./rules/notebook { cell_of }
+import ./rules/saved { Saved, placings }
+
+with test_tabs
+
+fn example() -> Mystery { Mystery(743, :superintendent) }
+
+fn at_desk(take desk: Desk) -> Player {
+  layout.tidy(edit desk, 1.3)
+  Player.at(desk, number: 743, rank: :superintendent)
+}
+
+fn entry_of(printed: Str) -> Entry {
+  mystery = example()
+  cell = cell_of(printed, mystery.alibi)
+  entries.find_all(mystery).first_where(entry => entry.cell == cell) else panic("{printed} is lost")
+}
+
+// Turns a time's paper over if need be, and taps it with the pencil.
+fn note(edit player: Player, label: Str, printed: Str) {
+  entry = entry_of(printed)
+  scrap = entry.carriers[0]
+  if player.desk.pose_of(scrap).side != entry.side {
+    player.click(player.middle_of(scrap))
+    player.flip(scrap)
+  }
+
+  player.tab.click(blank(label))
+  player.click(player.pixel(scrap, entry.box.middle()))
+}
+
+fn noted(tab: BrowserTab) -> List<Text> { tab.texts(css(".blank span:has(b)")) }
+
+// The suspect's reply, and then any stamp.
+fn challenge(tab: BrowserTab, junction: Str) -> List<Text> {
+  tab.click("Challenge the change at {junction}")
+  tab.texts(css(".reply")) + tab.texts(css(".stamp"))
+}
+
+test "the timetable's seeming lie is refused, and holds by the handbill's time" {
+  set_time_limit(120s)
+  var player = at_desk(mended(example()))
+  note(edit player, "In from Rookmere", "311 Coldbury 7.37")
+  note(edit player, "Out to Quenworth", "410 Coldbury 7.33")
+  expect challenge(player.tab, "Coldbury")
+    == ["“That night we didn’t reach Coldbury at that time. Look at the handbill.”"]
+
+  note(edit player, "In from Rookmere", "311 Coldbury 7.22")
+  expect noted(player.tab) == ["7.22 train 311, altered", "7.33 train 410"]
+  expect challenge(player.tab, "Coldbury")
+    == ["“I had 11 minutes to spare. I believe I bought a bun.”", "Holds"]
+}
+
+test "a handbill time for other nights can be noted, and is refused" {
+  set_time_limit(120s)
+  var player = at_desk(mended(example()))
+  note(edit player, "In from Wickhaven", "138 Ulverworth 6.43")
+  note(edit player, "Out to Rookmere", "209 Ulverworth 7.02")
+  expect noted(player.tab) == ["6.43 train 138", "7.02 train 209, altered"]
+  expect challenge(player.tab, "Ulverworth")
+    == ["“That night we didn’t leave Ulverworth at that time. Look at the handbill.”"]
+
+  note(edit player, "Out to Rookmere", "209 Ulverworth 6.48")
+  expect challenge(player.tab, "Ulverworth")
+    == ["“I had 5 minutes to spare. I believe I bought a bun.”", "Holds"]
+}
+
+test "the fourth challenge breaks the alibi, and the newspaper gives the times in force" {
+  set_time_limit(3m)
+  var player = at_desk(mended(example()))
+  note(edit player, "Out to Coldbury", "311 Rookmere 7.09")
+  for (arrival, reply) in [
+    ("213 Rookmere 7.15", "That’s not the train I came in on. Look at that night’s ticket."),
+    (
+      "209 Rookmere 7.17",
+      "That night we didn’t reach Rookmere at that time. Look at the handbill.",
+    ),
+    (
+      "209 Rookmere 7.03",
+      "That night we didn’t leave Rookmere at that time. Look at the handbill.",
+    ),
+  ] {
+    note(edit player, "In from Ulverworth", arrival)
+    expect challenge(player.tab, "Rookmere") == ["“{reply}”"]
+  }
+
+  note(edit player, "Out to Coldbury", "311 Rookmere 6.54")
+  expect challenge(player.tab, "Rookmere")
+    == ["“It left 9 minutes before I got in? I… should like my solicitor.”", "Impossible"]
+
+  report: List<Text> = [
+    "The prisoner claimed to have changed trains at Rookmere. But a timetable and a handbill, "
+      + "pieced together with tape, showed that train 209 did not arrive until 7.03. Train 311 had "
+      + "left at 6.54, a full 9 minutes before.",
+    "The superintendent sifted 44 scraps, with no hints and 3 failed challenges. "
+      + "The Yard is satisfied.",
+  ]
+
+  wait(3s)
+  expect player.tab.texts(css(".report p")) == report
+  player.tab.reload()
+  second = Player().tab
+  wait(3s)
+  for tab in [player.tab, second] { expect tab.texts(css(".report p")) == report }
+}
+
+// In Superintendent 1, train 336 is 7 minutes late, and train 441 is 3 minutes early.
+test "the newspaper takes both times from the handbill, if both trains were altered" {
+  var detective = Detective(Mystery(1, :superintendent))
+  detective.put_to_suspect(2)
+  scraps = placings(detective.desk)
+  tab = opened_with(Saved { rank: :superintendent, scraps, notes: detective.notebook.notes })
+  expect tab.texts(css(".report p"))[0].ends_with(
+    "train 336 did not arrive until 7.59. Train 441 had left at 7.43, a full 16 minutes before."
+  )
+}
+
+// This scrap has part of train 311's dates, and none of its number, of Rookmere or of 6.54.
+const dates_scrap = 25
+
+fn short_of_dates() -> Desk {
+  var desk = Desk(example().basket)
+  for index, seam in example().basket.seams {
+    if seam.first != dates_scrap and seam.second != dates_scrap { desk.tape(index, 0) }
+  }
+
+  desk
+}
+
+test "a handbill time that's torn from its dates isn't noted, and a tap says what it needs" {
+  var player = at_desk(short_of_dates())
+  note(edit player, "Out to Coldbury", "311 Rookmere 6.54")
+  expect player.tab.has_text(
+    css(".toast"),
+    "That time proves nothing until it’s taped to its station, its train’s number and its dates.",
+  )
+  expect noted(player.tab) == []
+}
+
+test "a save that has it noted, and the case solved, opens unsolved with that blank empty" {
+  var detective = Detective(example())
+  detective.put_to_suspect(1)
+  expect detective.notebook.is_solved()
+  (scraps, notes) = (placings(short_of_dates()), detective.notebook.notes)
+  tab = opened_with(Saved { number: 743, rank: :superintendent, scraps, notes })
+  expect noted(tab) == ["7.03 train 209"] and tab.count(css(".stamp, dialog")) == 0
+}
+
+test "a tap on a handbill time that a lost edge has spoiled says so" {
+  mystery = example()
+  (bill, times) = (mystery.papers[1].paper, entries.find_all(mystery))
+  spoiled = bill.marks.first_where(mark => {
+    mark.meaning is :time(cell) and not times.any(entry => entry.cell == cell)
+  }) else panic("two of its times are spoiled")
+
+  var desk = mended(mystery)
+  if spoiled.side == :back { desk.flip(20) }
+  player = at_desk(desk)
+  player.tab.click(blank("Out to Coldbury"))
+  player.click(player.pixel(20, bill.footprint(spoiled).middle()))
+  expect player.tab.has_text(css(".toast"), "a lost edge took part of it or of its station.")
+  expect noted(player.tab) == []
+}
