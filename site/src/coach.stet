@@ -3,7 +3,7 @@ import ./game
 import ./inquiry
 import ./rules/hints { Step }
 import ./rules/notebook { Blank }
-import ./rules/paper { Cell, station_in, time_in, train_in }
+import ./rules/paper { Cell, alteration_in, station_in, time_in, train_in }
 import ./rules/railway { clock }
 
 live alibi = game.mystery.alibi
@@ -56,5 +56,11 @@ fn pencil_advice(blank: Blank) -> Text {
 
 fn reading_of(cell: Cell) -> Text {
   time = clock(time_in(cell, @alibi))
-  "Train {train_in(cell, @alibi)} at {station_in(cell, @alibi)}, {time}. Press Enter to note it."
+  said = if cell.is_altered {
+    "altered to {time} from {alteration_in(cell, @alibi).dates(game.mystery.story.month)}"
+  } else {
+    time
+  }
+
+  "Train {train_in(cell, @alibi)} at {station_in(cell, @alibi)}, {said}. Press Enter to note it."
 }

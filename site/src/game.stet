@@ -89,12 +89,12 @@ pub fn select_next() {
   camera.bring_into_view(@desk.pose_of(lowest).at)
 }
 
-// Brings the largest piece of the timetable to the top, and near enough to read.
-pub fn examine_timetable() {
+// Brings the largest piece of a paper to the top, and near enough to read.
+pub fn examine(paper: Int) {
   put_down()
-  pieces = @desk.groups().filter(group => @desk.basket.scraps[group].paper == 0)
+  pieces = @desk.groups().filter(group => @desk.basket.scraps[group].paper == paper)
   largest =
-    pieces.max_by(group => @desk.members(group).size) else panic("the timetable is on the desk")
+    pieces.max_by(group => @desk.members(group).size) else panic("every paper is on the desk")
   select(largest)
   camera.bring_into_view(@desk.pose_of(largest).at)
   if camera.placement.scale < legible_scale { camera.show(layout.extent(@desk, [largest])) }

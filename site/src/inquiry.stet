@@ -35,6 +35,15 @@ pub live offered: List<Entry> = if @blank is none {
 
 pub live aimed: Entry? = @offered.first_where(entry => @last_aimed == entry)
 
+// The pencil starts on the handbill if a piece of that is selected, and otherwise on the timetable.
+live sheet_in_hand = if game.mystery.rank.has_handbill()
+    and game.selected is some(scrap)
+    and game.desk.basket.scraps[scrap].paper == 1 {
+  1
+} else {
+  0
+}
+
 pub fn open(from: Saved) {
   put_pencil_away()
   @notebook = from.notebook(game.mystery, game.desk)
@@ -45,7 +54,12 @@ pub fn toggle_pencil(chosen: Blank) {
   put_pencil_away()
   if was_chosen { return }
   @blank = chosen
-  game.examine_timetable()
+  game.examine(@sheet_in_hand)
+}
+
+pub fn change_sheet() {
+  stop_aiming()
+  game.examine(1 - @sheet_in_hand)
 }
 
 pub fn put_pencil_away() {
@@ -80,14 +94,21 @@ pub fn point_at(spot: Point) -> Bool {
 }
 
 pub fn aim(arrow: Point) {
-  next: Entry? = if @aimed is some(current) {
+  start = @offered.first_where(entry => entry.cell.sheet() == @sheet_in_hand)
+  next: Entry? = if @aimed is some(current)
+      and (current.cell.sheet() == @sheet_in_hand or start is none) {
     aiming.neighbor(@offered, current, arrow, game.desk)
-  } else {
+  } else if start is none {
     @offered.first()
+  } else {
+    start
   }
 
   entry = next else return
   @last_aimed = entry
+
+  // The paper that the pencil crosses to comes to the top, and is the one that will be flipped.
+  if entry.cell.sheet() != @sheet_in_hand { game.select(entry.carriers[0]) }
   camera.bring_into_view(entry.spot_on(game.desk))
 }
 

@@ -171,3 +171,53 @@ test "a tap on a handbill time that a lost edge has spoiled says so" {
   expect player.tab.has_text(css(".toast"), "a lost edge took part of it or of its station.")
   expect noted(player.tab) == []
 }
+
+const on_the_time =
+  "Train 311 at Rookmere, altered to 6.54 from 9 to 10 January. Press Enter to note it."
+
+test "the arrows pass a time that's torn from its dates, and reach it once they're taped on" {
+  set_time_limit(120s)
+  player = at_desk(short_of_dates())
+  player.tab.press_in(blank("Out to Coldbury"), "enter")
+
+  // The loose scrap has some of both the front's dates, so the timetable's last time is the end.
+  for key in ["b", "right"] { player.tab.press(key) }
+  expect player.advice() == "Train 118 at Fernminster, 5.06. Press Enter to note it."
+  for key in List.filled(9, "down") + List.filled(6, "right") { player.tab.press(key) }
+  expect player.advice() == "Train 351 at Stanleigh, 9.26. Press Enter to note it."
+
+  for key in ["b", "h", "h"] { player.tab.press(key) }
+  player.tab.press_in(blank("Out to Coldbury"), "enter")
+  player.tab.press("right")
+  expect player.advice() == on_the_time
+}
+
+test "the keys alone note a time on the side of the handbill that lies down" {
+  set_time_limit(120s)
+  var desk = mended(example())
+  desk.flip(20)
+  player = at_desk(desk)
+  player.tab.press_in(blank("Out to Coldbury"), "enter")
+  player.tab.press("right")
+  match each("its key", "next piece", "arrows") {
+    "its key" => player.tab.press("b")
+    "next piece" => player.tab.press("n")
+    else => for key in List.filled(9, "down") + List.filled(5, "right") { player.tab.press(key) }
+  }
+
+  for key in ["f", "right"] { player.tab.press(key) }
+  expect player.advice() == on_the_time
+  player.tab.press("enter")
+  expect noted(player.tab) == ["6.54 train 311, altered"]
+
+  // The arrival is on the back of the timetable.
+  player.tab.press_in(blank("In from Ulverworth"), "enter")
+  for key in ["b", "f", "right", "down", "down", "down", "enter"] { player.tab.press(key) }
+  expect noted(player.tab) == ["7.03 train 209", "6.54 train 311, altered"]
+}
+
+test "the handbill's key does nothing in a case that has none" {
+  player = Player()
+  player.tab.press("b")
+  expect player.tab.is_disabled("Flip")
+}

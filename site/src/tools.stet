@@ -14,6 +14,7 @@ pub type Tool =
   | flip
   | nudge(Point)
   | next
+  | change_sheet
   | ring
   | put_away
   | tidy
@@ -23,6 +24,7 @@ pub type Tool =
 
 pub const commands: List<Command<Tool>> = [
   Command { id: :next, label: "Pick the next piece", keys: "n" },
+  Command { id: :change_sheet, label: "Pick the handbill, or the timetable again", keys: "b" },
   Command { id: :flip, label: "Flip it", keys: "f" },
   Command { id: :turn(-1), label: "Turn it left", keys: "q" },
   Command { id: :turn(1), label: "Turn it right", keys: "e" },
@@ -55,6 +57,7 @@ fn applies(tool: Tool) -> Bool {
   match tool {
     :turn(_) | :flip => game.selected is not none
     :nudge(_) => game.selected is not none or not inquiry.offered.is_empty()
+    :change_sheet => game.mystery.rank.has_handbill()
     :ring => inquiry.aimed is not none
     :hint => not game.is_all_mended
     else => true
@@ -68,6 +71,7 @@ fn apply(tool: Tool) {
     :nudge(direction) if not inquiry.offered.is_empty() => inquiry.aim(direction)
     :nudge(direction) => game.move(direction * nudge_distance)
     :next => game.select_next()
+    :change_sheet => inquiry.change_sheet()
     :ring => inquiry.ring_aimed()
     :put_away if inquiry.blank is not none => inquiry.put_pencil_away()
     :put_away => game.select(none)

@@ -2,6 +2,7 @@
 import ./desk { Desk }
 import ./entries { Entry }
 import ./geometry { Point }
+import ./paper { Cell }
 import ./pose { Pose, notches }
 
 const quarter_turn = notches / 4
@@ -14,10 +15,17 @@ pub fn neighbor(times: [Entry], current: Entry, arrow: Point, desk: Desk) -> Ent
   if way.x > 0.5 { return times.get(at + 1) }
   if way.x < -0.5 { return times[..at].last() }
   if way.y > 0.0 {
-    times[at + 1..].first_where(entry => entry.cell.column == current.cell.column)
+    times[at + 1..].first_where(entry => share_a_column(entry.cell, current.cell))
   } else {
-    times[..at].last_where(entry => entry.cell.column == current.cell.column)
+    times[..at].last_where(entry => share_a_column(entry.cell, current.cell))
   }
+}
+
+// The timetable's columns run on from one table to the next, but the handbill's are a train each.
+fn share_a_column(one: Cell, other: Cell) -> Bool {
+  one.sheet() == other.sheet()
+    and one.column == other.column
+    and (one.table == other.table or not one.is_altered)
 }
 
 // Which way an arrow points for a reader of the side that's showing, to the nearest quarter turn.

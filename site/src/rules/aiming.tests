@@ -75,3 +75,16 @@ test "an arrow goes one place along a row or a column, as nearly its own way as 
     }
   }
 }
+
+test "on the handbill, an arrow goes across to the other train or down its own train's stops" {
+  mystery = Mystery(2243, :superintendent)
+  desk = mended(mystery)
+  times = on_show(mystery, desk)
+  start =
+    times.first_where(it => it.cell.is_altered and it.cell.row == 1) else panic("none is lost")
+  for arrow in [Point(1.0, 0.0), Point(0.0, 1.0), Point(0.0, -1.0)] {
+    next = neighbor(times, start, arrow, desk) else panic("there are times on three sides of it")
+    step = next.spot_on(desk) - start.spot_on(desk)
+    expect step.distance_to(arrow * (if arrow.x > 0.0 { 272.0 } else { 34.0 })) < 0.001
+  }
+}
