@@ -10,6 +10,8 @@ live alibi = game.mystery.alibi
 live joins_made = game.mystery.basket.scraps.size - game.desk.groups().size
 live joins_in_all = game.mystery.basket.scraps.size - game.mystery.papers.size
 
+live has_handbill = game.mystery.rank.has_handbill()
+
 pub view Coach() {
   <div class="coach">
     <p role="status">{advice()}</p>
@@ -29,6 +31,8 @@ fn advice() -> Text {
     "If a train left before the suspect’s came in, challenge that connection."
   } else if @joins_made == @joins_in_all {
     "The back of each ticket names a train. Note its times in the case file."
+  } else if is_only_handbill_torn() {
+    "Only the handbill is left to mend. It says which trains were altered, and when."
   } else if game.desk.is_whole(0) {
     "The timetable is whole. Mend the tickets to learn which trains to look up."
   } else if game.selected is not none {
@@ -36,6 +40,12 @@ fn advice() -> Text {
   } else {
     "Drag scraps together by their tears and print. Some are lying face down."
   }
+}
+
+fn is_only_handbill_torn() -> Bool {
+  basket = game.desk.basket
+  @has_handbill
+    and basket.seams.all(seam => game.desk.is_taped(seam) or basket.scraps[seam.first].paper == 1)
 }
 
 table hint_advice(step: Step) -> Str {
@@ -46,18 +56,21 @@ table hint_advice(step: Step) -> Str {
 
 fn pencil_advice(blank: Blank) -> Text {
   if inquiry.offered.is_empty() {
-    return "No time can be read yet. Tape more of the timetable, or flip it."
+    sheets = if @has_handbill { "the timetable or the handbill" } else { "the timetable" }
+    return "No time can be read yet. Tape more of {sheets}, or flip it."
   }
 
   junction = @alibi.junction(blank.change)
   verb = if blank.half == :arrival { "reached" } else { "left" }
-  "Tap the time when the suspect’s train {verb} {junction}. It may be overleaf."
+  other_sheet = if inquiry.sheet_in_hand == 0 { "handbill" } else { "timetable" }
+  elsewhere = if @has_handbill { "overleaf, or on the {other_sheet} (key B)" } else { "overleaf" }
+  "Tap the time when the suspect’s train {verb} {junction}. It may be {elsewhere}."
 }
 
 fn reading_of(cell: Cell) -> Text {
   time = clock(time_in(cell, @alibi))
   said = if cell.is_altered {
-    "altered to {time} from {alteration_in(cell, @alibi).dates(game.mystery.story.month)}"
+    "{time}, altered for {alteration_in(cell, @alibi).dates(game.mystery.story.month)}"
   } else {
     time
   }

@@ -101,6 +101,7 @@ h4 {
 
 .blank {
   display: grid;
+  align-content: start;
   justify-content: start;
   gap: 0;
   height: auto;
@@ -135,7 +136,7 @@ h4 {
 }
 
 .blank span {
-  min-height: 1.5rem;
+  height: 1.5rem;
   color: var(--faded-ink);
   font-style: italic;
   line-height: 1.5rem;
@@ -144,6 +145,13 @@ h4 {
 .blank b {
   color: var(--red-ink);
   font-size: 1.3rem;
+}
+
+.blank .altered {
+  justify-self: start;
+  padding-inline: 5px;
+  background: #ddcdee;
+  font-style: italic;
 }
 
 .reply {

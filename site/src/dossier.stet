@@ -27,6 +27,12 @@ pub view Dossier() {
       "“I caught the evening train, changed three times, and was in {@terminus} by ten. "
       "My tickets would show which trains. A pity I tore them up.”"
     </blockquote>
+    if game.mystery.rank.has_handbill() {
+      <p>
+        "A handbill alters four trains. Its times replace the timetable’s only if "
+        "their dates include that night."
+      </p>
+    }
     <h3>"One connection was impossible. Which?"</h3>
     <ol class="route">
       <li class="terminus">{game.mystery.scene()}</li>
@@ -82,11 +88,8 @@ view TimeBlank(blank: Blank, label: Str) {
   >
     <small>{label}</small>
     if @note.cell(blank.half) is some(cell) {
-      <span>
-        <b>{clock(time_in(cell, @alibi))}</b>
-        " train {train_in(cell, @alibi)}"
-        if cell.is_altered { ", altered" }
-      </span>
+      <span><b>{clock(time_in(cell, @alibi))}</b>" train {train_in(cell, @alibi)}"</span>
+      if cell.is_altered { <small class="altered">"altered"</small> }
     } else {
       <span><Icon name={icons.pencil}/>" Note the time"</span>
     }

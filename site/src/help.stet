@@ -27,10 +27,17 @@ pub view Help(on.close) {
         "At exactly one change, the next train had left before the suspect’s came in."
       </li>
     </ol>
+    <p>
+      <b>"A Superintendent also has a handbill "</b>
+      "of altered trains. If a train’s dates include the night of the crime, counting both ends, "
+      "note its times from the handbill. Otherwise the timetable’s stand."
+    </p>
     <details>
       <summary>"Keys"</summary>
       <shortcuts.Sheet commands={tools.commands}/>
-      <p>"While you’re noting a time, the arrows move the pencil."</p>
+      <p>
+        "While you’re noting a time, the arrows move the pencil, and you can still pick a paper and flip it."
+      </p>
     </details>
     <footer><button class="primary" on.click={on.close()}>"To work"</button></footer>
   </Dialog>

@@ -36,7 +36,7 @@ pub live offered: List<Entry> = if @blank is none {
 pub live aimed: Entry? = @offered.first_where(entry => @last_aimed == entry)
 
 // The pencil starts on the handbill if a piece of that is selected, and otherwise on the timetable.
-live sheet_in_hand = if game.mystery.rank.has_handbill()
+pub live sheet_in_hand = if game.mystery.rank.has_handbill()
     and game.selected is some(scrap)
     and game.desk.basket.scraps[scrap].paper == 1 {
   1
@@ -94,14 +94,12 @@ pub fn point_at(spot: Point) -> Bool {
 }
 
 pub fn aim(arrow: Point) {
-  start = @offered.first_where(entry => entry.cell.sheet() == @sheet_in_hand)
-  next: Entry? = if @aimed is some(current)
-      and (current.cell.sheet() == @sheet_in_hand or start is none) {
+  in_hand = @offered.filter(entry => entry.cell.sheet() == @sheet_in_hand)
+  nearest = if in_hand.is_empty() { @offered } else { in_hand }
+  next: Entry? = if @aimed is some(current) and nearest.has(current) {
     aiming.neighbor(@offered, current, arrow, game.desk)
-  } else if start is none {
-    @offered.first()
   } else {
-    start
+    copy nearest.first()
   }
 
   entry = next else return

@@ -1,13 +1,13 @@
 // Superintendent 743 is on 10 January. By the timetable, trains 138, 209, 311 and 410 meet at
 // Ulverworth (6.43 and 6.48), Rookmere (7.03 and 7.09) and Coldbury (7.37 and 7.33). The handbill's
 // front has 311 (9 to 10 January) and 213 (10 to 13), and its back has 209 (13 to 17) and 343.
-import test_tabs { BrowserTab, css, wait }
-import ./player { Player, blank, opened_with }
+import test_tabs { BrowserTab, css, open_tab, wait }
+import ./player { Player, blank, canvas, opened_with }
 import ./rules/desk { Desk }
 import ./rules/detective { Detective, mended }
 import ./rules/entries { Entry }
 import ./rules/layout
-import ./rules/mystery { Mystery }
+import ./rules/mystery { Mystery, Rank }
 import ./rules/notebook { cell_of }
 import ./rules/saved { Saved, placings }
 
@@ -39,7 +39,7 @@ fn note(edit player: Player, label: Str, printed: Str) {
   player.click(player.pixel(scrap, entry.box.middle()))
 }
 
-fn noted(tab: BrowserTab) -> List<Text> { tab.texts(css(".blank span:has(b)")) }
+fn noted(tab: BrowserTab) -> List<Text> { tab.texts(css(".blank span:has(b), .altered")) }
 
 // The suspect's reply, and then any stamp.
 fn challenge(tab: BrowserTab, junction: Str) -> List<Text> {
@@ -56,7 +56,7 @@ test "the timetable's seeming lie is refused, and holds by the handbill's time" 
     == ["“That night we didn’t reach Coldbury at that time. Look at the handbill.”"]
 
   note(edit player, "In from Rookmere", "311 Coldbury 7.22")
-  expect noted(player.tab) == ["7.22 train 311, altered", "7.33 train 410"]
+  expect noted(player.tab) == ["7.22 train 311", "altered", "7.33 train 410"]
   expect challenge(player.tab, "Coldbury")
     == ["“I had 11 minutes to spare. I believe I bought a bun.”", "Holds"]
 }
@@ -66,7 +66,7 @@ test "a handbill time for other nights can be noted, and is refused" {
   var player = at_desk(mended(example()))
   note(edit player, "In from Wickhaven", "138 Ulverworth 6.43")
   note(edit player, "Out to Rookmere", "209 Ulverworth 7.02")
-  expect noted(player.tab) == ["6.43 train 138", "7.02 train 209, altered"]
+  expect noted(player.tab) == ["6.43 train 138", "7.02 train 209", "altered"]
   expect challenge(player.tab, "Ulverworth")
     == ["“That night we didn’t leave Ulverworth at that time. Look at the handbill.”"]
 
@@ -173,7 +173,7 @@ test "a tap on a handbill time that a lost edge has spoiled says so" {
 }
 
 const on_the_time =
-  "Train 311 at Rookmere, altered to 6.54 from 9 to 10 January. Press Enter to note it."
+  "Train 311 at Rookmere, 6.54, altered for 9 to 10 January. Press Enter to note it."
 
 test "the arrows pass a time that's torn from its dates, and reach it once they're taped on" {
   set_time_limit(120s)
@@ -208,16 +208,77 @@ test "the keys alone note a time on the side of the handbill that lies down" {
   for key in ["f", "right"] { player.tab.press(key) }
   expect player.advice() == on_the_time
   player.tab.press("enter")
-  expect noted(player.tab) == ["6.54 train 311, altered"]
+  expect noted(player.tab) == ["6.54 train 311", "altered"]
 
   // The arrival is on the back of the timetable.
   player.tab.press_in(blank("In from Ulverworth"), "enter")
   for key in ["b", "f", "right", "down", "down", "down", "enter"] { player.tab.press(key) }
-  expect noted(player.tab) == ["7.03 train 209", "6.54 train 311, altered"]
+  expect noted(player.tab) == ["7.03 train 209", "6.54 train 311", "altered"]
 }
 
 test "the handbill's key does nothing in a case that has none" {
   player = Player()
   player.tab.press("b")
   expect player.tab.is_disabled("Flip")
+}
+
+test "the advice mentions the handbill when it's what is left to mend" {
+  (torn, advice) = each(
+    ([1].list(), "Only the handbill is left to mend."),
+    ([1, 7].list(), "The timetable is whole. Mend the tickets"),
+    ([7].list(), "The timetable is whole. Mend the tickets"),
+    ([0, 1].list(), "Drag scraps together"),
+  )
+  var desk = Desk(example().basket)
+  for index, seam in example().basket.seams {
+    if not torn.has(desk.basket.scraps[seam.first].paper) { desk.tape(index, 0) }
+  }
+
+  expect at_desk(desk).advice().starts_with(advice)
+}
+
+test "the case file and the help explain the handbill, and the pencil's advice points to it" {
+  player = at_desk(mended(example()))
+  expect player.tab.texts(css(".sheet > p"))[1]
+    == "A handbill alters four trains. "
+      + "Its times replace the timetable’s only if their dates include that night."
+  player.tab.click(blank("Out to Coldbury"))
+  expect player.advice().ends_with("It may be overleaf, or on the handbill (key B).")
+  player.tab.press("b")
+  expect player.advice().ends_with("It may be overleaf, or on the timetable (key B).")
+  player.tab.click("How to play")
+  expect player.tab.has_text(css(".help > p"), "A Superintendent also has a handbill of altered")
+}
+
+test "the other ranks' lies are where they were, and no handbill is mentioned" {
+  (rank, number, lie, junction, times) = each(
+    (Rank.constable, 1, 1, "Thornbury", "7.02 6.56"),
+    (Rank.inspector, 99_999, 2, "Crowton", "7.43 7.36"),
+  )
+  var detective = Detective(Mystery(number, rank))
+  detective.put_to_suspect(lie)
+  scraps = placings(detective.desk)
+  tab = opened_with(Saved { number, rank, scraps, notes: detective.notebook.notes })
+  expect tab.texts(css(".blank b")).join(" ") == times
+  expect tab.has_text(css(".report"), "changed trains at {junction}. But a timetable, pieced")
+  expect tab.texts(css(".sheet, .newspaper, .coach")).all(text => not text.contains("handbill"))
+}
+
+test "Superintendent 1 is the same in another browser, and 72 hints mend its eight papers" {
+  set_time_limit(4m)
+  tabs = [open_tab("/"), open_tab("/", browser: "another")]
+  for tab in tabs {
+    tab.set_frame_rate(2)
+    for button in ["New case", "Superintendent"] { tab.click(button) }
+    tab.type("Case number", "1")
+    tab.click("Tip it out")
+    expect tab.texts(css(".coach label, .sheet h2")) == ["0 of 36 joins", "The Bramminster Orchid"]
+    expect tab.name_of(canvas) == "A desk with 44 pieces of paper on it"
+  }
+
+  expect tabs[0].stored(:local, "case") == tabs[1].stored(:local, "case")
+  tabs[1].close()
+  for _ in 0..72 { tabs[0].press("h") }
+  expect tabs[0].texts(css(".coach label")) == ["36 of 36 joins"]
+  expect tabs[0].name_of(canvas) == "A desk with 8 pieces of paper on it"
 }
