@@ -58,6 +58,19 @@ const alphabet: List<Text> = [
     #..# #..# #..# #..# #.. ...# .#. #..# .#.#. .#...#. .#.#. .#.#. .#..
     #..# .##. ###. .### #.. ###. .## .### ..#.. .#...#. #...# ..#.. ####
     """,
+  // These are second forms of 5 and 6, for a serif five's low bowl and a bold six's curled top.
+  """
+    %     &
+    ##### .###.
+    #.... ##..#
+    #.... #....
+    ###.. ####.
+    ..### ##.##
+    ....# #...#
+    ....# #...#
+    #...# ##.##
+    .###. .###.
+    """,
 ]
 
 const slice_height = 9
@@ -68,14 +81,21 @@ type Inking = List<F64>
 // What's printed in a box of the canvas. That's `hoped`, unless a lookalike fits the ink better.
 pub fn read(player: Player, box: Bounds, hoped: Str) -> Text {
   seen = ink_in(player, box)
-  (lookalikes(hoped) + [hoped]).min_by(text => misfit(seen, shape_of(text)))
+  (lookalikes(hoped) + [hoped]).min_by(text => least_misfit(seen, text))
     else panic("there's always one")
+}
+
+fn least_misfit(seen: [Inking], text: Str) -> F64 {
+  forms = Set.of([Text(text), text.replace("5", "%"), text.replace("6", "&")])
+  var least = 1e9
+  for form in forms { least = min(least, misfit(seen, shape_of(form))) }
+  least
 }
 
 // The text with one figure, half a station's name, the month or the label changed for another.
 fn lookalikes(text: Str) -> List<Text> {
   parts = places.name_parts()
-  others: List<Text> = ["0 1 2 3 4 5 6 7 8 9", "JAN FEB MAR OCT NOV DEC", "dep. arr."]
+  others: List<Text> = ["0 1 2 3 4 5 6 7 8 9", "JAN FEB MAR OCT NOV DEC", "January February March October November December", "dep. arr."]
   families = parts
     + parts.map(family => family.map(part => part.upper_ascii()))
     + others.map(family => family.split(' ').list().map(part => Text(part)))

@@ -30,7 +30,7 @@ fn straightened(mystery: Mystery, side: Side) -> Desk {
 }
 
 fn laid_out(mystery: Mystery, side: Side) -> Player {
-  Player.at(straightened(mystery, side), number: mystery.number)
+  Player.at(straightened(mystery, side), number: mystery.number, rank: mystery.rank)
 }
 
 // The pixel of a spot that's measured from the paper's top left corner, as it lies.
@@ -94,18 +94,20 @@ test "each ticket is drawn from its own paper" {
 
 // Reads one side's evidence from the canvas, and gives a line for each paper.
 fn read_evidence(player: Player, mystery: Mystery, side: Side) -> List<Text> {
-  List.filled_by(mystery.papers.size, paper => {
-    marks = mystery.papers[paper].paper.marks.filter(mark => {
-      mark.side == side and is_evidence(mark.meaning, mystery.alibi)
-    })
+  List.filled_by(mystery.papers.size, paper => read_paper(player, mystery, paper, side))
+}
 
-    words = marks.map(mark => {
-      box = Bounds.around(mark.box.corners().map(it => pixel_on(player, mystery, paper, it)))
-      lettering.read(player, box, reader.text_of(mark))
-    })
-
-    words.join(" ")
+fn read_paper(player: Player, mystery: Mystery, paper: Int, side: Side) -> Text {
+  marks = mystery.papers[paper].paper.marks.filter(mark => {
+    mark.side == side and is_evidence(mark.meaning, mystery.alibi)
   })
+
+  words = marks.map(mark => {
+    box = Bounds.around(mark.box.corners().map(it => pixel_on(player, mystery, paper, it)))
+    lettering.read(player, box, reader.text_of(mark))
+  })
+
+  words.join(" ")
 }
 
 test "the fronts of the first case's papers read as the case is judged" {
@@ -147,4 +149,17 @@ test "a case that takes another's place reads as its own papers, the stale ticke
     "211",
     "127",
   ]
+}
+
+test "both sides of a handbill read the right way round, and as the case is judged" {
+  set_time_limit(10m)
+  (side, printed) = each(
+    (Side.front, "475 21 to 25 February 121 18 to 22 February"),
+    (
+      Side.back,
+      "336 22 to 24 February 441 22 to 23 February Dunbridge 7.29 Crowmouth 7.43 Crowmouth 7.59 Pendale 8.23",
+    ),
+  )
+  mystery = Mystery(1, :superintendent)
+  expect read_paper(laid_out(mystery, side), mystery, 1, side) == printed
 }
