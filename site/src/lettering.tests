@@ -95,7 +95,12 @@ fn least_misfit(seen: [Inking], text: Str) -> F64 {
 // The text with one figure, half a station's name, the month or the label changed for another.
 fn lookalikes(text: Str) -> List<Text> {
   parts = places.name_parts()
-  others: List<Text> = ["0 1 2 3 4 5 6 7 8 9", "JAN FEB MAR OCT NOV DEC", "January February March October November December", "dep. arr."]
+  others: List<Text> = [
+    "0 1 2 3 4 5 6 7 8 9",
+    "JAN FEB MAR OCT NOV DEC",
+    "January February March October November December",
+    "dep. arr.",
+  ]
   families = parts
     + parts.map(family => family.map(part => part.upper_ascii()))
     + others.map(family => family.split(' ').list().map(part => Text(part)))

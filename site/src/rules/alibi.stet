@@ -1,6 +1,6 @@
 // The journey that the suspect claims to have made.
 import random { Rng }
-import ./alterations { Alteration, delay_of, wait_at }
+import ./alterations { Alteration, delay_of, has_every_kind, wait_at }
 import ./places
 import ./railway { Column, Leg, invent_leg, stop_count }
 import ./story { Night }
@@ -21,8 +21,8 @@ pub type Alibi {
   pub readonly alterations: List<Alteration>,
 }
   claim @legs.size == leg_count
-  // It's one unbroken journey, after noon.
-  claim every leg in @legs { leg.is_real_ride() and leg.departure() > 0 }
+  // It's one unbroken journey, after noon even if a train runs early.
+  claim every leg in @legs { leg.is_real_ride() and leg.departure() > 15 }
   claim every change in 0..change_count {
     @legs[change].destination() == @legs[change + 1].origin()
   }
@@ -36,8 +36,22 @@ pub type Alibi {
   claim every change in 0..change_count {
     not (-3 < @legs[change + 1].departure() - @legs[change].arrival() < 4)
   }
+  claim @alterations.is_empty() or has_every_kind(@alterations, @legs, @night)
+  // By the times in force too, exactly one connection is missed and none is close. If there are any
+  // alterations, one of its two trains has one in force.
+  claim any lie: Change {
+    (every change: Change {
+      wait = wait_at(@alterations, @legs, change, @night)
+      if change == lie { wait <= -3 } else { wait >= 4 }
+    })
+      and (@alterations.is_empty()
+        or delay_of(@alterations, @legs, lie, @night) != 0
+        or delay_of(@alterations, @legs, lie + 1, @night) != 0)
+  }
 
 pub fn Alibi.invent(edit rng: Rng, night: Night) -> Alibi {
+  claim result.night == night and result.alterations.is_empty()
+
   hops = stop_count - 1
   names = places.invent(edit rng, leg_count * hops + 1)
   lie = rng.below(change_count)
@@ -54,6 +68,8 @@ pub fn Alibi.invent(edit rng: Rng, night: Night) -> Alibi {
 }
 
 pub fn Alibi.altered(self, edit rng: Rng) -> Alibi {
+  claim result.night == @night and result.alterations.size == 4
+
   Alibi { ..self, alterations: alterations.invent(edit rng, @legs, @night) }
 }
 

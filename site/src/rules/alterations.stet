@@ -37,10 +37,32 @@ pub fn wait_at(alterations: [Alteration], legs: [Leg], change: Change, night: In
   departure - (legs[change].arrival() + delay_of(alterations, legs, change, night))
 }
 
+// Four different trains are altered. One or two of the suspect's have an alteration in force,
+// another of them has one that isn't, and a train that the suspect didn't ride has one in force.
+pub spec fn has_every_kind(alterations: [Alteration], legs: [Leg], night: Int) -> Bool {
+  alterations.size == 4
+    and are_for_different_trains(alterations)
+    and 1 <= alterations.count(it => it.was_ridden(legs) and it.is_in_force(night)) <= 2
+    and (any it in alterations { it.was_ridden(legs) and not it.is_in_force(night) })
+    and any it in alterations { not it.was_ridden(legs) and it.is_in_force(night) }
+}
+
+spec fn Alteration.was_ridden(self, legs: [Leg]) -> Bool { @column == legs[@table].column }
+
+pub spec fn are_for_different_trains(alterations: [Alteration]) -> Bool {
+  every later in 0..alterations.size {
+    every earlier in 0..later {
+      not alterations[earlier].is_for(alterations[later].table, alterations[later].column)
+    }
+  }
+}
+
 // The true lie is drawn first, so that the timetable's is no guide to it. Then handbills are drawn
 // until one makes it so, and a test shows that one comes for every case number.
 pub fn invent(edit rng: Rng, legs: [Leg], night: Night) -> List<Alteration> {
   require legs.size == leg_count
+  claim has_every_kind(result, legs, night)
+  claim any lie: Change { puts_lie_at(result, legs, lie, night) }
 
   lie: Change = rng.below(change_count)
   loop {
@@ -63,10 +85,12 @@ fn puts_lie_at(drawn: [Alteration], legs: [Leg], lie: Change, night: Night) -> B
 // The alterations are shuffled, so that a place on the handbill says nothing about its kind.
 fn draw(edit rng: Rng, legs: [Leg], night: Night) -> List<Alteration> {
   require legs.size == leg_count
+  claim has_every_kind(result, legs, night)
 
   tables: List<LegIndex> = [0, 1, 2, 3]
   ridden = rng.sample(tables, 3).map(table => (table, legs[table].column))
-  others = rng.sample(tables, 2).map(table => (table, other_column(edit rng, legs[table])))
+  lines = rng.sample(tables, 2)
+  others = [other_train(edit rng, lines[0], legs), other_train(edit rng, lines[1], legs)]
   (fourth, is_in_force) = if rng.chance(0.5) {
     (ridden[2], true)
   } else {
@@ -80,16 +104,21 @@ fn draw(edit rng: Rng, legs: [Leg], night: Night) -> List<Alteration> {
     alter(edit rng, fourth, night, is_in_force),
   ]
 
+  prove are_for_different_trains(drawn)
+  prove has_every_kind(drawn, legs, night)
   rng.shuffle(edit drawn)
+  prove are_for_different_trains(drawn)
   drawn
 }
 
-fn other_column(edit rng: Rng, leg: Leg) -> Column {
-  (leg.column + rng.between(1, train_count - 1)) % train_count
+fn other_train(edit rng: Rng, table: LegIndex, legs: [Leg]) -> (LegIndex, Column) {
+  (table, (legs[table].column + rng.between(1, train_count - 1)) % train_count)
 }
 
 // Dates that miss the night miss it narrowly, so they have to be read with care.
 fn alter(edit rng: Rng, train: (LegIndex, Column), night: Night, is_in_force: Bool) -> Alteration {
+  claim result.is_for(train.0, train.1) and result.is_in_force(night) == is_in_force
+
   span = rng.between(1, 4)
   first_day = if is_in_force {
     night - rng.between(0, span)

@@ -1,10 +1,11 @@
 // The times that survive in the timetable and on any handbill, and when each can be read.
 import ./alibi { LegIndex }
 import ./desk { Desk }
+import ./evidence { is_evidence }
 import ./geometry { Bounds, Point, overlaps }
 import ./mystery { Mystery }
 import ./paper { Cell, Meaning, Paper, Side }
-import ./proofreading { arrival_cell, departure_cell }
+import ./proofreading { arrival_cell, departure_cell, in_force, is_announced, shows_alteration }
 
 // The box is measured on the front. The carriers are the scraps that have any part of the time or
 // of its headings: its station's name, its train's number and, on the handbill, its dates.
@@ -78,9 +79,27 @@ pub fn find_all(mystery: Mystery) -> List<Entry> {
 }
 
 fn find_on(paper: Int, mystery: Mystery) -> List<Entry> {
+  require 0 <= paper < mystery.rank.sheet_count()
+  claim every entry in result { entry.is_of(mystery) }
+  claim every cell: Cell {
+    if cell.sheet() == paper and is_intact(cell, mystery) {
+      any entry in result { entry.cell == cell }
+    }
+  }
+
   torn = mystery.papers[paper]
+  prove every mark in torn.paper.marks {
+    if mark.meaning is :time(cell) { cell.sheet() == paper }
+  }
+
   var entries = List<Entry>()
-  for mark in torn.paper.marks {
+  for at, mark in torn.paper.marks {
+    invariant every i in 0..at {
+      if torn.paper.marks[i].meaning is :time(done) and is_intact(done, mystery) {
+        any entry in entries { entry.cell == done }
+      }
+    }
+
     :time(cell) = mark.meaning else continue
     boxes = boxes_to_read(cell, torn.paper)
     if torn.lost.any(piece => boxes.any(box => overlaps(piece, box))) { continue }
@@ -95,6 +114,44 @@ fn find_on(paper: Int, mystery: Mystery) -> List<Entry> {
 pub proof fn the_journey_is_intact(mystery: Mystery, table: LegIndex) {
   claim is_intact(departure_cell(table, mystery.alibi), mystery)
   claim is_intact(arrival_cell(table, mystery.alibi), mystery)
+  claim is_intact(in_force(departure_cell(table, mystery.alibi), mystery.alibi), mystery)
+  claim is_intact(in_force(arrival_cell(table, mystery.alibi), mystery.alibi), mystery)
+
+  usual_time_is_intact(mystery, departure_cell(table, mystery.alibi))
+  usual_time_is_intact(mystery, arrival_cell(table, mystery.alibi))
+  new_time_is_intact(mystery, departure_cell(table, mystery.alibi))
+  new_time_is_intact(mystery, arrival_cell(table, mystery.alibi))
+}
+
+proof fn usual_time_is_intact(mystery: Mystery, cell: Cell) {
+  spec alibi = mystery.alibi
+
+  require cell == departure_cell(cell.table, alibi) or cell == arrival_cell(cell.table, alibi)
+
+  claim is_intact(cell, mystery)
+
+  prove every mark in mystery.timetable().marks {
+    if is_part_of(mark.meaning, cell) { is_evidence(mark.meaning, alibi) }
+  }
+}
+
+proof fn new_time_is_intact(mystery: Mystery, usual: Cell) {
+  spec alibi = mystery.alibi
+  spec cell = in_force(usual, alibi)
+
+  require usual == departure_cell(usual.table, alibi) or usual == arrival_cell(usual.table, alibi)
+
+  claim if cell.is_altered { is_intact(cell, mystery) }
+
+  if cell.is_altered and alibi.alteration_to(cell.table, cell.column) is some(alteration) {
+    bill = mystery.papers[1]
+    prove alteration.is_in_force(alibi.night)
+    prove shows_alteration(bill, alteration, alibi, mystery.story.month)
+    prove every mark in bill.paper.marks { is_announced(mark, alibi, mystery.story.month) }
+    prove every mark in bill.paper.marks {
+      if is_part_of(mark.meaning, cell) { is_evidence(mark.meaning, alibi) }
+    }
+  }
 }
 
 fn boxes_to_read(cell: Cell, sheet: Paper) -> List<Bounds> {

@@ -3,6 +3,9 @@ import ./alibi { Alibi }
 import ./alterations { Alteration, alteration_count }
 import ./geometry { Bounds }
 import ./paper { Cell, Meaning, Paper, Press, Side }
+import ./proofreading {
+  adds_news, adds_ornament, announces, has_alteration, has_stop, has_train_and_dates, is_announced,
+}
 import ./railway { Line, Row, clock, stop_count }
 import ./story { Story }
 
@@ -17,6 +20,10 @@ const rows_top = 226.0
 
 pub fn print(story: Story, alibi: Alibi) -> Paper {
   require alibi.alterations.size == alteration_count
+  claim every mark in result.marks { is_announced(mark, alibi, story.month) }
+  claim every alteration in alibi.alterations {
+    has_alteration(result.marks, alteration, alibi.legs[alteration.table].line, story.month)
+  }
 
   front = print_side(:front, alibi.alterations[0], alibi.alterations[1], story, alibi)
   back = print_side(:back, alibi.alterations[2], alibi.alterations[3], story, alibi)
@@ -31,6 +38,14 @@ fn print_side(
   story: Story,
   alibi: Alibi,
 ) -> Press {
+  claim every mark in result.marks {
+    announces(mark, left, alibi.legs[left.table].line, story.month)
+      or announces(mark, right, alibi.legs[right.table].line, story.month)
+  }
+
+  claim has_alteration(result.marks, left, alibi.legs[left.table].line, story.month)
+  claim has_alteration(result.marks, right, alibi.legs[right.table].line, story.month)
+
   (left_line, right_line) = (alibi.legs[left.table].line, alibi.legs[right.table].line)
   var press = Press { side, ink: :black }
   banner(edit press, story)
@@ -47,6 +62,8 @@ fn print_side(
 fn across(top: F64, size: F64) -> Bounds { Bounds(margin, top, width - 2.0 * margin, size) }
 
 fn banner(edit press: Press, story: Story) {
+  claim adds_ornament(old press, press)
+
   press.figure(:block, Bounds(0.0, 18.0, width, 78.0))
   press.words("ALTERED TRAINS", across(30.0, 56.0), :gothic, ink: :blank)
   press.words("On the days shown, first and last included", across(105.0, 21.0), :italic)
@@ -57,6 +74,9 @@ fn banner(edit press: Press, story: Story) {
 }
 
 fn heading(edit press: Press, alteration: Alteration, line: Line, month: Str, left: F64) {
+  claim adds_news(old press, press, alteration, line, month)
+  claim has_train_and_dates(press.marks, alteration, line, month)
+
   meaning = Meaning.alteration(alteration.table, alteration.column)
   number = "{line.trains[alteration.column].number}"
   press.words("Train", Bounds(left + 40.0, 149.0, 68.0, 26.0), :italic)
@@ -67,6 +87,9 @@ fn heading(edit press: Press, alteration: Alteration, line: Line, month: Str, le
 }
 
 fn stop(edit press: Press, alteration: Alteration, line: Line, row: Row, left: F64) {
+  claim every month: Str { adds_news(old press, press, alteration, line, month) }
+  claim has_stop(press.marks, alteration, line, row)
+
   (train, top) = (line.trains[alteration.column], rows_top + F64(row) * row_height)
   cell = Cell { table: alteration.table, row, column: alteration.column, is_altered: true }
   name_box = Bounds(left + 4.0, top + 6.0, 168.0, 23.0)

@@ -6,8 +6,9 @@ import ./evidence { Damage, Torn, is_dispensable, tear_up }
 import ./handbill
 import ./paper { Cell, Ink, Paper, Stock }
 import ./proofreading {
-  is_accurate, is_fair_ticket, is_ticket_for, printed_wait, ride_survives, shows_ride,
-  times_read_back,
+  is_accurate, is_fair_ticket, is_ticket_for, printed_wait, alteration_survives, is_true_handbill,
+  new_time_reads_back, printed_in_force, arrival_cell, departure_cell, printed_time,
+  printed_wait_in_force, shows_alteration, ride_survives, shows_ride, times_read_back,
 }
 import ./story { Story }
 import ./tickets
@@ -59,13 +60,18 @@ pub type Mystery {
   claim every i in @rank.sheet_count()..@papers.size {
     is_fair_ticket(@papers[i].paper, @alibi, @story)
   }
-  // By the printed times, exactly one connection is impossible, and none is a near thing.
+  // By the timetable's printed times, exactly one connection is impossible, and none is a near
+  // thing.
   claim any lie: Change {
     every change: Change {
       printed_wait(@papers[0].paper, change, @alibi) is some(wait)
         and if change == lie { wait <= -3 } else { wait >= 4 }
     }
   }
+  // A Superintendent's case has alterations and their handbill, and no other has either.
+  claim @alibi.night == @story.day
+  claim @alibi.alterations.size == (if @rank == :superintendent { 4 } else { 0 })
+  claim if @rank == :superintendent { is_true_handbill(@papers[1], @alibi, @story.month) }
   claim are_found_pieces(@basket.scraps, @papers)
 
 // Every piece that was found is among the scraps, under its own paper, and nothing else is.
@@ -121,7 +127,15 @@ fn torn_timetable(edit rng: Rng, story: Story, alibi: Alibi, rank: Rank) -> Torn
 }
 
 fn torn_handbill(edit rng: Rng, story: Story, alibi: Alibi, rank: Rank) -> Torn {
+  require alibi.alterations.size == 4
   claim result.keeps_evidence(alibi)
+  claim is_true_handbill(result, alibi, story.month) by {
+    prove every alteration in alibi.alterations {
+      shows_alteration(result, alteration, alibi, story.month)
+    } by {
+      alteration_survives(result, alteration, alibi, story.month)
+    }
+  }
 
   damage = Damage { pieces: rank.handbill_pieces, lost_edges: 3, reach: 240.0 }
   tear_up(edit rng, handbill.print(story, alibi), alibi, damage)
@@ -150,6 +164,44 @@ fn found_scraps(papers: [Torn]) -> List<Scrap> {
   }
 
   scraps
+}
+
+// The case is judged by the times in force as they're printed. By those, exactly one connection is
+// impossible, and none is a near thing.
+pub proof fn one_lie_is_printed(mystery: Mystery) {
+  claim every change: Change {
+    printed_wait_in_force(mystery.papers, change, mystery.alibi)
+      == some(mystery.alibi.minutes_to_spare(change))
+  }
+
+  claim any lie: Change {
+    every change: Change {
+      printed_wait_in_force(mystery.papers, change, mystery.alibi) is some(wait)
+        and if change == lie { wait <= -3 } else { wait >= 4 }
+    }
+  }
+
+  ride_reads_back(mystery, 0)
+  ride_reads_back(mystery, 1)
+  ride_reads_back(mystery, 2)
+  ride_reads_back(mystery, 3)
+}
+
+proof fn ride_reads_back(mystery: Mystery, table: LegIndex) {
+  spec alibi = mystery.alibi
+  claim printed_in_force(mystery.papers, departure_cell(table, alibi), alibi)
+    == some(alibi.departure(table))
+  claim printed_in_force(mystery.papers, arrival_cell(table, alibi), alibi)
+    == some(alibi.arrival(table))
+
+  leg = alibi.legs[table]
+  if alibi.alteration_to(table, leg.column) is some(alteration) {
+    new_time_reads_back(mystery.papers[1], alibi, mystery.story.month, alteration, leg.boards)
+    new_time_reads_back(mystery.papers[1], alibi, mystery.story.month, alteration, leg.alights)
+  }
+
+  prove printed_time(mystery.papers[0].paper, departure_cell(table, alibi)) == some(leg.departure())
+  prove printed_time(mystery.papers[0].paper, arrival_cell(table, alibi)) == some(leg.arrival())
 }
 
 pub fn Mystery.timetable(self) -> read Paper { @papers[0].paper }

@@ -123,6 +123,32 @@ pub fn Notebook.is_solved(self) -> Bool {
 
 pub fn Notebook.cell_in(self, blank: Blank) -> Cell? { @notes[blank.change].cell(blank.half) }
 
+pub spec fn Notebook.has_altered_time_in(self, blank: Blank) -> Bool {
+  @cell_in(blank) is some(cell) and cell.is_altered
+}
+
+// If there's a handbill, the timetable alone never solves a case.
+pub proof fn it_takes_the_handbill(notebook: Notebook) {
+  claim if notebook.is_solved() and not notebook.alibi.alterations.is_empty() {
+    any blank: Blank { notebook.has_altered_time_in(blank) }
+  }
+
+  if notebook.broken_at() is some(lie) and not notebook.alibi.alterations.is_empty() {
+    (arrival, departure) =
+      (Blank { change: lie, half: :arrival }, Blank { change: lie, half: :departure })
+    prove notebook.has_altered_time_in(arrival) or notebook.has_altered_time_in(departure)
+    blank_is_altered(
+      notebook,
+      if notebook.has_altered_time_in(arrival) { arrival } else { departure },
+    )
+  }
+}
+
+proof fn blank_is_altered(notebook: Notebook, found: Blank) {
+  require notebook.has_altered_time_in(found)
+  claim any blank: Blank { notebook.has_altered_time_in(blank) }
+}
+
 // This is the only way for a time to get into a notebook, and it refuses one that can't be read.
 pub fn Notebook.write(edit self, blank: Blank, entry: Entry, desk: Desk) {
   claim if (old self).is_solved() or not entry.is_readable(desk) {

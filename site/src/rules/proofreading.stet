@@ -1,5 +1,6 @@
 // What a case's papers have to say. The claims of the code that prints them are in these terms.
 import ./alibi { Alibi, Change, LegIndex }
+import ./alterations { Alteration }
 import ./evidence { Torn }
 import ./paper { Cell, Mark, Meaning, Paper, Press }
 import ./railway { Leg, Line, Row, clock, middle_row, read_clock }
@@ -122,6 +123,156 @@ pub proof fn times_read_back(sheet: Paper, table: LegIndex, alibi: Alibi) {
   prove has_row(sheet.marks, leg.line, table, leg.alights)
 }
 
+// The mark means nothing, or else it's a true statement about this alteration to a line's train.
+pub spec fn announces(mark: Mark, alteration: Alteration, line: Line, month: Str) -> Bool {
+  train = line.trains[alteration.column]
+  match mark.meaning {
+    :nothing => true
+    :alteration(table, column) => (table, column) == (alteration.table, alteration.column)
+      and (mark.says("{train.number}")
+        or mark.says("{alteration.first_day} to {alteration.last_day} {month}"))
+    :stop(cell) => cell == altered_cell(alteration, cell.row) and mark.says(line.stations[cell.row])
+    :time(cell) => cell == altered_cell(alteration, cell.row)
+      and new_time(alteration, line, cell.row) is some(time)
+      and mark.says(clock(time))
+    else => false
+  }
+}
+
+pub spec fn is_announced(mark: Mark, alibi: Alibi, month: Str) -> Bool {
+  any alteration in alibi.alterations {
+    announces(mark, alteration, alibi.legs[alteration.table].line, month)
+  }
+}
+
+// This is none only if the sum overflows.
+spec fn new_time(alteration: Alteration, line: Line, row: Row) -> Int? {
+  line.trains[alteration.column].times[row].checked_add(alteration.delay)
+}
+
+pub spec fn altered_cell(alteration: Alteration, row: Row) -> Cell {
+  Cell { table: alteration.table, row, column: alteration.column, is_altered: true }
+}
+
+pub spec fn has_train_and_dates(
+  marks: [Mark],
+  alteration: Alteration,
+  line: Line,
+  month: Str,
+) -> Bool {
+  meaning = Meaning.alteration(alteration.table, alteration.column)
+  includes(marks, meaning, "{line.trains[alteration.column].number}")
+    and includes(marks, meaning, "{alteration.first_day} to {alteration.last_day} {month}")
+}
+
+pub spec fn has_stop(marks: [Mark], alteration: Alteration, line: Line, row: Row) -> Bool {
+  (train, cell) = (line.trains[alteration.column], altered_cell(alteration, row))
+  includes(marks, :stop(cell), line.stations[row])
+    and if train.calls_at(row) {
+      new_time(alteration, line, row) is some(time) and includes(marks, :time(cell), clock(time))
+    }
+}
+
+pub spec fn has_alteration(marks: [Mark], alteration: Alteration, line: Line, month: Str) -> Bool {
+  has_train_and_dates(marks, alteration, line, month)
+    and every row: Row { has_stop(marks, alteration, line, row) }
+}
+
+// This lists what it takes to apply an alteration, and doesn't trust `is_evidence` to have it all.
+pub spec fn shows_alteration(bill: Torn, alteration: Alteration, alibi: Alibi, month: Str) -> Bool {
+  leg = alibi.legs[alteration.table]
+  meaning = Meaning.alteration(alteration.table, alteration.column)
+  (from, to) = (altered_cell(alteration, leg.boards), altered_cell(alteration, leg.alights))
+  still_shows(bill, meaning, "{leg.line.trains[alteration.column].number}")
+    and still_shows(bill, meaning, "{alteration.first_day} to {alteration.last_day} {month}")
+    and if alteration.column == leg.column
+        and alteration.first_day <= alibi.night <= alteration.last_day {
+          still_shows(bill, :stop(from), leg.origin())
+            and new_time(alteration, leg.line, leg.boards) is some(departure)
+            and still_shows(bill, :time(from), clock(departure))
+            and still_shows(bill, :stop(to), leg.destination())
+            and new_time(alteration, leg.line, leg.alights) is some(arrival)
+            and still_shows(bill, :time(to), clock(arrival))
+        }
+}
+
+pub proof fn alteration_survives(bill: Torn, alteration: Alteration, alibi: Alibi, month: Str) {
+  require alibi.alterations.has(alteration)
+  require has_alteration(bill.paper.marks, alteration, alibi.legs[alteration.table].line, month)
+  require bill.keeps_evidence(alibi)
+  claim shows_alteration(bill, alteration, alibi, month)
+
+  leg = alibi.legs[alteration.table]
+  prove has_stop(bill.paper.marks, alteration, leg.line, leg.boards)
+  prove has_stop(bill.paper.marks, alteration, leg.line, leg.alights)
+  prove alibi.alteration_to(alteration.table, alteration.column) == some(alteration)
+  prove every mark in bill.paper.marks {
+    if mark.meaning is :alteration(_, _) { bill.keeps(mark) }
+  }
+
+  if alteration.column == leg.column and alteration.is_in_force(alibi.night) {
+    stop_survives(bill, alteration, alibi, leg.boards)
+    stop_survives(bill, alteration, alibi, leg.alights)
+  }
+}
+
+proof fn stop_survives(bill: Torn, alteration: Alteration, alibi: Alibi, row: Row) {
+  spec leg = alibi.legs[alteration.table]
+  spec cell = altered_cell(alteration, row)
+
+  require alteration.column == leg.column and (row == leg.boards or row == leg.alights)
+  require alibi.is_retimed(alteration.table, alteration.column)
+  require has_stop(bill.paper.marks, alteration, leg.line, row) and bill.keeps_evidence(alibi)
+
+  claim still_shows(bill, :stop(cell), leg.line.stations[row])
+  claim new_time(alteration, leg.line, row) is some(time)
+    and still_shows(bill, :time(cell), clock(time))
+}
+
+// The handbill says all that the alterations do and nothing else, and none of it that's needed is
+// lost.
+pub spec fn is_true_handbill(bill: Torn, alibi: Alibi, month: Str) -> Bool {
+  opaque
+  (every mark in bill.paper.marks { is_announced(mark, alibi, month) })
+    and every alteration in alibi.alterations {
+      has_alteration(bill.paper.marks, alteration, alibi.legs[alteration.table].line, month)
+        and shows_alteration(bill, alteration, alibi, month)
+    }
+}
+
+// The time that a reader gets for a train at a station, from whichever paper is in force.
+pub spec fn printed_in_force(papers: [Torn], cell: Cell, alibi: Alibi) -> Int? {
+  that_night = in_force(cell, alibi)
+  printed_time((try papers.get(that_night.sheet())).paper, that_night)
+}
+
+pub proof fn new_time_reads_back(
+  bill: Torn,
+  alibi: Alibi,
+  month: Str,
+  alteration: Alteration,
+  row: Row,
+) {
+  require is_true_handbill(bill, alibi, month) and alibi.alterations.has(alteration)
+
+  spec leg = alibi.legs[alteration.table]
+
+  require alteration.column == leg.column and (row == leg.boards or row == leg.alights)
+
+  claim printed_time(bill.paper, altered_cell(alteration, row))
+    == some(leg.line.trains[leg.column].times[row] + alteration.delay)
+
+  prove has_stop(bill.paper.marks, alteration, leg.line, row)
+  prove every other in alibi.alterations {
+    if other.is_for(alteration.table, alteration.column) { other == alteration }
+  }
+}
+
+pub spec fn printed_wait_in_force(papers: [Torn], change: Change, alibi: Alibi) -> Int? {
+  arrival = try printed_in_force(papers, arrival_cell(change, alibi), alibi)
+  (try printed_in_force(papers, departure_cell(change + 1, alibi), alibi)) - arrival
+}
+
 // The words on a ticket that count as evidence.
 pub spec fn booking_in(marks: [Mark]) -> [Text] {
   marks.filter(mark => mark.meaning == :booking).map(words_of)
@@ -164,4 +315,17 @@ pub spec fn adds_ornament(before: Press, after: Press) -> Bool {
 pub spec fn adds_facts(before: Press, after: Press, line: Line, table: LegIndex) -> Bool {
   before.marks.is_prefix_of(after.marks)
     and every i in before.marks.size..after.marks.size { is_true_of(after.marks[i], line, table) }
+}
+
+// The same, except that the new ones may be about this alteration.
+pub spec fn adds_news(
+  before: Press,
+  after: Press,
+  alteration: Alteration,
+  line: Line,
+  month: Str,
+) -> Bool {
+  before.marks.is_prefix_of(after.marks) and every i in before.marks.size..after.marks.size {
+    announces(after.marks[i], alteration, line, month)
+  }
 }

@@ -5,7 +5,7 @@ import json { Json }
 import ./desk { Desk }
 import ./entries { can_be_read }
 import ./mystery { CaseNumber, Mystery, Rank }
-import ./notebook { Blank, Half, Note, Notebook }
+import ./notebook { Blank, Half, Note, Notebook, it_takes_the_handbill }
 import ./pose { Pose, notches }
 
 // Nobody could drag a scrap this far. Much farther out, rounding would swallow every move.
@@ -68,6 +68,12 @@ pub fn Saved.notebook(self, mystery: Mystery, desk: Desk) -> Notebook {
     if result.cell_in(blank) is some(cell) { can_be_read(cell, mystery, desk) }
   }
 
+  claim if mystery.rank == :superintendent and result.is_solved() {
+    any blank: Blank {
+      result.cell_in(blank) is some(cell) and cell.is_altered and can_be_read(cell, mystery, desk)
+    }
+  }
+
   times = entries.find_all(mystery)
   var restored = Notebook(mystery.alibi)
   notes = @notes.first_items(restored.notes.size)
@@ -87,5 +93,6 @@ pub fn Saved.notebook(self, mystery: Mystery, desk: Desk) -> Notebook {
   }
 
   restored.restore_counts(@failed_challenges, @hints_taken)
+  proof it_takes_the_handbill(restored)
   restored
 }
