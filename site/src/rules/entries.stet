@@ -117,6 +117,7 @@ pub proof fn the_journey_is_intact(mystery: Mystery, table: LegIndex) {
   claim is_intact(in_force(departure_cell(table, mystery.alibi), mystery.alibi), mystery)
   claim is_intact(in_force(arrival_cell(table, mystery.alibi), mystery.alibi), mystery)
 
+  // There's a step for each claim, though the prover could do without the arrival's.
   usual_time_is_intact(mystery, departure_cell(table, mystery.alibi))
   usual_time_is_intact(mystery, arrival_cell(table, mystery.alibi))
   new_time_is_intact(mystery, departure_cell(table, mystery.alibi))

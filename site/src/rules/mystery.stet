@@ -99,6 +99,9 @@ pub fn Mystery.new(number: CaseNumber, rank: Rank) -> Mystery {
   to_ticket = Damage { pieces: rank.ticket_pieces, lost_edges: 1, reach: 110.0 }
   for ticket in print_tickets(edit rng, story, alibi, rank) {
     invariant every torn in papers { torn.keeps_evidence(alibi) }
+    invariant every torn in papers {
+      every piece in torn.lost { is_dispensable(piece, torn.paper, alibi) }
+    }
 
     papers.push(tear_up(edit rng, ticket, alibi, to_ticket))
   }
@@ -109,6 +112,7 @@ pub fn Mystery.new(number: CaseNumber, rank: Rank) -> Mystery {
 
 fn torn_timetable(edit rng: Rng, story: Story, alibi: Alibi, rank: Rank) -> Torn {
   claim result.keeps_evidence(alibi)
+  claim every piece in result.lost { is_dispensable(piece, result.paper, alibi) }
   claim every mark in result.paper.marks { is_accurate(mark, alibi) }
   claim every table: LegIndex { shows_ride(result, table, alibi) } by {
     ride_survives(result, table, alibi)
@@ -129,6 +133,7 @@ fn torn_timetable(edit rng: Rng, story: Story, alibi: Alibi, rank: Rank) -> Torn
 fn torn_handbill(edit rng: Rng, story: Story, alibi: Alibi, rank: Rank) -> Torn {
   require alibi.alterations.size == 4
   claim result.keeps_evidence(alibi)
+  claim every piece in result.lost { is_dispensable(piece, result.paper, alibi) }
   claim is_true_handbill(result, alibi, story.month) by {
     prove every alteration in alibi.alterations {
       shows_alteration(result, alteration, alibi, story.month)

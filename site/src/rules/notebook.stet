@@ -137,16 +137,7 @@ pub proof fn it_takes_the_handbill(notebook: Notebook) {
     (arrival, departure) =
       (Blank { change: lie, half: :arrival }, Blank { change: lie, half: :departure })
     prove notebook.has_altered_time_in(arrival) or notebook.has_altered_time_in(departure)
-    blank_is_altered(
-      notebook,
-      if notebook.has_altered_time_in(arrival) { arrival } else { departure },
-    )
   }
-}
-
-proof fn blank_is_altered(notebook: Notebook, found: Blank) {
-  require notebook.has_altered_time_in(found)
-  claim any blank: Blank { notebook.has_altered_time_in(blank) }
 }
 
 // This is the only way for a time to get into a notebook, and it refuses one that can't be read.

@@ -203,9 +203,6 @@ pub proof fn alteration_survives(bill: Torn, alteration: Alteration, alibi: Alib
   claim shows_alteration(bill, alteration, alibi, month)
 
   leg = alibi.legs[alteration.table]
-  prove has_stop(bill.paper.marks, alteration, leg.line, leg.boards)
-  prove has_stop(bill.paper.marks, alteration, leg.line, leg.alights)
-  prove alibi.alteration_to(alteration.table, alteration.column) == some(alteration)
   prove every mark in bill.paper.marks {
     if mark.meaning is :alteration(_, _) { bill.keeps(mark) }
   }
