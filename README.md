@@ -39,15 +39,19 @@ A Superintendent has an Inspector's papers, and a handbill of altered trains in 
   and its dates. The case file marks it "altered", and only a challenge says whether it's in force.
 - A challenge checks the arrival and then the departure, each for its train, its station and being
   in force. The first fault gets the reply, and the challenge has failed.
+- The pencil starts on the handbill if a piece of it is selected, and otherwise on the timetable. B
+  goes from one to the other, and F flips it. The arrows also run on from one to the other.
+- A tap on a handbill time that can't be noted says why, even if that's because of a lost edge.
 
 ## Limits
 
 - A browser keeps one case. A new case in any tab sweeps the work away in all of them, after a
   warning.
-- In 16 of the 299,997 cases, such as Constable 16025, a tear crosses the edge that it starts from,
-  and leaves a speck of under 6 square units (the timetable is 680 by 900).
+- In 16 of the first three ranks' 299,997 cases, such as Constable 16025, a tear crosses the edge
+  that it starts from, and leaves a speck of under 6 square units (the timetable is 680 by 900). The
+  Superintendent's cases are torn in the same way, but their specks haven't been counted.
 - A time can be noted without a scrap that has only the very tip of its box, or of its station's or
-  its train's. The most seen was under 1% of a time's box.
+  its train's or its dates'. The most seen in the timetable was under 1% of a time's box.
 - The keys don't pan the desk. They zoom, show everything, and move any piece to where it can be
   read.
 
@@ -62,10 +66,18 @@ and its box, and they stop short of the canvas's pixels. They say nothing of a c
   route and its train, and any ticket for another ride has an earlier date.
 - Proved: when the printed figures are read back, exactly one train leaves before the previous one
   arrives. It's missed by at least three minutes, and the other connections have at least four to
-  spare, so there are no ties.
+  spare, so there are no ties. That's so by the timetable alone, and again by the times in force,
+  which are the ones that the case is judged by.
+- Proved: a Superintendent's case has four alterations, of the kinds above, and no other case has
+  any. The handbill has each one's train, dates, stations and new times, and none of them is wrong.
+- Checked on every call: that the alterations leave one clear lie, with a time on the handbill. They
+  are drawn again until they do, and a test shows that this ends for all 99,999 numbers.
+- Only tested: that neither the timetable's lie nor an alteration's place gives anything away. A
+  reader solves Superintendent 1 to 900 from what survives, and counts the pairings and the places.
 - Only tested: where the words are, such as that a time is under its train and level with its
-  station. A reader that sees just the words and their positions looks up every time, and works out
-  the journey again. So is that no train's number or station's name is used twice.
+  station, or that each side of the handbill has two alterations. A reader that sees just the words
+  and their positions looks up every time, and works out the journey again. So is that no train's
+  number or station's name is used twice.
 
 A connection is between the trains on that night's tickets, so a later train doesn't save the alibi.
 The higher ranks add tickets from earlier days, which aren't part of it.
@@ -78,17 +90,21 @@ The higher ranks add tickets from earlier days, which aren't part of it.
 - Only tested: `write` itself, that nothing draws words without it, and all that's done from there
   to the screen. The tests read the canvas's pixels, with the papers mended and straight. They read
   both sides of Constable 1, and the backs of Inspector 7: each ride's train, stations, "dep.",
-  "arr." and times, and each ticket's route, date and train. The other times aren't read.
+  "arr." and times, and each ticket's route, date and train. They read both sides of Superintendent
+  1's handbill too: its trains and dates, and the journey's times in force with their stations. The
+  other times aren't read.
 - That reader tells each word from its lookalikes, which have another figure, another half of a
   station's name, or another month. It may miss a wrong letter, or a character added or dropped.
-  It has only been tried with the Liberation fonts, and may misread others.
+  It has only been tried with the Liberation fonts, and may misread others. Even with those it
+  misreads a few well-printed times that the tests don't read, so check a misread by eye.
 - Not checked: what the titles, notices and advertisements say, since they aren't evidence.
 
 **Lost scraps carry nothing that's needed.**
 - Proved: each ride's train number, two stations, "dep.", "arr." and two times are printed, and no
   point of their boxes is inside a lost scrap, whichever side they're on. The same goes for every
-  ticket's route, date and train. Every piece that the tearing calls found is in the basket, and
-  every scrap in the basket is always in one of the desk's groups.
+  ticket's route, date and train, for every alteration's train and dates, and for each handbill time
+  in force that the journey uses, with its station. Every piece that the tearing calls found is in
+  the basket, and every scrap in the basket is always in one of the desk's groups.
 - Only tested: that the found and the lost pieces make up the whole paper, that the found ones all
   link up, and `encloses`, which says what's inside an outline. The same reader solves generated
   cases from what survives.
@@ -110,14 +126,19 @@ The higher ranks add tickets from earlier days, which aren't part of it.
 
 **A time is noted only once it can be read.**
 - Proved: the notebook takes a time just if the case is unsolved, and the scraps with any part of
-  that time, its station or its train's number are taped together. A time can't be noted at all if
-  a lost edge took part of any of the three. That never happens to the journey's eight times.
+  that time, its station, its train's number or, on the handbill, its dates are taped together. A
+  time can't be noted at all if a lost edge took part of any of those. That never happens to the
+  journey's eight times, in the timetable or in force.
 - Only tested: `overlaps`, which says what counts as a part, and may miss the very tip of a corner.
   So are finding the time that you tapped, and that the arrow keys reach every time that's offered.
 
 **A case is solved only by the right two times.**
 - Proved: a solved notebook holds the true arrival and departure at the impossible connection, and
   challenging with those two always solves it. That connection is never said to hold.
+- Proved: a time that wasn't in force that night never breaks a connection or clears one, and the
+  minutes missed or to spare are by the times in force. A solved Superintendent's notebook has a
+  handbill time in it.
+- Only tested: which fault gets the reply, and the words of the case file and the newspaper.
 - Only tested: that the page gives the notebook the open case and desk. That's checked after every
   event in the page's tests.
 
@@ -130,10 +151,11 @@ confession, Hint still lights and tapes tears, but isn't counted.
 
 **A save can't get round those rules.**
 - Proved: whatever a save says, the desk and the notebook that come back keep the rules above, and
-  every time in the notebook can be read on that desk. Other times are dropped.
+  every time in the notebook can be read on that desk. Other times are dropped. So no save solves a
+  Superintendent's case without a handbill time that can be read.
 - Only tested: that an honest save comes back as it was left, that one with a scrap impossibly far
   off is tipped out afresh, and that a rank and a number give the case that they always have. For
-  that, nine cases of each rank are pinned by a digest.
+  that, nine cases of each rank are pinned by a digest. A save from before the handbill is kept too.
 - Only tested: that tabs keep in step, and that one which was frozen gives up its own move for a
   newer save. A browser that's killed may lose the last minute of play.
 
@@ -148,8 +170,8 @@ The gestures, the choice of hints and the rest of the drawing are only tested.
 ## The code
 
 - site/src/rules/ has the rules and their claims, with no vars or views. mystery.stet makes a case,
-  desk.stet moves and tapes its scraps, and notebook.stet judges a challenge. proofreading.stet
-  defines what the papers have to say, for the claims.
+  alterations.stet retimes its trains, desk.stet moves and tapes its scraps, and notebook.stet
+  judges a challenge. proofreading.stet defines what the papers have to say, for the claims.
 - site/src/paint/ draws on the canvas. All of its words go through `write` in faces.stet.
 - site/src/ has the state (game, inquiry, camera, hand and session) and the views. player.tests is
   the player that the page's tests share, and lettering.tests reads words from the canvas.

@@ -1,6 +1,6 @@
 import random
 import ./alibi { Alibi }
-import ./mystery { last_case }
+import ./mystery { Mystery, last_case }
 import ./story { Story }
 
 // This draws from the same stream as the Superintendent's case of that number.
@@ -9,6 +9,8 @@ fn alibi_of(number: Int) -> Alibi {
   story = Story.invent(edit rng)
   Alibi.invent(edit rng, story.day).altered(edit rng)
 }
+
+expect alibi_of(743) == Mystery(743, :superintendent).alibi
 
 // Whether the suspect rode its train, and whether it's in force.
 fn kind_of(alteration: Alteration, alibi: Alibi) -> (Bool, Bool) {

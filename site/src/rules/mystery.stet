@@ -6,9 +6,9 @@ import ./evidence { Damage, Torn, is_dispensable, tear_up }
 import ./handbill
 import ./paper { Cell, Ink, Paper, Stock }
 import ./proofreading {
-  is_accurate, is_fair_ticket, is_ticket_for, printed_wait, alteration_survives, is_true_handbill,
-  new_time_reads_back, printed_in_force, arrival_cell, departure_cell, printed_time,
-  printed_wait_in_force, shows_alteration, ride_survives, shows_ride, times_read_back,
+  alteration_survives, arrival_cell, departure_cell, is_accurate, is_fair_ticket, is_ticket_for,
+  is_true_handbill, new_time_reads_back, printed_in_force, printed_time, printed_wait,
+  printed_wait_in_force, ride_survives, shows_alteration, shows_ride, times_read_back,
 }
 import ./story { Story }
 import ./tickets
