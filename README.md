@@ -43,6 +43,26 @@ A Superintendent has an Inspector's papers, and a handbill of altered trains in 
   goes from one to the other, and F flips it. The arrows also run on from one to the other.
 - A tap on a handbill time that can't be noted says why, even if that's because of a lost edge.
 
+## Undo
+
+Undo, or the key U, puts the desk back as it was before the last move: each piece's place, angle and
+side, and which lies on which. It goes back through the last 50 moves, and there's no redo.
+
+- A move is a drag of a piece or its knob, with any turns and flips on the way, or any other flip,
+  turn or nudge, or Tidy. Selecting, panning, zooming and hints aren't moves, and nor is holding a
+  piece without shifting it. Holding U or T down counts as one press.
+- The piece that comes back is selected, which brings it to the top, and the view pans to show it.
+  After undoing Tidy, nothing is selected and the view shows everything.
+- **Tape never comes off, even by Undo,** since a noted time may rest on it. A piece that has been
+  taped since a move, by hand or by a hint, stays where it is while the others go back. So Undo
+  passes over a move that taped its piece, and over the earlier moves of both halves, though they
+  count among the 50. Undo never puts tape on, either.
+- It's disabled while a piece is held, or when there's nothing to undo. The moves aren't saved, so
+  there's nothing after a reload, a new case, or a change in another tab. Selecting a piece there is
+  a change too, if that brings it to the top.
+- It isn't counted, and works after the confession. It leaves the case file, the newspaper, the
+  pencil and a lit hint as they are. The desk that it leaves is saved, like any other.
+
 ## Limits
 
 - A browser keeps one case. A new case in any tab sweeps the work away in all of them, after a
