@@ -27,6 +27,34 @@ test "the tools fit on one row of a small phone" with test_tabs {
   expect not player.tab.overflows_horizontally(css("html, .file, .toolbar button"))
 }
 
+test "on a phone, Undo and the other buttons are wholly in view, and none overlaps" with test_tabs {
+  tab = Player().tab
+  tab.resize(390, 800)
+  labels = ["Turn left", "Flip", "Turn right", "Undo", "Tidy", "Hint", "How to play", "New case"]
+  boxes = labels.map(label => tab.bounding_box(label))
+  for i, box in boxes {
+    expect tab.is_visible(labels[i])
+    expect box.x >= 0.0 and box.x + box.width <= 390.0
+    expect box.y >= 0.0 and box.y + box.height <= 800.0
+    for other in boxes[..i] {
+      expect other.x + other.width <= box.x or other.y + other.height <= box.y
+    }
+  }
+
+  for button in ["How to play", "Keys"] { tab.click(button) }
+  expect tab.is_visible("Undo the last move") and tab.texts(css(".help kbd")).has("U")
+}
+
+test "Undo doesn't push the tools onto a second row at any width" with test_tabs {
+  tab = Player().tab
+  tab.click("Hint")
+  for width in [320, 390, 411, 560, 561, 641] {
+    tab.resize(width, 900)
+    expect tab.bounding_box(css(".toolbar")).height < 70.0
+    expect not tab.overflows_horizontally(css("html, .toolbar button"))
+  }
+}
+
 test "with reduced motion, a scrap is turned by the very next frame" with test_tabs {
   var player = Player()
   player.tab.set_reduced_motion(true)

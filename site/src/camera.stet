@@ -49,3 +49,16 @@ pub fn bring_into_view(spot: Point) {
   shift = kept_inside(pixel_of(spot), 40.0) - pixel_of(spot)
   follow(Motion { x: 0.0, y: 0.0, dx: shift.x, dy: shift.y })
 }
+
+// Pans just far enough to show all of a box. If that's too large to fit, its middle is shown.
+pub fn bring_box_into_view(box: Bounds) {
+  half = Point(box.width() + 20.0, box.height() + 20.0) * @placement.scale / 2.0
+  middle = pixel_of(box.middle())
+  (dx, dy) = (shift_inside(middle.x, half.x, @size.x), shift_inside(middle.y, half.y, @size.y))
+  follow(Motion { x: 0.0, y: 0.0, dx, dy })
+}
+
+fn shift_inside(middle: F64, half: F64, length: F64) -> F64 {
+  margin = if 2.0 * half <= length { half } else { 40.0 }
+  max(margin, min(middle, length - margin)) - middle
+}

@@ -3,8 +3,10 @@ import ./camera
 import ./rules/desk { Desk }
 import ./rules/geometry { Point }
 import ./rules/hints
+import ./rules/history { History, Move }
 import ./rules/layout
 import ./rules/mystery { Mystery }
+import ./rules/pose { Pose }
 import ./rules/saved { Saved }
 
 // Below this scale, a time is too small to read or to tap.
@@ -16,6 +18,13 @@ pub var desk = Desk(@mystery.basket)
 // The scrap whose group the tools act on, and whether that's off the desk, in the player's hand.
 pub var selected: Int? = none
 pub var is_held = false
+
+var history = History()
+
+// Whether the piece in hand has shifted since it was picked up. Until then it's only been selected.
+var has_shifted = false
+
+pub live can_undo = not @is_held and @history.can_undo(@desk)
 
 // The seam that would be taped if the player let go now.
 pub live fitting_seam = if @is_held and @selected is some(scrap) {
@@ -41,6 +50,7 @@ pub fn is_open(save: Saved) -> Bool {
 
 pub fn open(from: Saved) {
   select(none)
+  @history = History()
   if not is_open(from) { @mystery = Mystery(from.number, from.rank) }
   @last_hint = from.hint(@mystery)
   (width, height) = Window.size()
@@ -55,7 +65,10 @@ pub fn select(scrap: Int?) {
   if scrap is some(chosen) { @desk.raise(chosen) }
 }
 
-pub fn pick_up() { @is_held = @selected is not none }
+pub fn pick_up() {
+  @is_held = @selected is not none
+  @has_shifted = false
+}
 
 pub fn put_down() {
   if not @is_held { return }
@@ -65,20 +78,41 @@ pub fn put_down() {
 
 pub fn move(by: Point) {
   scrap = @selected else return
-  @desk.lay(scrap, @desk.pose_of(scrap).moved(by))
-  settle()
+  lay(scrap, @desk.pose_of(scrap).moved(by))
 }
 
 pub fn turn(steps: Int) {
   scrap = @selected else return
-  @desk.lay(scrap, @desk.pose_of(scrap).turned(steps))
-  settle()
+  lay(scrap, @desk.pose_of(scrap).turned(steps))
 }
 
 pub fn flip() {
   scrap = @selected else return
+  remember_move(scrap)
   @desk.flip(scrap)
   settle()
+}
+
+fn lay(scrap: Int, pose: Pose) {
+  if pose == @desk.pose_of(scrap) { return }
+  remember_move(scrap)
+  @desk.lay(scrap, pose)
+  settle()
+}
+
+// All that's done to a piece between picking it up and letting go is one move.
+fn remember_move(scrap: Int) {
+  if not (@is_held and @has_shifted) { @history.add(Move(scrap, @desk)) }
+  @has_shifted = true
+}
+
+// The piece isn't settled, since that could tape it where it wasn't taped before.
+pub fn undo() {
+  undone = @history.undo(edit @desk) else return
+  select(undone.scrap)
+  scrap = undone.scrap else return show_all()
+  @desk.uncover(scrap)
+  camera.bring_box_into_view(layout.extent(@desk, [scrap]))
 }
 
 // Selecting a group raises it, so taking the lowest each time goes round them all.
@@ -102,6 +136,7 @@ pub fn examine(paper: Int) {
 
 pub fn tidy() {
   select(none)
+  @history.add(Move(none, @desk))
   layout.tidy(edit @desk, camera.shape)
   show_all()
 }

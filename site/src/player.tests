@@ -134,6 +134,8 @@ pub fn Player.time_at(self, cell: Cell) -> Point {
   @pixel(0, Point(if cell.table % 2 == 0 { x } else { 680.0 - x }, y))
 }
 
+pub fn Player.last_save(self) -> Saved { json.decode<Saved>(@tab.stored(:local, "case") else "") }
+
 pub fn Player.advice(self) -> Text { @tab.texts(css(".coach p"))[0] }
 
 pub fn blank(label: Str) -> Text { css(".blank", showing: label) }

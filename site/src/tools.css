@@ -26,7 +26,7 @@
   }
 }
 
-@container (max-width: 390px) {
+@container (max-width: 640px) {
   .toolbar button {
     gap: 4px;
     padding-inline: 8px;
@@ -35,5 +35,16 @@
 
   .hint {
     width: 5.4rem;
+  }
+}
+
+/* To stay on one row, a button that has a word does without its icon. */
+@container (max-width: 410px) {
+  .toolbar button:not([aria-label]) > :global(svg) {
+    display: none;
+  }
+
+  .hint {
+    width: 4.2rem;
   }
 }

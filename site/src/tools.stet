@@ -18,6 +18,7 @@ pub type Tool =
   | ring
   | put_away
   | tidy
+  | undo
   | hint
   | zoom(F64)
   | show_all
@@ -37,6 +38,7 @@ pub const commands: List<Command<Tool>> = [
   Command { id: :ring, label: "Ring the time under the pencil", keys: "enter" },
   Command { id: :put_away, label: "Put it down", keys: "escape" },
   Command { id: :tidy, label: "Tidy the desk", keys: "t" },
+  Command { id: :undo, label: "Undo the last move", keys: "u" },
   Command { id: :hint, label: "Get help with a tear", keys: "h" },
   Command { id: :zoom(1.25), label: "Zoom in", keys: "plus" },
   Command { id: :zoom(0.8), label: "Zoom out", keys: "-" },
@@ -48,8 +50,9 @@ var listener = shortcuts.Listener()
 pub fn press_key(event: KeyEvent) {
   tool = @listener.press(event, commands.filter(command => applies(command.id))) else return
 
-  // Tape never comes off, so a key that's held down mustn't mend the whole desk.
-  if not (event.repeat and tool == :hint) { apply(tool) }
+  // Tape never comes off and there's no redo, so a key that's held down mustn't mend the whole
+  // desk, undo every move, or crowd them all out with Tidy.
+  if not (event.repeat and tool is :hint | :undo | :tidy) { apply(tool) }
 }
 
 // With nothing selected, the arrow keys are left to scroll the page.
@@ -59,6 +62,7 @@ fn applies(tool: Tool) -> Bool {
     :nudge(_) => game.selected is not none or not inquiry.offered.is_empty()
     :change_sheet => game.mystery.rank.has_handbill()
     :ring => inquiry.aimed is not none
+    :undo => game.can_undo
     :hint => not game.is_all_mended
     else => true
   }
@@ -76,6 +80,7 @@ fn apply(tool: Tool) {
     :put_away if inquiry.blank is not none => inquiry.put_pencil_away()
     :put_away => game.select(none)
     :tidy => game.tidy()
+    :undo => game.undo()
     :hint => inquiry.take_hint()
     :zoom(scale) => camera.zoom(scale)
     :show_all => game.show_all()
@@ -94,6 +99,7 @@ pub view Toolbar() {
       </ToolButton>
     </div>
     <div role="group" aria-label="The desk">
+      <ToolButton tool={:undo}><Icon name={icons.undo_2}/>"Undo"</ToolButton>
       <ToolButton tool={:tidy}><Icon name={icons.layout_dashboard}/>"Tidy"</ToolButton>
       <ToolButton tool={:hint} class="hint">
         <Icon name={icons.lightbulb}/>

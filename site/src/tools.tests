@@ -1,7 +1,5 @@
-import json
 import test_tabs { css, wait }
 import ./player { Player, canvas }
-import ./rules/saved { Saved }
 
 with test_tabs
 
@@ -107,10 +105,6 @@ test "holding H down asks for one hint" {
   expect player.piece_count() == 14 and player.tab.is_visible("Tape it")
 }
 
-fn last_save(player: Player) -> Saved {
-  json.decode<Saved>(player.tab.stored(:local, "case") else "")
-}
-
 test "a key that's held goes on moving or turning a piece, but none goes on taking hints" {
   set_time_limit(120s)
   player = Player()
@@ -118,10 +112,10 @@ test "a key that's held goes on moving or turning a piece, but none goes on taki
   for command in commands {
     key = command.keys.strip_prefix("shift+") else command.keys.replace("plus", "+")
     player.tab.key_down(key)
-    (pressed, pieces) = (last_save(player), player.piece_count())
+    (pressed, pieces) = (player.last_save(), player.piece_count())
     player.tab.key_repeat(key)
     player.tab.key_up(key)
-    held = last_save(player)
+    held = player.last_save()
     expect (held.hints_taken, player.piece_count()) == (pressed.hints_taken, pieces)
     if command.id is :nudge(_) | :turn(_) { expect held.scraps != pressed.scraps }
   }
