@@ -1,7 +1,9 @@
 // Undo, as it's played on the page.
 import test_tabs { css, wait }
-import ./player { Player, canvas }
-import ./rules/pose { Pose }
+import ./player { Player, blank, canvas, first_case }
+import ./rules/geometry { Bounds }
+import ./rules/paper { Cell }
+import ./rules/saved { Placed }
 
 with test_tabs
 
@@ -99,4 +101,202 @@ test "holding T or U down is one press" {
   }
 
   expect player.last_save().scraps == nudged
+}
+
+fn canvas_size(player: Player) -> Point {
+  box = player.tab.bounding_box(canvas)
+  Point(box.width, box.height)
+}
+
+// Drags from a point of the canvas to another, over a scrap or the bare desk.
+fn drag(player: Player, from: Point, to: Point) {
+  player.point_at(from)
+  player.tab.pointer_down()
+  player.point_at(to)
+  player.tab.pointer_up()
+}
+
+// The knob rests above the selected piece. So this finds the view, given its scale and that piece.
+fn find_view(edit player: Player, scrap: Int) {
+  wait(1.5s)
+  (knob, frame) = (player.tab.bounding_box(css(".knob")), player.tab.bounding_box(canvas))
+  above = Point(knob.x - frame.x + knob.width / 2.0, knob.y - frame.y + knob.height / 2.0 + 22.0)
+  top = Point(player.desk.pose_of(scrap).at.x, layout.extent(player.desk, [scrap]).top)
+  player.view.x = above.x - top.x * player.view.scale
+  player.view.y = above.y - top.y * player.view.scale
+}
+
+fn is_wholly_in_view(player: Player, scrap: Int) -> Bool {
+  size = canvas_size(player)
+  player.desk.points(scrap).all(point => {
+    Bounds(0.0, 0.0, size.x, size.y).has(player.pixel(scrap, point))
+  })
+}
+
+test "the piece that comes back is selected and in view, and a lit hint stays lit" {
+  set_time_limit(120s)
+  var player = Player()
+  player.tab.press("h")
+  lit = player.last_save().hinted_seam
+  player.point_at(player.middle_of(6))
+  player.tab.pointer_down()
+  for spot in [Point(60.0, 60.0), Point(8.0, 8.0)] {
+    player.tab.scroll_by(canvas, 0.0, 100.0)
+    player.point_at(spot)
+    player.tab.press("u")
+  }
+
+  player.tab.pointer_up()
+  expect player.last_save().scraps[6].pose.turn == player.desk.pose_of(6).turned(2).turn
+  player.click(player.middle_of(7))
+  player.tab.click("Zoom in")
+  player.view.scale *= 1.25
+  size = canvas_size(player)
+  for _ in 0..2 {
+    drag(player, Point(size.x - 4.0, 4.0), Point(4.0, size.y - 4.0))
+  }
+
+  wait(1.5s)
+  expect not player.sees_paper_at(size / 2.0)
+
+  player.tab.click("Undo")
+  find_view(edit player, 6)
+  expect player.last_save().scraps.map(placed => placed.pose) == poses_on(player.desk)
+  expect is_wholly_in_view(player, 6) and player.sees_scrap(6)
+  expect player.tab.is_disabled("Undo") and player.tab.is_visible("Tape it")
+  expect lit is not none and player.last_save().hinted_seam == lit
+  expect player.last_save().hints_taken == 1
+
+  // The keys still work, though the button that had the focus is disabled.
+  player.tab.press("f")
+  expect player.last_save().scraps[6].pose == player.desk.pose_of(6).flipped()
+}
+
+test "undoing Tidy brings a heap back, and then its scraps go back, the last one first" {
+  set_time_limit(3m)
+  fresh = layout.tip_out(Mystery(1, :superintendent), 1.3)
+  var player = Player.at(fresh, rank: :superintendent), earlier = List<(Int, List<Placed>)>()
+  for paper in 0..3 {
+    scrap = fresh.basket.scraps.find_where(it => it.paper == paper) else panic("it was found")
+    earlier.push((scrap, player.last_save().scraps))
+    drag(player, player.middle_of(scrap), Point(8.0, 8.0))
+  }
+
+  heaped = player.last_save()
+  for button in ["Tidy", "Zoom in"] { player.tab.click(button) }
+  player.tab.press("n")
+  expect player.last_save().scraps != heaped.scraps
+  player.tab.click("Undo")
+  expect player.last_save() == heaped and player.tab.is_disabled("Flip")
+  for scrap, placed in heaped.scraps { player.desk.lay(scrap, placed.pose) }
+  player.take_in_whole_desk()
+  for scrap in 0..44 { expect player.sees_paper_at(player.middle_of(scrap)) }
+
+  for (scrap, scraps) in reverse earlier {
+    expect player.last_save().scraps[scrap] != scraps[scrap]
+    player.tab.click("Undo")
+    expect player.last_save().scraps == scraps
+  }
+
+  expect player.tab.is_disabled("Undo")
+}
+
+// Mends the first case by hints, tidies it and reloads. The timetable's front is up.
+fn mended_and_reloaded() -> Player {
+  var player = Player()
+  for _ in 0..18 { player.tab.press("h") }
+  player.tab.click("Tidy")
+  player.tab.reload()
+  player.desk = player.last_save().desk(first_case()) else panic("the save fits")
+  player.take_in_whole_desk()
+  player
+}
+
+test "there's nothing to undo after a reload, and only the last 50 of 55 nudges are undone" {
+  set_time_limit(3m)
+  var player = mended_and_reloaded()
+  expect player.tab.is_disabled("Undo")
+  player.click(player.middle_of(0))
+  for _ in 0..55 { player.tab.press("right") }
+  for _ in 0..50 {
+    expect player.tab.is_enabled("Undo")
+    player.tab.press("u")
+  }
+
+  expect player.tab.is_disabled("Undo")
+  for _ in 0..5 {
+    player.desk.lay(0, player.desk.pose_of(0).moved(Point(25.0, 0.0)))
+  }
+
+  expect player.last_save().scraps.map(placed => placed.pose) == poses_on(player.desk)
+}
+
+test "Undo leaves the notes, the pencil and the newspaper, and works after the confession" {
+  set_time_limit(3m)
+  var player = mended_and_reloaded()
+  tab = copy player.tab
+  tab.click(blank("In from Quenfield"))
+  player.flip(0)
+  player.click(player.time_at(Cell { table: 1, row: 4, column: 4 }))
+  tab.click(blank("Out to Kingsholt"))
+  file = tab.texts(css(".sheet"))
+  if each("key", "button") == "key" { tab.press("u") } else { tab.click("Undo") }
+  player.desk.flip(0)
+  expect_in_step(player)
+  expect player.desk.pose_of(0).side == :front and tab.texts(css(".sheet")) == file
+  expect tab.texts(css(".blank b")) == ["7.02"]
+  expect tab.attribute(blank("Out to Kingsholt"), "aria-pressed") == "true"
+
+  player.click(player.time_at(Cell { table: 2, row: 0, column: 0 }))
+  tab.click("Challenge the change at Thornbury")
+  wait(3s)
+  printed = tab.texts(css(".newspaper"))
+  expect printed[0].contains("with 9 hints and no failed challenges")
+  tab.click("Back to the desk")
+  player.click(player.middle_of(6))
+  tab.click("Flip")
+  expect player.last_save().scraps[6].pose == player.desk.pose_of(6).flipped()
+  tab.click("Undo")
+  expect_in_step(player)
+  tab.reload()
+  wait(3s)
+  expect tab.texts(css(".newspaper")) == printed
+}
+
+test "tape stays on, by hand or by a hint, and an earlier move of another piece is still undone" {
+  set_time_limit(120s)
+  var player = Player()
+  player.click(player.middle_of(13))
+  player.tab.press("f")
+  player.click(player.middle_of(0))
+  for key in ["left", "right"] { player.tab.press(key) }
+  if each("hand", "hint") == "hand" {
+    player.offer(1, 0)
+    player.let_go(1)
+  } else {
+    for _ in 0..2 { player.tab.press("h") }
+  }
+
+  var expected = player.last_save().scraps
+  expected[13].pose = player.desk.pose_of(13)
+  player.tab.click("Undo")
+  expect player.last_save().scraps == expected and joins(player) == "1 of 9 joins"
+  expect player.tab.is_disabled("Undo")
+  player.tab.reload()
+  expect joins(player) == "1 of 9 joins"
+}
+
+test "a piece that's put back where it fits isn't taped" {
+  var fitting = layout.tip_out(first_case(), 1.3)
+  fitting.lay(0, fitting.pose_of(1).about(fitting.pose_of(0).pivot))
+  player = Player.at(fitting)
+  for key in ["n", "f", "u"] { player.tab.press(key) }
+  expect_in_step(player)
+  expect joins(player) == "0 of 9 joins"
+}
+
+test "a large piece that comes back doesn't bury a small one" {
+  player = Player.at(Desk(first_case().basket))
+  for key in ["n", "right", "u"] { player.tab.press(key) }
+  expect player.last_save().pile == [1, 2, 3, 4, 5, 0, 6, 7, 8, 9, 10, 11, 12, 13]
 }
