@@ -3,6 +3,7 @@ import random
 import test_tabs { BrowserTab, css, open_blank_tab, wait }
 import ./player { Player, first_case, opened_with }
 import ./rules/desk { Desk }
+import ./rules/geometry { Point }
 import ./rules/layout
 import ./rules/notebook { Note, Verdict }
 import ./rules/paper { Cell }
@@ -105,6 +106,55 @@ test "the work stays on the desk when it can't be saved, and is saved by the nex
   player.tab.press("f")
   player.tab.reload()
   expect player.piece_count() == 11
+}
+
+test "an undone move is undone in both tabs, and a move in one leaves the other none to undo" {
+  set_time_limit(120s)
+  var first = Player(), second = Player()
+  for key in ["n", "right", "right", "u"] { first.tab.press(key) }
+  nudged = first.desk.pose_of(0).moved(Point(25.0, 0.0))
+  first.desk.lay(0, nudged)
+  second.desk.lay(0, nudged)
+  second.take_in_whole_desk()
+  expect first.sees_scrap(0) and second.sees_scrap(0) and first.last_save().scraps[0].pose == nudged
+  expect first.tab.is_enabled("Undo") and second.tab.is_disabled("Undo")
+
+  // The second tab saves the desk that it holds, which shows where it had the first scrap.
+  for key in ["n", "right"] { second.tab.press(key) }
+  expect second.last_save().scraps[0].pose == nudged
+  expect first.tab.is_disabled("Undo") and second.tab.is_enabled("Undo")
+}
+
+test "undoing back to the desk that a tab opened with is saved too" {
+  player = Player.at(layout.tip_out(first_case(), 1.3))
+  opened = player.last_save().scraps
+  for key in ["n", "f"] { player.tab.press(key) }
+  expect player.last_save().scraps != opened
+  player.tab.press("u")
+  expect player.last_save().scraps == opened
+}
+
+test "Undo in a tab that never heard of another's taping gives way to it" {
+  player = Player()
+  for key in ["n", "f", "f"] { player.tab.press(key) }
+  var desk = copy player.desk
+  desk.tape(0, 0)
+  newer = Saved { scraps: placings(desk) }
+  player.tab.store(:local, "case", json.encode(newer), is_heard: false)
+  player.tab.press("u")
+  expect player.piece_count() == 13 and player.last_save() == newer
+  expect player.tab.is_disabled("Undo")
+}
+
+test "a new case has nothing to undo, even if it's the same one again" {
+  tab = Player().tab
+  for key in ["n", "f"] { tab.press(key) }
+  expect tab.is_enabled("Undo")
+  tab.click("New case")
+  tab.click(each("Constable", "Sergeant"))
+  tab.type("Case number", "1")
+  tab.click("Tip it out")
+  expect tab.is_disabled("Undo")
 }
 
 type Move = pick | flip | hint | note_time | challenge | reload | new_case
