@@ -5,7 +5,8 @@ suspect's tickets on both sides, and rips them up. You tape them back together, 
 connection that the suspect couldn't have made.
 
 1. **Mend the papers.** Drag a scrap to move it, drag its brass knob to turn it, and double-tap to
-   flip it. Edges that fit light up, and are taped when you let go. Hint shows you a tear.
+   flip it. Edges that fit light up, and are taped when you let go. Hint shows you a tear, and
+   Undo takes back a slip.
 2. **Read the tickets.** The front has the route and the date, and the back has the train.
 3. **Note the times.** Choose a blank in the case file, and tap that time in the timetable. It has
    to be taped to its station's name and its train's number first, with no part of them lost.
@@ -169,6 +170,15 @@ confession, Hint still lights and tapes tears, but isn't counted.
 - Only tested: that the page counts each hint that it lights, saves the counts and prints them, and
   that the newspaper is the same in every tab and after a reload.
 
+**Undo puts pieces back, and leaves the tape and the case file alone.**
+- Proved: taking a move back gives each scrap just the place, angle and side that it had, unless its
+  piece has been taped since, and then that piece doesn't stir. No tape comes off or goes on.
+- Proved: the last 50 moves are kept. Undo takes the latest one that moved a piece which hasn't been
+  taped since, keeps all the earlier ones, and changes nothing just if there's no such move.
+- Only tested: what the page counts as a move and when it forgets them, which piece lies on which,
+  the selection and the view. So is that the page leaves the case file, the newspaper, the pencil
+  and the hint alone, and that a reload or another tab shows the desk that Undo left.
+
 **A save can't get round those rules.**
 - Proved: whatever a save says, the desk and the notebook that come back keep the rules above, and
   every time in the notebook can be read on that desk. Other times are dropped. So no save solves a
@@ -190,8 +200,9 @@ The gestures, the choice of hints and the rest of the drawing are only tested.
 ## The code
 
 - site/src/rules/ has the rules and their claims, with no vars or views. mystery.stet makes a case,
-  alterations.stet retimes its trains, desk.stet moves and tapes its scraps, and notebook.stet
-  judges a challenge. proofreading.stet defines what the papers have to say, for the claims.
+  alterations.stet retimes its trains, desk.stet moves and tapes its scraps, history.stet takes
+  moves back, and notebook.stet judges a challenge. proofreading.stet defines what the papers have
+  to say, for the claims.
 - site/src/paint/ draws on the canvas. All of its words go through `write` in faces.stet.
 - site/src/ has the state (game, inquiry, camera, hand and session) and the views. player.tests is
   the player that the page's tests share, and lettering.tests reads words from the canvas.
