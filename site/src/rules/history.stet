@@ -73,7 +73,6 @@ fn Move.put_back(self, edit desk: Desk) {
   claim @is_undone(old desk, desk)
 
   for scrap, pose in @poses {
-    invariant desk.group_of == old desk.group_of
     invariant every other in 0..@poses.size {
       if @has_same_piece(other, old desk) {
         other >= scrap or identical(desk.pose_of(other), @poses[other])
