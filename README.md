@@ -78,8 +78,10 @@ side, and which lies on which. It goes back through the last 50 moves, and there
 
 ## The rules that it keeps
 
-The proofs cover every rank and number. They're about papers as lists of marks, each with its words
-and its box, and they stop short of the canvas's pixels. They say nothing of a call that panics.
+The proofs cover every rank and number. They treat a paper as a list of words, each with the box
+that it's printed in, and they stop short of the canvas's pixels. They say nothing of a call that
+panics. They also cover each rule on its own, so it's only tested that the page applies the right
+rule to the open case and desk when you tap or press a key.
 
 **Exactly one connection is impossible, by the printed times.**
 - Proved: the timetable has every train's number, every station and every stop's time, and none of
@@ -89,32 +91,36 @@ and its box, and they stop short of the canvas's pixels. They say nothing of a c
   arrives. It's missed by at least three minutes, and the other connections have at least four to
   spare, so there are no ties. That's so by the timetable alone, and again by the times in force,
   which are the ones that the case is judged by.
-- Proved: a Superintendent's case has four alterations, of the kinds above, and no other case has
-  any. The handbill has each one's train, dates, stations and new times, and none of them is wrong.
+- Proved: a Superintendent's case alters four different trains by 3 to 15 minutes, and no other case
+  alters any. One or two of the suspect's trains have an alteration in force, and at least one has
+  one that isn't. Some other train has one in force. The handbill has each one's train, dates,
+  stations and new times, and none of them is wrong.
+- Only tested: that just one of the suspect's trains has an alteration that isn't in force. No claim
+  or test says that an alteration lasts five days at most.
 - Checked on every call: that the alterations leave one clear lie, with a time on the handbill. They
   are drawn again until they do, and a test shows that this ends for all 99,999 numbers.
-- Only tested: that neither the timetable's lie nor an alteration's place gives anything away. A
-  reader solves Superintendent 1 to 900 from what survives, and counts the pairings and the places.
+- Only tested: that you can't guess the answer from the timetable alone, or from where an alteration
+  is on the handbill. A test solves Superintendent 1 to 900 from what survives, and looks for both.
 - Only tested: where the words are, such as that a time is under its train and level with its
-  station, or that each side of the handbill has two alterations. A reader that sees just the words
-  and their positions looks up every time, and works out the journey again. So is that no train's
-  number or station's name is used twice.
+  station, or that each side of the handbill has two alterations. A test that sees just the words
+  and their positions looks up every time, and works out the journey again.
+- Only tested: that no train's number or station's name is used twice.
 
 A connection is between the trains on that night's tickets, so a later train doesn't save the alibi.
 The higher ranks add tickets from earlier days, which aren't part of it.
 
 **The canvas prints the times, trains, stations and dates that the case is judged by.**
-- Proved: printing a side of any paper gives the pen all of that side's words, unchanged and each
-  with its own box, and no others. A face has just its own side's print, but for a faint ghost of
-  the other's, and each scrap gets the front and the back of its own paper. That ends at `write` in
-  faces.stet, which hands the words to the browser.
-- Only tested: `write` itself, that nothing draws words without it, and all that's done from there
-  to the screen. The tests read the canvas's pixels, with the papers mended and straight. They read
-  both sides of Constable 1, and the backs of Inspector 7: each ride's train, stations, "dep.",
-  "arr." and times, and each ticket's route, date and train. They read both sides of Superintendent
-  1's handbill too: its trains and dates, and the journey's times in force with their stations. The
-  other times aren't read.
-- That reader tells each word from its lookalikes, which have another figure, another half of a
+- Proved: if a side of a paper is printed, it gets all of its own words, unchanged and each in its
+  own box. It gets no others, but for a faint ghost of the other side's. Each scrap is cut from the
+  front and the back of its own paper. The proof ends at `write` in faces.stet, which hands the
+  words to the browser.
+- Only tested: that each side is printed at all, that only `write` draws words, and all that's done
+  from `write` to the screen. The tests read the canvas's pixels, with the papers mended and
+  straight. They read both sides of Constable 1, and the backs of Inspector 7: each ride's train,
+  stations, "dep.", "arr." and times, and each ticket's route, date and train. They read both sides
+  of Superintendent 1's handbill too: its trains and dates, and the journey's times in force with
+  their stations. The other times aren't read.
+- The pixel reader tells each word from its lookalikes, which have another figure, another half of a
   station's name, or another month. It may miss a wrong letter, or a character added or dropped.
   It has only been tried with the Liberation fonts, and may misread others. Even with those it
   misreads a few well-printed times that the tests don't read, so check a misread by eye.
@@ -127,16 +133,16 @@ The higher ranks add tickets from earlier days, which aren't part of it.
   in force that the journey uses, with its station. Every piece that the tearing calls found is in
   the basket, and every scrap in the basket is always in one of the desk's groups.
 - Only tested: that the found and the lost pieces make up the whole paper, that the found ones all
-  link up, and `encloses`, which says what's inside an outline. The same reader solves generated
-  cases from what survives.
+  link up, and `encloses`, which says what's inside an outline. A test also solves generated cases
+  from what survives.
 
 **Scraps are taped only along a tear that they shared.**
-- Proved: a seam is five or more points that are on the outlines of two scraps of one paper. Every
-  group on the desk is held together by seams, none mixes two papers, and tape never comes off.
-  Closing a seam, by hand or by a hint, joins the groups on its two sides and moves no others.
-- Proved: settling a group, as the page does when you let go, tapes only seams that fit, and leaves
-  none of its seams open that does. It always ends, and changes nothing if none fits. A seam fits
-  when its edges are the same side up, within 15° of each other, and 30 units or less apart.
+- Proved: tape goes only on a seam, which is five or more points that two scraps of one paper share.
+  Every group of taped scraps is held together by seams, none mixes two papers, and tape never comes
+  off. Taping a seam, by hand or by a hint, joins the groups on its two sides and moves no others.
+- Proved: when you let go of a group, it's taped at seams that fit, until none of its open seams
+  does. That always ends, and moves nothing if none fits. A seam fits when its edges are the same
+  side up, within 15° of each other, and 30 units or less apart.
 - Only tested: that the outlines tile the paper, that every shared tear becomes a seam, the
   arithmetic that places an edge on the desk, and which of two groups shifts to meet the other.
 
@@ -146,12 +152,12 @@ The higher ranks add tickets from earlier days, which aren't part of it.
 - Only tested: that the canvas draws it so, with the back reading the right way round.
 
 **A time is noted only once it can be read.**
-- Proved: the notebook takes a time just if the case is unsolved, and the scraps with any part of
-  that time, its station, its train's number or, on the handbill, its dates are taped together. A
-  time can't be noted at all if a lost edge took part of any of those. That never happens to the
-  journey's eight times, in the timetable or in force.
-- Only tested: `overlaps`, which says what counts as a part, and may miss the very tip of a corner.
-  So are finding the time that you tapped, and that the arrow keys reach every time that's offered.
+- Proved: until the case is solved, the notebook takes any time that can be read, and no other. That
+  means that all the scraps with a part of the time, its station, its train's number or, on the
+  handbill, its dates are taped together, and that no lost edge took a part. No lost edge ever
+  spoils the journey's eight times, in the timetable or in force.
+- Only tested: working out which scraps have a part of a time, which may miss the very tip of a
+  corner, finding the time that you tapped, and that the arrow keys reach every highlighted time.
 
 **A case is solved only by the right two times.**
 - Proved: a solved notebook holds the true arrival and departure at the impossible connection, and
@@ -160,24 +166,25 @@ The higher ranks add tickets from earlier days, which aren't part of it.
   minutes missed or to spare are by the times in force. A solved Superintendent's notebook has a
   handbill time in it.
 - Only tested: which fault gets the reply, and the words of the case file and the newspaper.
-- Only tested: that the page gives the notebook the open case and desk. That's checked after every
-  event in the page's tests.
 
 **The newspaper says what it took to solve the case.** A hint counts once, when it's lit. After the
 confession, Hint still lights and tapes tears, but isn't counted.
-- Proved: no note, challenge or hint changes a solved notebook, which holds the counts of hints and
-  failed challenges. Only opening a save can set those, and it gives them just as they were saved.
-- Only tested: that the page counts each hint that it lights, saves the counts and prints them, and
-  that the newspaper is the same in every tab and after a reload.
+- Proved: once the case is solved, no note, challenge or hint changes the notebook, or its counts of
+  hints and failed challenges. Opening a save gives those counts just as they were saved.
+- Only tested: that each hint and each failed challenge is counted once, that the counts are saved
+  and printed, and that the newspaper is the same in every tab and after a reload.
 
 **Undo puts pieces back, and leaves the tape and the case file alone.**
-- Proved: taking a move back gives each scrap just the place, angle and side that it had, unless its
-  piece has been taped since, and then that piece doesn't stir. No tape comes off or goes on.
-- Proved: the last 50 moves are kept. Undo takes the latest one that moved a piece which hasn't been
-  taped since, keeps all the earlier ones, and changes nothing just if there's no such move.
-- Only tested: what the page counts as a move and when it forgets them, which piece lies on which,
-  the selection and the view. So is that the page leaves the case file, the newspaper, the pencil
-  and the hint alone, and that a reload or another tab shows the desk that Undo left.
+- Proved: taking a move back gives each scrap just the place, angle and side that were recorded with
+  that move. A piece that has been taped since doesn't stir. That step neither lifts nor lays tape.
+- Proved: the last 50 recorded moves are kept. Undo takes back the latest one that moved a piece
+  which hasn't been taped since, and keeps all the earlier ones. If there's none, nothing changes.
+- Only tested: that the page records the desk just before each move, forgets the moves when it
+  should, and moves and tapes nothing more after taking one back.
+- Only tested: that Undo leaves the case file, the newspaper, the pencil and the hint alone, and
+  that a reload or another tab shows the desk that it left.
+- Only tested: which piece lies on which, the selection and the view. REVIEWS.md has two bugs here:
+  Undo can hide scraps under a taped piece, and can leave its piece off the screen.
 
 **A save can't get round those rules.**
 - Proved: whatever a save says, the desk and the notebook that come back keep the rules above, and
