@@ -60,3 +60,71 @@ I played the built site in Chromium, by mouse, keys and emulated touch.
   its own count of hints, as README.md says. Constable 16025 mends in spite of its speck.
 
 I didn't try another browser, a real phone, or a browser that's killed.
+
+## 2027-01-08, a second review, of commit b58f7c9
+
+This one looked away from Undo, and found four more bugs. None loses work or changes a case's
+answer. Positions are in pixels from the window's top left corner.
+
+### Bugs, worst first
+
+**1. After the browser's graphics are reset, every paper is blank.**
+- Input: open Constable 1 in Chromium with accelerated canvases, and mend it. Restart the browser's
+  GPU process, as a driver's reset does. I sent DevTools' `Browser.crashGpuProcess`, with the flags
+  `--use-gl=angle --use-angle=swiftshader --enable-unsafe-swiftshader --ignore-gpu-blocklist
+  --enable-gpu --enable-gpu-rasterization`.
+- Right answer: the desk comes back with its print, or the page says to reload. The print is the
+  player's only evidence, and the browser did tell the canvas `contextrestored`.
+- What it did: the desk was empty, still saying "9 of 9 joins". After N, an arrow and Tidy, the
+  papers were back as plain beige shapes with tape, and no print or colour. The page said nothing. A
+  reload brought it all back.
+
+**2. A double-tap on the timetable flips a ticket that's hidden under it.**
+- Input: at 1280 by 800, mend Constable 1 with 18 presses of H, and press T. Drag the green ticket
+  onto the timetable's title, at (440, 200). Choose "In from Quenfield", which brings the timetable
+  over the ticket and says that the time "may be overleaf". Double-click the title at (440, 200).
+- Right answer: the timetable flips. It's the only paper that shows there, and the help says
+  "Double-tap or right-click to flip it".
+- What it did: the ticket came up and was flipped, and the timetable stayed front up. It's the same
+  by touch at 390 by 800.
+
+**3. A double-tap does nothing where the knob is about to appear.**
+- Input: in a fresh Constable 1 at 1280 by 800, double-click the buff ticket's scrap in the top left
+  corner, near its top, at (86, 86).
+- Right answer: it flips, as it does for a right-click there, or a double-click at (90, 100).
+- What it did: the scrap was selected, its knob appeared under the pointer, and it didn't flip. This
+  may be the double-tap that the first review couldn't explain.
+
+**4. On a short screen, the help opens at its end.**
+- Input: in a window of 390 by 664, about what a phone's browser leaves, tap the question mark.
+- Right answer: it opens at its title and step 1, which tells a newcomer how to move and turn scraps.
+- What it did: it opened scrolled to the bottom, starting in mid-sentence at "or right-click to flip
+  it". It also opens at the bottom at 360 by 640 and 844 by 390, but not at 390 by 800.
+
+### For the owner to decide
+
+These may be deliberate, and I saw each one.
+
+1. **Should a double-tap on a time flip the paper while the pencil is in hand?** It notes that time
+   instead, over any that was in the blank, and puts the pencil away. In Constable 1, my 6.56 for
+   "Out to Kingsholt" became 7.40, and Undo doesn't cover notes. The times fill the middle of the
+   sheet, so a player who's told "It may be overleaf" is likely to do this.
+2. **Should a Tidy that moves nothing be a move?** It is, so after three presses of T, U moves no
+   piece.
+3. **Is 568 by 320 too small to support?** A Superintendent's advice about the pencil is cut off
+   there, at its top and bottom. It fits at 320 by 568 and 667 by 375.
+
+### What I tried, and found sound
+
+- All 99,999 Superintendent's cases, through a native build of the rules. None panics. Each has 44
+  scraps, its seams link up every paper, and every time that can be noted is on some scrap. No
+  alteration lasts over five days, and the suspect always arrives by 9.10, so "by ten" is true.
+- The released site in Chromium, by mouse, keys and emulated touch: a right-click during a drag, the
+  wheel on a held piece with the pencil in hand, Ctrl, Alt or Meta with a key, and keys after the
+  focused button is disabled. Holding Enter on "New case" doesn't sweep the work away.
+- Three fingers, two on one pixel, one on the knob and one on the desk, and turning the phone during
+  a drag.
+- A reload during a drag, and the Back button after another tab had played on. Blocked storage,
+  which the page warns of. Dark mode and forced colours. Memory stayed level over 24 new cases.
+
+I didn't try another browser, a real phone, a real graphics card or a screen reader.
