@@ -156,3 +156,45 @@ pub fn Player.mend_timetable(edit self) {
     @tidy()
   }
 }
+
+// Mends a fresh case by pressing H, and then tidies it.
+pub fn Player.after_hints(mystery: Mystery) -> Player {
+  var player =
+    Player.at(layout.tip_out(mystery, 1.3), number: mystery.number, rank: mystery.rank)
+  for _ in 0..2 * (mystery.basket.scraps.size - mystery.papers.size) { player.tab.press("h") }
+  player.tab.press("t")
+  player.desk = player.last_save().desk(mystery) else panic("the save fits")
+  player.take_in_whole_desk()
+  player
+}
+
+pub type Pointer = mouse | finger
+
+// This lets no time pass, and lands on the knob if that's in the way.
+pub fn Player.tap(self, pixel: Point, pointer: Pointer) {
+  if pointer == :finger {
+    @tab.finger_down(css(".blotter"), pixel.x, pixel.y)
+    @tab.finger_up()
+  } else {
+    @tab.point_at(css(".blotter"), pixel.x, pixel.y)
+    @tab.pointer_down()
+    @tab.pointer_up()
+  }
+}
+
+pub fn Player.double_tap(self, pixel: Point, pointer: Pointer) {
+  @tap(pixel, pointer)
+  wait(150ms)
+  @tap(pixel, pointer)
+  wait(1s)
+}
+
+// The scraps whose other side is up, on the page, from the one that the player has up.
+pub fn Player.flipped_scraps(self) -> List<Int> {
+  var flipped = List<Int>()
+  for scrap, placed in @last_save().scraps {
+    if placed.pose.side != @desk.pose_of(scrap).side { flipped.push(scrap) }
+  }
+
+  flipped
+}

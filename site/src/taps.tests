@@ -1,0 +1,94 @@
+// Single taps and double-taps, with the pencil in hand.
+import test_tabs { css, wait }
+import ./player { Player, Pointer, blank, first_case }
+import ./rules/entries
+import ./rules/geometry { Point }
+import ./rules/mystery { Mystery }
+import ./rules/notebook { cell_of }
+
+with test_tabs
+
+const timetable: List<Int> = [0, 1, 2, 3, 4, 5]
+
+// Where a time such as "275 Thornbury 7.02" is on the canvas.
+fn pixel_of(player: Player, printed: Str) -> Point {
+  mystery = Mystery(player.last_save().number, player.last_save().rank)
+  cell = cell_of(printed, mystery.alibi)
+  entry = entries.find_all(mystery).first_where(it => it.cell == cell) else panic("it's lost")
+  expect entry.is_on_show(player.desk)
+  player.pixel(entry.carriers[0], entry.box.middle())
+}
+
+fn filled_blanks(player: Player) -> List<Text> { player.tab.texts(css(".blank:has(b)")) }
+
+// The label of the blank that the pencil is in hand for, if it is.
+fn chosen_blank(player: Player) -> List<Text> {
+  player.tab.texts(css(`.blank[aria-pressed="true"] > small:first-child`))
+}
+
+test "a double-tap on a time flips the timetable, and a single tap notes it" {
+  set_time_limit(3m)
+  pointer = each(Pointer.mouse, Pointer.finger)
+  var player = Player.after_hints(first_case())
+  player.tab.click(blank("In from Quenfield"))
+  player.double_tap(pixel_of(player, "328 Thornbury 7.40"), pointer)
+  expect player.flipped_scraps() == timetable
+  expect filled_blanks(player) == [] and chosen_blank(player) == ["In from Quenfield"]
+
+  player.desk.flip(0)
+  player.tap(pixel_of(player, "275 Thornbury 7.02"), pointer)
+  wait(500ms)
+  expect filled_blanks(player) == ["In from Quenfield 7.02 train 275"]
+  expect chosen_blank(player) == []
+
+  player.tab.press("f")
+  player.desk.flip(0)
+  player.tab.click(blank("Out to Kingsholt"))
+  player.tap(pixel_of(player, "319 Thornbury 6.56"), pointer)
+  player.tab.click(blank("In from Dunleigh"))
+  wait(1s)
+  expect filled_blanks(player)
+    == ["In from Quenfield 7.02 train 275", "Out to Kingsholt 6.56 train 319"]
+  expect chosen_blank(player) == ["In from Dunleigh"]
+
+  player.tab.click("Challenge the change at Thornbury")
+  wait(3s)
+  expect player.tab.has_text(css(".report"), "with 9 hints and no failed challenges")
+}
+
+test "a double-tap on a time leaves the notes and the suspect's reply" {
+  set_time_limit(120s)
+  player = Player.after_hints(first_case())
+  for (label, printed) in [
+    ("In from Quenfield", "328 Thornbury 7.40"),
+    ("Out to Kingsholt", "319 Thornbury 6.56"),
+  ] {
+    player.tab.click(blank(label))
+    player.click(pixel_of(player, printed))
+  }
+
+  player.tab.click("Challenge the change at Thornbury")
+  player.tab.click(blank("In from Quenfield"))
+  player.double_tap(pixel_of(player, "343 Thornbury 8.02"), :mouse)
+  expect player.flipped_scraps() == timetable
+  expect player.tab.texts(css(".blank b")) == ["7.40", "6.56"]
+  expect player.tab.has_text(css(".reply"), "That’s not the train I came in on.")
+  player.tab.press("u")
+  expect player.flipped_scraps() == []
+  player.tab.reload()
+  expect player.tab.texts(css(".blank b")) == ["7.40", "6.56"]
+}
+
+test "a double-tap on a handbill's time flips the handbill, and a single tap notes it" {
+  set_time_limit(4m)
+  mystery = Mystery(99_999, :superintendent)
+  player = Player.after_hints(mystery)
+  time = pixel_of(player, "235 Marldale 6.55")
+  player.tab.click(blank("Out to Penworth"))
+  player.double_tap(time, :mouse)
+  expect player.flipped_scraps() == player.desk.members(20).sorted()
+  expect mystery.basket.scraps[20].paper == 1 and filled_blanks(player) == []
+  player.tab.press("f")
+  player.click(time)
+  expect filled_blanks(player) == ["Out to Penworth 6.55 train 235 altered"]
+}
