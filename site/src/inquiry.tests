@@ -180,7 +180,7 @@ test "a tap notes a time that has a ticket buried under it" {
 
 // The timetable is at any angle, with the tickets strewn over it. Its last scrap is in place but
 // not yet taped, so letting go of it will also set it straight.
-fn cluttered_desk(edit rng: Rng) -> Desk {
+pub fn cluttered_desk(edit rng: Rng) -> Desk {
   var desk = Desk(first_case().basket)
   for index, seam in first_case().basket.seams {
     if seam.second != 5 { desk.tape(index, 0) }

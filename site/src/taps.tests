@@ -1,5 +1,7 @@
 // Single taps and double-taps, with the pencil in hand.
+import random
 import test_tabs { css, wait }
+import ./inquiry { cluttered_desk }
 import ./player { Player, Pointer, blank, first_case }
 import ./rules/entries
 import ./rules/geometry { Point }
@@ -91,4 +93,64 @@ test "a double-tap on a handbill's time flips the handbill, and a single tap not
   player.tab.press("f")
   player.click(time)
   expect filled_blanks(player) == ["Out to Penworth 6.55 train 235 altered"]
+}
+
+// The pencil is in hand, and the view shows the whole desk.
+fn choose_blank(edit player: Player) {
+  player.tab.click(blank("In from Dunleigh"))
+  player.tab.press("0")
+  player.desk = player.last_save().desk(first_case()) else panic("the save fits")
+  player.take_in_whole_desk()
+}
+
+// Either tap may be on a time or beside it. The save is watched too, since other tabs show that.
+test "a double-tap never changes the case file or the pencil, even for a moment" {
+  set_time_limit(4m)
+  var rng = random.new(each(1, 2))
+  var player = Player.at(cluttered_desk(edit rng))
+  times = entries.find_all(first_case())
+  for _ in 0..8 {
+    choose_blank(edit player)
+    (file, notes) = (player.tab.texts(css(".sheet")), player.last_save().notes)
+    entry = rng.sample(times.filter(it => it.is_on_show(player.desk)), 1)[0]
+    middle = player.pixel(0, entry.box.middle())
+    var spots = [middle, middle + Point(F64(rng.between(-16, 16)), F64(rng.between(-16, 16)))]
+    rng.shuffle(edit spots)
+    (pointer, gap) = (Pointer.all[rng.below(2)], Duration.from_ms(rng.between(40, 340)))
+    always(
+      () => player.tab.texts(css(".sheet")) == file and player.last_save().notes == notes,
+      () => {
+        player.tap(spots[0], pointer)
+        wait(gap)
+        player.tap(spots[1], pointer)
+        wait(1s)
+      },
+    )
+
+    expect chosen_blank(player) == ["In from Dunleigh"]
+    player.tab.press("escape")
+  }
+}
+
+test "at any pace, two taps on a time either flip its paper or note it, and never both" {
+  set_time_limit(3m)
+  var player = Player.after_hints(first_case())
+  for gap in 25..=525 by 50 {
+    choose_blank(edit player)
+    time = pixel_of(
+      player,
+      if player.desk.pose_of(0).side == :front {
+        "319 Thornbury 6.56"
+      } else {
+        "275 Thornbury 7.02"
+      },
+    )
+    player.tap(time, :mouse)
+    wait(Duration.from_ms(gap))
+    player.tap(time, :mouse)
+    wait(1s)
+    expect player.flipped_scraps() == if gap < 350 { timetable } else { [] }
+    expect filled_blanks(player).is_empty() == (gap < 350)
+    player.tab.press("escape")
+  }
 }
