@@ -24,6 +24,14 @@ It's written in Stet, whose pages are experimental, and it has only been tried i
     stet prove
     stet release        # writes the site to site/dist
 
+## Taps
+
+- A double-tap is two taps within about a third of a second and 24 pixels. It flips a piece, and
+  never changes the case file or the pencil, even if it's on a time.
+- So a single tap notes its time after 0.4 seconds. It's noted sooner if you go on to another tap, a
+  key, a tool, a blank or a challenge, or leave the page. A change in another tab in that moment
+  puts the pencil away, with nothing noted.
+
 ## The Superintendent's handbill
 
 A Superintendent has an Inspector's papers, and a handbill of altered trains in six scraps.
@@ -211,8 +219,9 @@ The gestures, the choice of hints and the rest of the drawing are only tested.
   moves back, and notebook.stet judges a challenge. proofreading.stet defines what the papers have
   to say, for the claims.
 - site/src/paint/ draws on the canvas. All of its words go through `write` in faces.stet.
-- site/src/ has the state (game, inquiry, camera, hand and session) and the views. player.tests is
-  the player that the page's tests share, and lettering.tests reads words from the canvas.
+- site/src/ has the state (game, inquiry, camera, hand, taps and session) and the views.
+  player.tests is the player that the page's tests share, and lettering.tests reads words from the
+  canvas.
 
 A save holds a case's number and not its scraps. So a change to how cases are invented or torn
 needs a new storage key in session.stet, new digests in mystery.tests, and new expectations in the

@@ -2,8 +2,8 @@
 import extra/gestures
 import ./camera
 import ./game
-import ./inquiry
 import ./rules/geometry { Point }
+import ./taps
 
 const main_button = 0
 const right_button = 2
@@ -12,7 +12,6 @@ const right_button = 2
 const wheel_notch = 40.0
 
 var pointers = gestures.Pointers()
-var taps = gestures.Taps()
 var rolled = 0.0
 
 // Whether the pointer that's down has a scrap. Otherwise it drags the desk.
@@ -46,9 +45,9 @@ pub fn lift(event: PointerEvent) {
   was_tap = @pointers.lift(event)
 
   // The pencil goes first, since letting go can shift the paper or bring another scrap over it.
-  has_noted = was_tap and inquiry.point_at(camera.spot_under(event))
+  is_double = was_tap and taps.add(event, camera.spot_under(event))
   let_go()
-  if was_tap and not has_noted and @taps.is_double(event) { flip_under(event) }
+  if is_double { flip_under(event) }
 }
 
 pub fn cancel(event: PointerEvent) {

@@ -8,6 +8,7 @@ import ./rules/entries { Entry }
 import ./rules/geometry { Point }
 import ./rules/notebook { Blank, Notebook }
 import ./rules/saved { Saved }
+import ./taps
 
 pub var notebook = Notebook(game.mystery.alibi)
 
@@ -45,11 +46,13 @@ pub live sheet_in_hand = if game.mystery.rank.has_handbill()
 }
 
 pub fn open(from: Saved) {
+  taps.forget()
   put_pencil_away()
   @notebook = from.notebook(game.mystery, game.desk)
 }
 
 pub fn toggle_pencil(chosen: Blank) {
+  taps.finish()
   was_chosen = @blank == chosen
   put_pencil_away()
   if was_chosen { return }
@@ -69,15 +72,15 @@ pub fn put_pencil_away() {
 
 pub fn stop_aiming() { @last_aimed = none }
 
-// Returns whether the pencil rang a time at this spot.
-pub fn point_at(spot: Point) -> Bool {
-  if @blank is none { return false }
+// The time that the pencil can ring at this spot. If there's one that it can't, this says why.
+pub fn point_at(spot: Point) -> Entry? {
+  if @blank is none { return none }
   if entries.is_spoiled_at(@times, game.mystery, game.desk, spot) {
     toasts.show("That time proves nothing, since a lost edge took part of it or of its station.")
-    return false
+    return none
   }
 
-  entry = entries.at_spot(@times, game.desk, spot) else return false
+  entry = try entries.at_spot(@times, game.desk, spot)
   if not entry.is_readable(game.desk) {
     needs = if entry.cell.is_altered {
       "its station, its train’s number and its dates"
@@ -86,11 +89,10 @@ pub fn point_at(spot: Point) -> Bool {
     }
 
     toasts.show("That time proves nothing until it’s taped to {needs}.")
-    return false
+    return none
   }
 
-  ring(entry)
-  true
+  entry
 }
 
 pub fn aim(arrow: Point) {
@@ -112,7 +114,7 @@ pub fn aim(arrow: Point) {
 
 pub fn ring_aimed() { ring(@aimed else return) }
 
-fn ring(entry: Entry) {
+pub fn ring(entry: Entry) {
   @notebook.write(@blank else return, entry, game.desk)
   put_pencil_away()
 }
@@ -123,6 +125,7 @@ pub fn take_hint() {
 }
 
 pub fn challenge(change: Change) {
+  taps.finish()
   put_pencil_away()
   @notebook.challenge(change)
 }

@@ -235,6 +235,7 @@ test "on a phone, the pencil brings the timetable close enough to tap" {
   spot = player.time_at(out_of_thornbury)
   player.tab.finger_down(canvas, spot.x, spot.y)
   player.tab.finger_up()
+  wait(500ms)
   expect player.tab.texts(css(".blank b")) == ["6.56"]
 }
 

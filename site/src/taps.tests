@@ -1,12 +1,16 @@
 // Single taps and double-taps, with the pencil in hand.
+import json
 import random
 import test_tabs { css, wait }
 import ./inquiry { cluttered_desk }
 import ./player { Player, Pointer, blank, first_case }
+import ./rules/detective { mended }
 import ./rules/entries
 import ./rules/geometry { Point }
 import ./rules/mystery { Mystery }
 import ./rules/notebook { cell_of }
+import ./rules/saved { Saved, placings }
+import ./tools
 
 with test_tabs
 
@@ -153,4 +157,61 @@ test "at any pace, two taps on a time either flip its paper or note it, and neve
     expect filled_blanks(player).is_empty() == (gap < 350)
     player.tab.press("escape")
   }
+}
+
+// The keys come from the list of commands, so a new tool is covered too.
+test "a single tap is noted in its own blank, whatever the player does next" {
+  set_time_limit(4m)
+  var player = Player.after_hints(first_case())
+  keys = tools.commands.map(command => command.keys.replace("plus", "+"))
+  for i, next in keys + ["same blank", "another time", "reload"] {
+    if player.last_save().scraps[0].pose.side == :back { player.tab.press("f") }
+    choose_blank(edit player)
+    (printed, noted) =
+      [("319 Thornbury 6.56", "6.56 train 319"), ("343 Thornbury 8.02", "8.02 train 343")][i % 2]
+    player.tap(pixel_of(player, printed), :mouse)
+    match next {
+      "same blank" => player.tab.click(blank("In from Dunleigh"))
+      "another time" => player.tap(pixel_of(player, "153 Dunleigh 5.52"), :mouse)
+      "reload" => player.tab.reload()
+      else => player.tab.press(next)
+    }
+
+    wait(500ms)
+    expect filled_blanks(player) == ["In from Dunleigh {noted}"]
+    expect chosen_blank(player).is_empty() == (next != "same blank")
+    if next == "same blank" { player.tab.press("escape") }
+  }
+}
+
+test "a challenge straight after a tap is of the time that was tapped" {
+  set_time_limit(120s)
+  player = Player.after_hints(first_case())
+  for (label, printed) in [
+    ("In from Dunleigh", "163 Quenfield 6.38"),
+    ("Out to Thornbury", "319 Thornbury 6.56"),
+    ("In from Dunleigh", "153 Quenfield 6.14"),
+  ] {
+    player.tab.click(blank(label))
+    player.tap(pixel_of(player, printed), :mouse)
+  }
+
+  player.tab.click("Challenge the change at Quenfield")
+  wait(1s)
+  expect player.tab.has_text(css(".reply"), "That’s not the train I left by.")
+}
+
+test "a tap isn't noted in a case that another tab opens just after it" {
+  set_time_limit(120s)
+  player = Player.after_hints(first_case())
+  player.tab.click(blank("Out to Kingsholt"))
+  player.tap(pixel_of(player, "319 Thornbury 6.56"), :mouse)
+  player.tab.store(:local, "case", json.encode(Saved {
+    number: 2,
+    scraps: placings(mended(Mystery(2, :constable))),
+  }))
+
+  player.tab.click(blank("In from {Mystery(2, :constable).scene()}"))
+  wait(1s)
+  expect player.last_save().number == 2 and filled_blanks(player) == []
 }

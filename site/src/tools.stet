@@ -5,6 +5,7 @@ import ./camera
 import ./game
 import ./inquiry
 import ./rules/geometry { Point }
+import ./taps
 
 // An arrow key moves a scrap less far than tape reaches, so that it can't step over a fit.
 const nudge_distance = 25.0
@@ -69,6 +70,7 @@ fn applies(tool: Tool) -> Bool {
 }
 
 fn apply(tool: Tool) {
+  taps.finish()
   match tool {
     :turn(steps) => game.turn(steps)
     :flip => game.flip()

@@ -1,0 +1,52 @@
+// Tells a single tap, which notes a time, from a double-tap, which flips a piece. A tap isn't known
+// to be single until it's too late for a second, or the player has gone on to something else.
+import extra/gestures
+import ./inquiry
+import ./rules/entries { Entry }
+import ./rules/geometry { Point }
+
+// This has to outlast a double-tap, to which extra/gestures gives 350 ms.
+const patience = 400ms
+
+// `time` is the one that the pencil will ring, if no second tap comes.
+data Tap { event: PointerEvent, time: Entry? }
+
+var first: Tap? = none
+
+// Returns whether this was the second of a double-tap.
+pub fn add(event: PointerEvent, spot: Point) -> Bool {
+  if @first is some(first) and are_double(first.event, event) {
+    forget()
+    return true
+  }
+
+  finish()
+  @first = Tap { event, time: inquiry.point_at(spot) }
+  false
+}
+
+fn are_double(one: PointerEvent, other: PointerEvent) -> Bool {
+  var taps = gestures.Taps()
+  _ = taps.is_double(one)
+  taps.is_double(other)
+}
+
+// Takes the last tap to be a single one.
+pub fn finish() { inquiry.ring(@first.take()?.time else return) }
+
+pub fn forget() { @first = none }
+
+task wait_for_second {
+  run while @first?.time is not none
+  restart on @first
+
+  await sleep(patience)
+  finish()
+}
+
+task finish_before_leaving {
+  loop {
+    await Window.wait_for(["pagehide"])
+    finish()
+  }
+}
