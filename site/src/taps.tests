@@ -215,3 +215,19 @@ test "a tap isn't noted in a case that another tab opens just after it" {
   wait(1s)
   expect player.last_save().number == 2 and filled_blanks(player) == []
 }
+
+// The green ticket is scraps 6 and 7.
+test "a double-tap flips the timetable or the ticket, whichever lies on top" {
+  set_time_limit(3m)
+  (is_hidden, pointer) = (each(true, false), each(Pointer.mouse, Pointer.finger))
+  player = Player.after_hints(first_case())
+  title = Point(440.0, 148.0)
+  player.point_at(player.middle_of(6))
+  player.tab.pointer_down()
+  player.point_at(title)
+  player.tab.pointer_up()
+  if is_hidden { player.tab.click(blank("In from Quenfield")) }
+  player.double_tap(title, pointer)
+  expect player.flipped_scraps() == if is_hidden { timetable } else { [6, 7] }
+  expect chosen_blank(player) == if is_hidden { ["In from Quenfield"] } else { [] }
+}
