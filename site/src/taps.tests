@@ -1,14 +1,16 @@
 // Single taps and double-taps, with the pencil in hand.
 import json
-import random
+import random { Rng }
 import test_tabs { css, wait }
 import ./inquiry { cluttered_desk }
 import ./player { Player, Pointer, blank, first_case }
 import ./rules/detective { mended }
 import ./rules/entries
 import ./rules/geometry { Point }
+import ./rules/layout
 import ./rules/mystery { Mystery }
 import ./rules/notebook { cell_of }
+import ./rules/pose { Pose, notches }
 import ./rules/saved { Saved, placings }
 import ./tools
 
@@ -107,6 +109,9 @@ fn choose_blank(edit player: Player) {
   player.take_in_whole_desk()
 }
 
+// About as far as the second tap of a double-tap can be from the first.
+fn offset(edit rng: Rng) -> Point { Point(F64(rng.between(-16, 16)), F64(rng.between(-16, 16))) }
+
 // Either tap may be on a time or beside it. The save is watched too, since other tabs show that.
 test "a double-tap never changes the case file or the pencil, even for a moment" {
   set_time_limit(4m)
@@ -118,7 +123,7 @@ test "a double-tap never changes the case file or the pencil, even for a moment"
     (file, notes) = (player.tab.texts(css(".sheet")), player.last_save().notes)
     entry = rng.sample(times.filter(it => it.is_on_show(player.desk)), 1)[0]
     middle = player.pixel(0, entry.box.middle())
-    var spots = [middle, middle + Point(F64(rng.between(-16, 16)), F64(rng.between(-16, 16)))]
+    var spots = [middle, middle + offset(edit rng)]
     rng.shuffle(edit spots)
     (pointer, gap) = (Pointer.all[rng.below(2)], Duration.from_ms(rng.between(40, 340)))
     always(
@@ -230,4 +235,33 @@ test "a double-tap flips the timetable or the ticket, whichever lies on top" {
   player.double_tap(title, pointer)
   expect player.flipped_scraps() == if is_hidden { timetable } else { [6, 7] }
   expect chosen_blank(player) == if is_hidden { ["In from Quenfield"] } else { [] }
+}
+
+// The papers are mended and heaped in any order, and the taps are near a ticket's edge. So the
+// second is often on another piece, or on one that the first has brought up.
+test "a double-tap flips the piece that showed under its first tap, and no other" {
+  set_time_limit(4m)
+  var rng = random.new(each(1, 2)), heap = mended(first_case())
+  layout.tidy(edit heap, 1.3)
+  for group in heap.groups() {
+    at = Point(F64(rng.between(-300, 300)), F64(rng.between(-300, 300)))
+    heap.lay(group, Pose { ..heap.pose_of(group), at }.turned(rng.below(notches)))
+  }
+
+  var player = Player.at(heap)
+  for _ in 0..10 {
+    for _ in 0..rng.below(5) { player.tab.press("n") }
+    for key in ["escape", "0"] { player.tab.press(key) }
+    player.desk = player.last_save().desk(first_case()) else panic("the save fits")
+    player.take_in_whole_desk()
+    scrap = 6 + rng.below(8)
+    point = rng.sample(heap.basket.scraps[scrap].outline, 1)[0] + offset(edit rng)
+    shown = player.desk.scrap_at(player.desk.pose_of(scrap).place(point))
+    pointer = Pointer.all[rng.below(2)]
+    player.tap(player.pixel(scrap, point), pointer)
+    wait(150ms)
+    player.tap(player.pixel(scrap, point) + offset(edit rng), pointer)
+    wait(1s)
+    expect player.flipped_scraps() == (shown.map(it => player.desk.members(it).sorted()) else [])
+  }
 }
