@@ -21,7 +21,7 @@ var is_carrying = false
 pub fn forget_pointers() { @pointers = gestures.Pointers() }
 
 pub fn press(event: PointerEvent) {
-  if event.button == right_button { return flip_under(event) }
+  if event.button == right_button { return flip(game.desk.scrap_at(camera.spot_under(event))) }
   if event.button != main_button { return }
   @pointers.press(event)
 
@@ -44,10 +44,10 @@ pub fn move(event: PointerEvent) {
 pub fn lift(event: PointerEvent) {
   was_tap = @pointers.lift(event)
 
-  // The pencil goes first, since letting go can shift the paper or bring another scrap over it.
-  is_double = was_tap and taps.add(event, camera.spot_under(event))
+  // The tap goes first, since letting go can shift the paper or bring another scrap over it.
+  doubled = if was_tap { taps.add(event, camera.spot_under(event)) } else { none }
   let_go()
-  if is_double { flip_under(event) }
+  if doubled is not none { flip(doubled) }
 }
 
 pub fn cancel(event: PointerEvent) {
@@ -66,8 +66,8 @@ pub fn roll(event: PointerEvent) {
   @rolled = 0.0
 }
 
-fn flip_under(event: PointerEvent) {
-  game.select(game.desk.scrap_at(camera.spot_under(event)))
+fn flip(scrap: Int?) {
+  game.select(scrap)
   game.flip()
 }
 

@@ -1,6 +1,7 @@
 // Tells a single tap, which notes a time, from a double-tap, which flips a piece. A tap isn't known
 // to be single until it's too late for a second, or the player has gone on to something else.
 import extra/gestures
+import ./game
 import ./inquiry
 import ./rules/entries { Entry }
 import ./rules/geometry { Point }
@@ -8,21 +9,18 @@ import ./rules/geometry { Point }
 // This has to outlast a double-tap, to which extra/gestures gives 350 ms.
 const patience = 400ms
 
-// `time` is the one that the pencil will ring, if no second tap comes.
-data Tap { event: PointerEvent, time: Entry? }
+// What showed under a tap: the scrap to flip if a second tap comes, and the time to ring if not.
+data Tap { event: PointerEvent, scrap: Int?, time: Entry? }
 
 var first: Tap? = none
 
-// Returns whether this was the second of a double-tap.
-pub fn add(event: PointerEvent, spot: Point) -> Bool {
-  if @first is some(first) and are_double(first.event, event) {
-    forget()
-    return true
-  }
+// For the second of a double-tap, this returns the scrap to flip.
+pub fn add(event: PointerEvent, spot: Point) -> Int? {
+  if @first is some(first) and are_double(first.event, event) { return @first.take()?.scrap }
 
   finish()
-  @first = Tap { event, time: inquiry.point_at(spot) }
-  false
+  @first = Tap { event, scrap: game.desk.scrap_at(spot), time: inquiry.point_at(spot) }
+  none
 }
 
 fn are_double(one: PointerEvent, other: PointerEvent) -> Bool {
