@@ -265,3 +265,38 @@ test "a double-tap flips the piece that showed under its first tap, and no other
     expect player.flipped_scraps() == (shown.map(it => player.desk.members(it).sorted()) else [])
   }
 }
+
+test "a double-tap flips a scrap though its knob appears under the pointer" {
+  player = Player()
+  (pixel, pointer) = (Point(86.0, 34.0), each(Pointer.mouse, Pointer.finger))
+  (x, y) = player.view.point_under(pixel.x, pixel.y)
+  player.double_tap(pixel, pointer)
+  expect player.flipped_scraps() == [player.desk.scrap_at(Point(x, y)) else panic("it's there")]
+}
+
+// With the timetable's top out of view, its knob rests at the canvas's edge, over the end of 6.56.
+test "a double-tap that's half on the knob and half on a time leaves the case file alone" {
+  set_time_limit(120s)
+  var player = Player.after_hints(first_case())
+  player.tab.click(blank("Out to Kingsholt"))
+  time = Point(pixel_of(player, "319 Thornbury 6.56").x - 4.0, 22.0)
+  player.point_at(Point(100.0, pixel_of(player, "319 Thornbury 6.56").y))
+  player.tab.pointer_down()
+  player.point_at(Point(100.0, 22.0))
+  player.tab.pointer_up()
+
+  // Only the first of these starts on the paper. The last shows that a single tap there is noted.
+  knob = time + Point(16.0, 0.0)
+  for (first, second) in [(time, knob), (knob, time)] {
+    player.tap(first, :mouse)
+    wait(150ms)
+    player.tap(second, :mouse)
+    wait(1s)
+    expect filled_blanks(player) == [] and chosen_blank(player) == ["Out to Kingsholt"]
+    expect player.flipped_scraps() == if first == time { timetable } else { [] }
+    if first == time { player.tab.press("f") }
+  }
+
+  player.click(time)
+  expect filled_blanks(player) == ["Out to Kingsholt 6.56 train 319"]
+}
