@@ -28,6 +28,7 @@ It's written in Stet, whose pages are experimental, and it has only been tried i
 
 - A double-tap is two taps within about a third of a second and 24 pixels. It flips the piece that
   showed under its first tap, if any. It never changes the case file or the pencil, even on a time.
+  Either tap may land on the knob, which hides what's under it.
 - So a single tap notes its time after 0.4 seconds. It's noted sooner if you go on to another tap, a
   key, a tool, a blank or a challenge, or leave the page. A change in another tab in that moment
   puts the pencil away, with nothing noted.

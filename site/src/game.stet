@@ -93,6 +93,11 @@ pub fn flip() {
   settle()
 }
 
+pub fn flip_scrap(scrap: Int?) {
+  select(scrap)
+  flip()
+}
+
 fn lay(scrap: Int, pose: Pose) {
   if pose == @desk.pose_of(scrap) { return }
   remember_move(scrap)

@@ -21,7 +21,7 @@ var is_carrying = false
 pub fn forget_pointers() { @pointers = gestures.Pointers() }
 
 pub fn press(event: PointerEvent) {
-  if event.button == right_button { return flip(game.desk.scrap_at(camera.spot_under(event))) }
+  if event.button == right_button { return game.flip_scrap(game.desk.scrap_at(camera.spot_under(event))) }
   if event.button != main_button { return }
   @pointers.press(event)
 
@@ -47,7 +47,7 @@ pub fn lift(event: PointerEvent) {
   // The tap goes first, since letting go can shift the paper or bring another scrap over it.
   doubled = if was_tap { taps.add(event, camera.spot_under(event)) } else { none }
   let_go()
-  if doubled is not none { flip(doubled) }
+  if doubled is not none { game.flip_scrap(doubled) }
 }
 
 pub fn cancel(event: PointerEvent) {
@@ -64,11 +64,6 @@ pub fn roll(event: PointerEvent) {
   if @rolled.abs() < wheel_notch { return }
   game.turn(if @rolled > 0.0 { 1 } else { -1 })
   @rolled = 0.0
-}
-
-fn flip(scrap: Int?) {
-  game.select(scrap)
-  game.flip()
 }
 
 fn let_go() {

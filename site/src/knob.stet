@@ -5,6 +5,7 @@ import ./game
 import ./rules/geometry { Point }
 import ./rules/layout
 import ./rules/pose { notch_radians }
+import ./taps
 
 // A drag of the knob. `from` and `to` are pixels of the canvas, and `turned` is in notches.
 data Twist { pointer: Int, pressed_at: Point, from: Point, to: Point, turned: Int = 0 }
@@ -36,6 +37,13 @@ pub view Knob(scrap: Int) {
     game.put_down()
   }
 
+  // The knob can appear under a double-tap, once the first tap has selected its piece.
+  fn lift(event: PointerEvent) {
+    was_tap = @twist is some(drag) and drag.pointer == event.id and drag.turned == 0
+    release(event)
+    if was_tap and taps.add(event, none) is some(doubled) { game.flip_scrap(doubled) }
+  }
+
   if @twist is not none {
     <svg class="spoke" aria-hidden="true">
       <line x1={@hub.x} y1={@hub.y} x2={@position.x} y2={@position.y}/>
@@ -49,7 +57,7 @@ pub view Knob(scrap: Int) {
     style.top="{@position.y}px"
     on.pointerdown={grip(event)}
     on.pointermove={swing(event)}
-    on.pointerup={release(event)}
+    on.pointerup={lift(event)}
     on.pointercancel={release(event)}
   >
     <Icon name={icons.refresh_cw}/>

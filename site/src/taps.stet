@@ -14,19 +14,25 @@ data Tap { event: PointerEvent, scrap: Int?, time: Entry? }
 
 var first: Tap? = none
 
-// For the second of a double-tap, this returns the scrap to flip.
-pub fn add(event: PointerEvent, spot: Point) -> Int? {
+// For the second of a double-tap, this returns the scrap to flip. A tap on the knob has no spot.
+pub fn add(event: PointerEvent, spot: Point?) -> Int? {
   if @first is some(first) and are_double(first.event, event) { return @first.take()?.scrap }
 
   finish()
-  @first = Tap { event, scrap: game.desk.scrap_at(spot), time: inquiry.point_at(spot) }
+  @first = if spot is some(it) {
+    Tap { event, scrap: game.desk.scrap_at(it), time: inquiry.point_at(it) }
+  } else {
+    Tap { event, scrap: none, time: none }
+  }
+
   none
 }
 
+// One may be on the canvas and the other on the knob, so they're measured from the window's corner.
 fn are_double(one: PointerEvent, other: PointerEvent) -> Bool {
   var taps = gestures.Taps()
-  _ = taps.is_double(one)
-  taps.is_double(other)
+  _ = taps.is_double(PointerEvent { ..one, x: one.client_x, y: one.client_y })
+  taps.is_double(PointerEvent { ..other, x: other.client_x, y: other.client_y })
 }
 
 // Takes the last tap to be a single one.
