@@ -300,3 +300,39 @@ test "a large piece that comes back doesn't bury a small one" {
   for key in ["n", "right", "u"] { player.tab.press(key) }
   expect player.last_save().pile == [1, 2, 3, 4, 5, 0, 6, 7, 8, 9, 10, 11, 12, 13]
 }
+
+// The ticket scraps that have another piece over their middle.
+fn hidden_tickets(player: Player) -> List<Int> {
+  saved = player.last_save().desk(first_case()) else panic("the save fits")
+  List.filled_by(8, i => 6 + i).filter(scrap => saved.scrap_at(saved.pose_of(scrap).at) != scrap)
+}
+
+test "undoing Tidy doesn't put scraps under the timetable that has been mended since" {
+  set_time_limit(120s)
+  player = Player()
+  for key in ["n", "t"] + List.filled(10, "h") { player.tab.press(key) }
+  before = player.last_save().scraps
+  player.tab.press("u")
+  after = player.last_save().scraps
+  expect joins(player) == "5 of 9 joins" and after[..6] == before[..6]
+  expect after[6..].map(placed => placed.pose) == poses_on(player.desk)[6..]
+  expect hidden_tickets(player) == []
+
+  // Lighting a hint has the page save the desk that it opened.
+  player.tab.reload()
+  player.tab.press("h")
+  expect hidden_tickets(player) == []
+}
+
+// Scrap 13 is the blue ticket's, at the bottom.
+test "undoing one scrap's flip doesn't put others under the timetable that has been mended since" {
+  set_time_limit(120s)
+  player = Player()
+  for _ in 0..15 { player.tab.press("n") }
+  player.click(player.middle_of(13))
+  for key in ["f", "escape"] + List.filled(10, "h") + ["u"] { player.tab.press(key) }
+  expect player.last_save().scraps[13].pose == player.desk.pose_of(13)
+  expect hidden_tickets(player) == []
+  player.tab.press("f")
+  expect player.flipped_scraps().has(13)
+}
