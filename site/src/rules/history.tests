@@ -1,6 +1,7 @@
-import ./geometry { Point }
+import random { Rng }
+import ./geometry { Point, area, encloses }
 import ./layout
-import ./mystery { Mystery }
+import ./mystery { Mystery, Rank }
 import ./saved { Saved, placings }
 
 // Seam 0 is between scraps 0 and 1, and seam 9 is between 6 and 7.
@@ -108,5 +109,55 @@ test "Undo agrees with a list of whole desks, and leaves one that a save brings 
     }
 
     if model.size > 50 { model.remove(0) }
+  }
+}
+
+// Each small piece that has a large one over its middle, with that large one.
+fn burials(desk: Desk) -> List<(Int, Int)> {
+  pile = desk.groups()
+  outlines = pile.map(group => desk.members(group).map(it => desk.basket.scraps[it].outline))
+  areas = outlines.map(parts => parts.sum(part => area(part)))
+  var found = List<(Int, Int)>()
+  for upper, large in pile {
+    for lower, small in pile[..upper] {
+      middle = desk.pose_of(large).locate(desk.pose_of(small).at)
+      if areas[upper] > 2.0 * areas[lower] and outlines[upper].any(it => encloses(it, middle)) {
+        found.push((small, large))
+      }
+    }
+  }
+
+  found
+}
+
+// Every piece is dropped near the middle of the desk, in any order.
+fn heap_up(edit desk: Desk, edit rng: Rng) {
+  for group in rng.sample(desk.groups(), desk.groups().size) {
+    at = Point(F64(rng.between(-250, 250)), F64(rng.between(-250, 250)))
+    desk.lay(group, Pose { ..desk.pose_of(group), at })
+    desk.raise(group)
+  }
+}
+
+test "Undo leaves no small piece under a large one, if either has been taped since" {
+  set_time_limit(120s)
+  basket = copy Mystery(1, each(Rank.constable, Rank.superintendent)).basket
+  for seed in 0..15 {
+    var rng = random.new(seed), desk = Desk(basket), history = History()
+    var earlier = List<(Move, Desk)>()
+    for _ in 0..4 {
+      heap_up(edit desk, edit rng)
+      move = Move(if rng.chance(0.5) { rng.below(basket.scraps.size) } else { none }, desk)
+      history.add(move)
+      earlier.push((move, desk))
+      for _ in 0..rng.below(basket.seams.size / 3) { desk.tape(rng.below(basket.seams.size), 0) }
+    }
+
+    while history.undo(edit desk) is some(undone) {
+      before = earlier.first_where(it => it.0 == undone)?.1 else panic("that move was made")
+      for (small, large) in burials(desk) {
+        expect is_same_piece(small, before, desk) and is_same_piece(large, before, desk)
+      }
+    }
   }
 }
