@@ -67,6 +67,9 @@ side, and which lies on which. It goes back through the last 50 moves, and there
   taped since a move, by hand or by a hint, stays where it is while the others go back. So Undo
   passes over a move that taped its piece, and over the earlier moves of both halves, though they
   count among the 50. Undo never puts tape on, either.
+- Undo never leaves a small piece under a large one, if either has been taped since. It comes up, as
+  when a move lays the large one over it. Small means under half the area, and under means that its
+  middle is covered. Small pieces also come up from under the one that's selected.
 - It's disabled while a piece is held, or when there's nothing to undo. The moves aren't saved, so
   there's nothing after a reload, a new case, or a change in another tab. Selecting a piece there is
   a change too, if that brings it to the top.

@@ -116,7 +116,7 @@ pub fn undo() {
   undone = @history.undo(edit @desk) else return
   select(undone.scrap)
   scrap = undone.scrap else return show_all()
-  @desk.uncover(scrap)
+  @desk.raise_gently(scrap)
   camera.bring_box_into_view(layout.extent(@desk, [scrap]))
 }
 

@@ -161,3 +161,19 @@ test "Undo leaves no small piece under a large one, if either has been taped sin
     }
   }
 }
+
+// The page raises the piece that comes back, and that mustn't spoil the rule above.
+test "raising a piece gently digs it out, and buries no other" {
+  set_time_limit(120s)
+  basket = copy Mystery(1, :superintendent).basket
+  for seed in 0..15 {
+    var rng = random.new(seed), desk = Desk(basket)
+    for _ in 0..rng.below(basket.seams.size) { desk.tape(rng.below(basket.seams.size), 0) }
+    heap_up(edit desk, edit rng)
+    (before, raised) = (burials(desk), rng.sample(desk.groups(), 1)[0])
+    desk.raise_gently(raised)
+    for (small, large) in burials(desk) {
+      expect before.has((small, large)) and small != raised and large != raised
+    }
+  }
+}
