@@ -112,10 +112,24 @@ async function eventuallyShows(page, what, expected) {
   await eventually(what, async () => differences(expected, await picture(page)) === 0);
 }
 
-const countResets = `window.resets = 0; addEventListener("contextlost", () => resets++, true)`;
+// These scripts make the browser treat the desk's canvas, or the others, in another way.
+const desk = `this.id === "desk"`;
+const others = `this.id !== "desk"`;
+const withPens = (which, pen) => `{
+  const real = HTMLCanvasElement.prototype.getContext;
+  HTMLCanvasElement.prototype.getContext = function (kind) { return ${which} ? ${pen} : real.call(this, kind) };
+}`;
+const offTheGpu = which => withPens(which, `real.call(this, kind, { willReadFrequently: true })`);
+const refused = which => withPens(which, "null");
+const watched = (which, listener) =>
+  withPens(which, `(this.oncontextlost = ${listener}, real.call(this, kind))`);
+const neverRestored = which => watched(which, "event => event.preventDefault()");
+const countLosses = `window.losses = 0;` + watched("true", "() => { losses++ }");
 
-await withPage(async (page, reset) => {
-  await visit(page, countResets);
+const saysToReload = async page => /reload the page/.test(await textOf(page, ".coach p"));
+
+async function comesBack(page, reset, setUp, resets) {
+  await visit(page, setUp + countLosses);
   await press(page, "h".repeat(18) + "t+n");
   const front = await picture(page);
   await press(page, "f");
@@ -123,15 +137,57 @@ await withPage(async (page, reset) => {
   await press(page, "f");
   assert(differences(front, back) > 10_000, "the timetable's two sides are printed");
 
-  for (const count of [1, 2]) {
+  for (let count = 1; count <= resets; count++) {
+    await evaluate(page, "losses = 0");
     await reset();
-    await eventually("the canvas is wiped", async () => (await evaluate(page, "resets")) >= count);
+    await eventually("a canvas is wiped", () => evaluate(page, "losses > 0"));
     await eventuallyShows(page, `the desk is back after reset ${count}`, front);
+    await eventually("the advice is back", async () => !(await saysToReload(page)));
     assert.equal(await textOf(page, ".coach label"), "9 of 9 joins");
     await press(page, "f");
     await eventuallyShows(page, `the timetable's back is printed after reset ${count}`, back);
     await press(page, "f");
+    await picture(page);
   }
-});
+}
+
+async function staysLost(page, reset, setUp) {
+  await visit(page, setUp);
+  await picture(page);
+  await reset();
+  await eventually("the page says to reload", () => saysToReload(page));
+  await sleep(2000);
+  assert(await saysToReload(page), "the page goes on saying so");
+}
+
+// The page gets no frames from before the reset until the browser has restored its canvases.
+const unseen = (page, reset) => async () => {
+  await evaluate(page, `window.held = []; window.request = requestAnimationFrame;
+    window.requestAnimationFrame = callback => held.push(callback); new Promise(request)`);
+  await reset();
+  await sleep(3000);
+  await evaluate(page, `window.requestAnimationFrame = request; held.forEach(it => request(it))`);
+};
+
+const trials = {
+  "the desk comes back, twice": (page, reset) => comesBack(page, reset, "", 2),
+  "it comes back if only the desk is wiped": (page, reset) => comesBack(page, reset, offTheGpu(others), 1),
+  "it comes back if only the print is wiped": (page, reset) => comesBack(page, reset, offTheGpu(desk), 1),
+  "it comes back if no frame saw the reset": (page, reset) => comesBack(page, unseen(page, reset), "", 1),
+  "the page says if the desk isn't restored": (page, reset) => staysLost(page, reset, neverRestored(desk)),
+  "the page says if the print isn't restored": (page, reset) => staysLost(page, reset, neverRestored(others)),
+  "the page says if the desk has no pen": page => staysLost(page, () => {}, refused(desk)),
+  "the page says if the print has no pen": page => staysLost(page, () => {}, refused(others)),
+};
+
+for (const [title, play] of Object.entries(trials)) {
+  try {
+    await withPage(play);
+    console.log(`ok: ${title}`);
+  } catch (error) {
+    console.log(`FAILED: ${title}: ${error.message}`);
+    process.exitCode = 1;
+  }
+}
 
 server.close();
