@@ -21,7 +21,10 @@ var is_carrying = false
 pub fn forget_pointers() { @pointers = gestures.Pointers() }
 
 pub fn press(event: PointerEvent) {
-  if event.button == right_button { return game.flip_scrap(game.desk.scrap_at(camera.spot_under(event))) }
+  if event.button == right_button {
+    return game.flip_scrap(game.desk.scrap_at(camera.spot_under(event)))
+  }
+
   if event.button != main_button { return }
   @pointers.press(event)
 

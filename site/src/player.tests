@@ -159,8 +159,7 @@ pub fn Player.mend_timetable(edit self) {
 
 // Mends a fresh case by pressing H, and then tidies it.
 pub fn Player.after_hints(mystery: Mystery) -> Player {
-  var player =
-    Player.at(layout.tip_out(mystery, 1.3), number: mystery.number, rank: mystery.rank)
+  var player = Player.at(layout.tip_out(mystery, 1.3), number: mystery.number, rank: mystery.rank)
   for _ in 0..2 * (mystery.basket.scraps.size - mystery.papers.size) { player.tab.press("h") }
   player.tab.press("t")
   player.desk = player.last_save().desk(mystery) else panic("the save fits")
