@@ -20,7 +20,7 @@ the browser, and all of its tabs play that one case, so a move in one shows in t
 It's written in Stet, whose pages are experimental, and it has only been tried in Chromium.
 
     stet run --watch    # serves the page
-    stet test           # needs Node 22.15 or later, and Chromium
+    stet test           # needs Node 22.15 or later, and Chromium; --scripts also resets its graphics
     stet prove
     stet release        # writes the site to site/dist
 
@@ -85,6 +85,8 @@ side, and which lies on which. It goes back through the last 50 moves, and there
   Superintendent's cases are torn in the same way, but their specks haven't been counted.
 - A time can be noted without a scrap that has only the very tip of its box, or of its station's or
   its train's or its dates'. The most seen in the timetable was under 1% of a time's box.
+- If the browser's graphics are reset, the desk comes back by itself once the browser restores its
+  canvases. Until then, or if it never does, the line above the desk says to reload.
 - The keys don't pan the desk. They zoom, show everything, and move any piece to where it can be
   read.
 

@@ -69,7 +69,7 @@ async function evaluate(page, expression) {
 }
 
 async function eventually(what, holds) {
-  const deadline = Date.now() + 30_000;
+  const deadline = Date.now() + 60_000;
   while (!(await holds())) {
     assert(Date.now() < deadline, `timed out waiting until ${what}`);
     await sleep(200);
@@ -126,6 +126,10 @@ const watched = (which, listener) =>
 const neverRestored = which => watched(which, "event => event.preventDefault()");
 const countLosses = `window.losses = 0;` + watched("true", "() => { losses++ }");
 
+// A reset always takes the desk's canvas, so this wipes the others alone, by setting their width.
+const listOthers = `window.others = new Set();` + withPens(others, "(others.add(this), real.call(this, kind))");
+const wipeOthers = page => evaluate(page, `others.forEach(it => { it.width += 0; losses++ })`);
+
 const saysToReload = async page => /reload the page/.test(await textOf(page, ".coach p"));
 
 async function comesBack(page, reset, setUp, resets) {
@@ -172,7 +176,7 @@ const unseen = (page, reset) => async () => {
 const trials = {
   "the desk comes back, twice": (page, reset) => comesBack(page, reset, "", 2),
   "it comes back if only the desk is wiped": (page, reset) => comesBack(page, reset, offTheGpu(others), 1),
-  "it comes back if only the print is wiped": (page, reset) => comesBack(page, reset, offTheGpu(desk), 1),
+  "it comes back if only the print is wiped": page => comesBack(page, () => wipeOthers(page), listOthers, 1),
   "it comes back if no frame saw the reset": (page, reset) => comesBack(page, unseen(page, reset), "", 1),
   "the page says if the desk isn't restored": (page, reset) => staysLost(page, reset, neverRestored(desk)),
   "the page says if the print isn't restored": (page, reset) => staysLost(page, reset, neverRestored(others)),
@@ -180,14 +184,19 @@ const trials = {
   "the page says if the print has no pen": page => staysLost(page, () => {}, refused(others)),
 };
 
-for (const [title, play] of Object.entries(trials)) {
-  try {
-    await withPage(play);
-    console.log(`ok: ${title}`);
-  } catch (error) {
-    console.log(`FAILED: ${title}: ${error.message}`);
-    process.exitCode = 1;
+const untried = Object.entries(trials).values();
+
+async function tryInTurn() {
+  for (const [title, play] of untried) {
+    try {
+      await withPage(play);
+      console.log(`ok: ${title}`);
+    } catch (error) {
+      console.log(`FAILED: ${title}: ${error.message}`);
+      process.exitCode = 1;
+    }
   }
 }
 
+await Promise.all([tryInTurn(), tryInTurn()]);
 server.close();

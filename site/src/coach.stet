@@ -5,6 +5,7 @@ import ./rules/hints { Step }
 import ./rules/notebook { Blank }
 import ./rules/paper { Cell, alteration_in, station_in, time_in, train_in }
 import ./rules/railway { clock }
+import ./stage
 
 live alibi = game.mystery.alibi
 live joins_made = game.mystery.basket.scraps.size - game.desk.groups().size
@@ -23,6 +24,10 @@ pub view Coach() {
 }
 
 fn advice() -> Text {
+  if stage.is_lost {
+    return "The browser can’t draw the desk. If it isn’t back soon, reload the page."
+  }
+
   if inquiry.aimed is some(entry) { return reading_of(entry.cell) }
   if inquiry.blank is some(blank) { return pencil_advice(blank) }
   if game.hinted_seam is some(index) { return hint_advice(hints.next_step(game.desk, index)) }

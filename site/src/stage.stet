@@ -5,12 +5,16 @@ import ./camera
 import ./game
 import ./hand
 import ./inquiry
+import ./paint/canvases { condition_of }
 import ./paint/cutouts
 import ./paint/frame { Frame }
 import ./paint/pencil { Marking }
 import ./paint/sprite { Sprite, glide }
 import ./rules/entries { Entry }
 import ./rules/geometry { Point }
+
+// Whether the browser is keeping back the desk's canvas, or one that has print on it.
+pub var is_lost = false
 
 pub view Stage() {
   <canvas
@@ -30,19 +34,26 @@ pub view Stage() {
 }
 
 fn animate(canvas: HTMLCanvasElement) {
-  pen = canvas.get_context("2d") else return
   measure(canvas)
   ResizeObserver(_ => measure(canvas)).observe(canvas)
   game.show_all()
   hand.forget_pointers()
 
-  pieces = cutouts.prepare(game.mystery)
+  var pieces = cutouts.prepare(game.mystery)
   var drawn = frame_of(heap(), camera.placement)
   var last_time = await Window.next_frame()
   loop {
     now = await Window.next_frame()
     next = frame_after(drawn, seconds_to_play(now - last_time))
-    if next != drawn { next.draw(pen, game.mystery.basket, pieces) }
+    (desk, faces) = (condition_of(canvas), cutouts.pictures(pieces).map(condition_of))
+    @is_lost = desk == :lost or faces.has(:lost)
+    if not @is_lost and canvas.get_context("2d") is some(pen) {
+      if faces.has(:empty) { pieces = cutouts.prepare(game.mystery) }
+      if next != drawn or desk == :empty or faces.has(:empty) {
+        next.draw(pen, game.mystery.basket, pieces)
+      }
+    }
+
     drawn = next
     last_time = now
   }

@@ -1,4 +1,5 @@
-// The pictures and paths that a case is drawn from, which are made once when it's opened.
+// The pictures and paths that a case is drawn from, which are made when it's opened, and again if
+// the browser wipes them.
 import browser
 import random
 import ../rules/basket { Scrap }
@@ -53,6 +54,11 @@ pub fn path_through(points: [Point]) -> Path2D {
   path = Path2D()
   for point in points { path.line_to(point.x, point.y) }
   path
+}
+
+// The pictures that these are cut from.
+pub fn pictures(pieces: [Cutout]) -> List<HTMLCanvasElement> {
+  pieces.chunks_by(piece => piece.faces).flat_map(run => [run[0].faces.front, run[0].faces.back])
 }
 
 // The outline of several scraps together.
