@@ -36,7 +36,7 @@ fn solved(hints_taken: u32, failed_challenges: u32 = 0) -> Saved {
   save
 }
 
-fn just_solved() -> BrowserTab {
+pub fn just_solved() -> BrowserTab {
   tab = opened_with(nearly_solved())
   tab.click(challenge)
   tab
