@@ -40,3 +40,32 @@ test "on a short screen the newspaper opens at its name, and the keys reach both
   tab.press("enter")
   expect tab.texts(css("dialog h2")) == ["Another wastebasket"]
 }
+
+// These are opened in turn, so each one also takes another's place.
+test "every dialog opens at its top, and Tab brings each of its last buttons into view" {
+  set_time_limit(120s)
+  (width, height) = each((320, 568), (667, 375), (667, 240), (1280, 800))
+  tab = just_solved()
+  tab.resize(width, height)
+  tab.click("How to play")
+  for buttons in [
+    ["To work"].list(),
+    ["Back to the desk", "Take another case"],
+    ["Tip it out", "Cancel"],
+  ] {
+    wait(4s)
+    expect is_in_view(tab, css("dialog > :first-child:not(form), dialog form > :first-child"))
+    for button in buttons {
+      for _ in 0..8 {
+        tab.press("tab")
+        if tab.is_focused(button) { break }
+      }
+
+      expect tab.is_focused(button) and is_in_view(tab, button)
+    }
+
+    tab.press("enter")
+  }
+
+  expect tab.count(css("dialog")) == 0
+}
