@@ -17,6 +17,8 @@ of 14, 22, 38 and 44 scraps, and a rank and a number always give the same case. 
 to 99999, and the dialog says so whenever its field holds anything else. The open case is kept in
 the browser, and all of its tabs play that one case, so a move in one shows in the others.
 
+A dialog always opens at its top, even if the control that has the focus is then out of view.
+
 It's written in Stet, whose pages are experimental, and it has only been tried in Chromium.
 
     stet run --watch    # serves the page

@@ -1,4 +1,5 @@
 import icons { Icon }
+import widgets/dialog
 import widgets/toasts { ToastList }
 import widgets/tooltips { Tooltips }
 import ./coach { Coach }
@@ -7,6 +8,7 @@ import ./game
 import ./help { Help }
 import ./inquiry
 import ./knob { Knob }
+import ./modal
 import ./new_case { NewCase }
 import ./newspaper { Newspaper }
 import ./rules/notebook
@@ -17,6 +19,9 @@ import ./tools { Toolbar }
 
 // Only opening a save can set the counts of a case that's solved.
 claim never uses notebook.Notebook.restore_counts except [saved.Saved.notebook]
+
+// A Modal opens at its top, and a bare Dialog may not.
+claim never uses dialog.Dialog except [modal.Modal]
 
 type Overlay = nothing | help | new_case
 

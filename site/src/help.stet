@@ -1,9 +1,9 @@
-import widgets/dialog { Dialog }
 import widgets/shortcuts
+import ./modal { Modal }
 import ./tools
 
 pub view Help(on.close) {
-  <Dialog class="help" aria-label="How to break an alibi" on.close={on.close()}>
+  <Modal class="help" aria-label="How to break an alibi" on.close={on.close()}>
     <h2>"How to break an alibi"</h2>
     <ol>
       <li>
@@ -40,5 +40,5 @@ pub view Help(on.close) {
       </p>
     </details>
     <footer><button class="primary" on.click={on.close()}>"To work"</button></footer>
-  </Dialog>
+  </Modal>
 }

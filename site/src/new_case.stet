@@ -1,7 +1,7 @@
 // The dialog in which to choose another case.
-import widgets/dialog { Dialog }
 import ./game
 import ./inquiry
+import ./modal { Modal }
 import ./rules/alibi { leg_count }
 import ./rules/mystery { CaseNumber, Rank, last_case }
 import ./rules/saved { Saved }
@@ -16,7 +16,7 @@ pub view NewCase(on.close) {
     on.close()
   }
 
-  <Dialog aria-label="Choose a case" on.close={on.close()}>
+  <Modal aria-label="Choose a case" on.close={on.close()}>
     <form on.submit={begin()}>
       <h2>"Another wastebasket"</h2>
       <fieldset>
@@ -56,7 +56,7 @@ pub view NewCase(on.close) {
         <button class="primary" disabled={@number is none}>"Tip it out"</button>
       </footer>
     </form>
-  </Dialog>
+  </Modal>
 }
 
 fn summary(rank: Rank) -> Text {

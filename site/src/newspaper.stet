@@ -1,14 +1,14 @@
 // The next morning's front page, which ends a case.
-import widgets/dialog { Dialog }
 import ./game
 import ./inquiry
+import ./modal { Modal }
 import ./rules/alibi { Change }
 import ./rules/railway { clock }
 
 pub view Newspaper(lie: Change, on.close, on.next_case) {
   live story = game.mystery.story
 
-  <Dialog class="newspaper" aria-label="Case closed" on.close={on.close()}>
+  <Modal class="newspaper" aria-label="Case closed" on.close={on.close()}>
     <p class="nameplate">"The {game.mystery.scene()} Gazette"</p>
     <p class="dateline">"{@story.day + 1} {@story.month} 1934 · Late edition · One penny"</p>
     <h2>"Alibi in Shreds"</h2>
@@ -21,7 +21,7 @@ pub view Newspaper(lie: Change, on.close, on.next_case) {
       <button on.click={on.close()}>"Back to the desk"</button>
       <button class="primary" autofocus on.click={on.next_case()}>"Take another case"</button>
     </footer>
-  </Dialog>
+  </Modal>
 }
 
 fn account_of(lie: Change) -> Text {
