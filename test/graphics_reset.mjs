@@ -2,94 +2,8 @@
 // Restarts Chromium's graphics process under the built site, as a driver's reset does. That wipes
 // every canvas, and the page tests' browser has no way to do it.
 import assert from "node:assert/strict";
-import { spawn } from "node:child_process";
-import { once } from "node:events";
-import { mkdtemp, readFile, rm } from "node:fs/promises";
-import { createServer } from "node:http";
-import { tmpdir } from "node:os";
-import { extname, join } from "node:path";
 import { setTimeout as sleep } from "node:timers/promises";
-
-const types = { ".html": "text/html", ".js": "text/javascript", ".css": "text/css", ".svg": "image/svg+xml" };
-
-const server = createServer(async (request, response) => {
-  const path = request.url === "/" ? "/index.html" : new URL(request.url, "http://127.0.0.1").pathname;
-  const body = await readFile(join(process.env.SITE, path)).catch(() => null);
-  response.writeHead(body ? 200 : 404, { "content-type": types[extname(path)] ?? "text/plain" }).end(body);
-});
-await once(server.listen(0, "127.0.0.1"), "listening");
-
-// Opens the site in a browser of its own, whose canvases are on a GPU that's drawn in software.
-async function withPage(play) {
-  const profile = await mkdtemp(join(tmpdir(), "graphics-reset-"));
-  const flags = `--headless --no-sandbox --remote-debugging-pipe --use-gl=angle --use-angle=swiftshader
-    --enable-unsafe-swiftshader --ignore-gpu-blocklist --enable-gpu --enable-gpu-rasterization`;
-  const browser = spawn(
-    process.env.CHROME_PATH ?? process.env.CHROME ?? "chromium",
-    [...flags.split(/\s+/), `--user-data-dir=${profile}`],
-    { stdio: ["ignore", "ignore", "ignore", "pipe", "pipe"], timeout: 240_000 },
-  );
-  const closed = once(browser, "close");
-
-  const waiting = new Map();
-  let unread = "";
-  browser.stdio[4].setEncoding("utf8").on("data", text => {
-    const messages = (unread + text).split("\0");
-    unread = messages.pop();
-    for (const message of messages.map(JSON.parse)) waiting.get(message.id)?.(message);
-  });
-
-  async function send(method, params, sessionId) {
-    const id = waiting.size + 1;
-    browser.stdio[3].write(JSON.stringify({ id, method, params, sessionId }) + "\0");
-    const reply = await Promise.race([new Promise(resolve => waiting.set(id, resolve)), closed]);
-    assert(reply.result, `${method} failed: ${JSON.stringify(reply)}`);
-    return reply.result;
-  }
-
-  try {
-    const { targetId } = await send("Target.createTarget", { url: "about:blank" });
-    const { sessionId } = await send("Target.attachToTarget", { targetId, flatten: true });
-    const page = (method, params) => send(method, params, sessionId);
-    await page("Page.enable");
-    await page("Emulation.setDeviceMetricsOverride", { width: 1280, height: 800, deviceScaleFactor: 1, mobile: false });
-    await page("Emulation.setEmulatedMedia", { features: [{ name: "prefers-reduced-motion", value: "reduce" }] });
-    await play(page, () => send("Browser.crashGpuProcess"));
-  } finally {
-    browser.kill();
-    await closed;
-    await rm(profile, { recursive: true, force: true, maxRetries: 5 });
-  }
-}
-
-async function evaluate(page, expression) {
-  const reply = await page("Runtime.evaluate", { expression, returnByValue: true, awaitPromise: true });
-  assert(!reply.exceptionDetails, JSON.stringify(reply.exceptionDetails));
-  return reply.result.value;
-}
-
-async function eventually(what, holds) {
-  const deadline = Date.now() + 60_000;
-  while (!(await holds())) {
-    assert(Date.now() < deadline, `timed out waiting until ${what}`);
-    await sleep(200);
-  }
-}
-
-const textOf = (page, selector) => evaluate(page, `document.querySelector("${selector}")?.textContent`);
-
-// `setUp` is a script that runs before the page's own.
-async function visit(page, setUp) {
-  await page("Page.addScriptToEvaluateOnNewDocument", { source: setUp });
-  await page("Page.navigate", { url: `http://127.0.0.1:${server.address().port}/` });
-  await eventually("the case opens", () => evaluate(page, `!!document.querySelector("#desk")`));
-}
-
-async function press(page, keys) {
-  for (const key of keys) {
-    for (const type of ["keyDown", "keyUp"]) await page("Input.dispatchKeyEvent", { type, key });
-  }
-}
+import { evaluate, eventually, press, textOf, visit, withPage } from "./support/chromium.mjs";
 
 // The desk's pixels. They're read from a copy, since a canvas that's read is taken off the GPU.
 async function picture(page) {
@@ -199,4 +113,3 @@ async function tryInTurn() {
 }
 
 await Promise.all([tryInTurn(), tryInTurn()]);
-server.close();
