@@ -34,6 +34,7 @@ It's written in Stet, whose pages are experimental, and it has only been tried i
 - So a single tap notes its time after 0.4 seconds. It's noted sooner if you go on to another tap, a
   key, a tool, a blank or a challenge, or leave the page. A change in another tab in that moment
   puts the pencil away, with nothing noted.
+- If the browser is so busy that it reports a second tap after that, the note is taken back.
 
 ## The Superintendent's handbill
 

@@ -31,9 +31,9 @@ await withPage(async page => {
     await evaluate(page, stallAfterNextTap);
     const start = Date.now() / 1000;
     await Promise.all([tap(page, start), sleep(200).then(() => tap(page, start + 0.2))]);
+    await eventually("the timetable flips", async () => (await sideUp(page)) !== side);
     await sleep(700);
     assert.equal(await textOf(page, ".blank b"), undefined, "a double-tap noted a time");
-    assert.notEqual(await sideUp(page), side, "a double-tap didn't flip the timetable");
   }
 
   await tap(page);

@@ -119,6 +119,12 @@ pub fn ring(entry: Entry) {
   put_pencil_away()
 }
 
+// Goes back to just before a time was rung.
+pub fn take_back(take earlier: Notebook, chosen: Blank) {
+  @notebook = earlier
+  @blank = chosen
+}
+
 pub fn take_hint() {
   put_pencil_away()
   if game.ask_for_hint() { @notebook.count_hint() }

@@ -5,6 +5,7 @@ import ./game
 import ./inquiry
 import ./rules/entries { Entry }
 import ./rules/geometry { Point }
+import ./rules/notebook { Blank, Notebook }
 
 // This has to outlast a double-tap, to which extra/gestures gives 350 ms.
 const patience = 400ms
@@ -14,9 +15,16 @@ data Tap { event: PointerEvent, scrap: Int?, time: Entry? }
 
 var first: Tap? = none
 
+// The case file and the pencil, from before patience ran out. A browser that's very busy can hand
+// over a second tap after that, though it came in time.
+var before_ringing: (Notebook, Blank)? = none
+
 // For the second of a double-tap, this returns the scrap to flip. A tap on the knob has no spot.
 pub fn add(event: PointerEvent, spot: Point?) -> Int? {
-  if @first is some(first) and are_double(first.event, event) { return @first.take()?.scrap }
+  if @first is some(first) and are_double(first.event, event) {
+    if @before_ringing.take() is some((notes, blank)) { inquiry.take_back(notes, blank) }
+    return @first.take()?.scrap
+  }
 
   finish()
   @first = if spot is some(it) {
@@ -35,17 +43,25 @@ fn are_double(one: PointerEvent, other: PointerEvent) -> Bool {
   taps.is_double(PointerEvent { ..other, x: other.client_x, y: other.client_y })
 }
 
-// Takes the last tap to be a single one.
-pub fn finish() { inquiry.ring(@first.take()?.time else return) }
+// Takes the last tap to be a single one. If its time has been rung already, the pencil is away, so
+// anything that takes the pencil up or changes the notebook has to call this or `forget` first.
+pub fn finish() {
+  if @first?.time is some(time) { inquiry.ring(time) }
+  forget()
+}
 
-pub fn forget() { @first = none }
+pub fn forget() {
+  @first = none
+  @before_ringing = none
+}
 
 task wait_for_second {
   run while @first?.time is not none
   restart on @first
 
   await sleep(patience)
-  finish()
+  @before_ringing = (inquiry.notebook, inquiry.blank else return)
+  inquiry.ring(@first?.time else return)
 }
 
 task finish_before_leaving {
