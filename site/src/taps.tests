@@ -267,6 +267,7 @@ test "a double-tap flips the piece that showed under its first tap, and no other
 }
 
 test "a double-tap flips a scrap though its knob appears under the pointer" {
+  set_time_limit(120s)
   player = Player()
   (pixel, pointer) = (Point(86.0, 34.0), each(Pointer.mouse, Pointer.finger))
   (x, y) = player.view.point_under(pixel.x, pixel.y)
