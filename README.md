@@ -22,7 +22,7 @@ A dialog always opens at its top, even if the control that has the focus is then
 It's written in Stet, whose pages are experimental, and it has only been tried in Chromium.
 
     stet run --watch    # serves the page
-    stet test           # needs Node 22.15 or later, and Chromium; --scripts also resets its graphics
+    stet test           # needs Node 22.15 or later, and Chromium; --scripts runs test/ too
     stet prove
     stet release        # writes the site to site/dist
 
@@ -30,11 +30,13 @@ It's written in Stet, whose pages are experimental, and it has only been tried i
 
 - A double-tap is two taps within about a third of a second and 24 pixels. It flips the piece that
   showed under its first tap, if any. It never changes the case file or the pencil, even on a time.
-  Either tap may land on the knob, which hides what's under it.
+  Either tap may land on the knob, which hides what's under it. A piece that's still gliding counts
+  as being where it will land.
 - So a single tap notes its time after 0.4 seconds. It's noted sooner if you go on to another tap, a
   key, a tool, a blank or a challenge, or leave the page. A change in another tab in that moment
   puts the pencil away, with nothing noted.
-- If the browser is so busy that it reports a second tap after that, the note is taken back.
+- If the browser is so busy that it reports a second tap after that, the note shows for a moment and
+  is then taken back.
 
 ## The Superintendent's handbill
 
@@ -90,6 +92,10 @@ side, and which lies on which. It goes back through the last 50 moves, and there
   its train's or its dates'. The most seen in the timetable was under 1% of a time's box.
 - If the browser's graphics are reset, the desk comes back by itself once the browser restores its
   canvases. Until then, or if it never does, the line above the desk says to reload.
+- On a very widely spread desk, Undo can zoom in and leave the piece that comes back off the screen.
+  The key 0, or Show everything, finds it. This is the one bug in REVIEWS.md that remains.
+- A window of 568 by 320 is too small, and cuts off a Superintendent's advice about the pencil. That
+  fits at 667 by 375, and at 320 by 568.
 - The keys don't pan the desk. They zoom, show everything, and move any piece to where it can be
   read.
 
@@ -141,6 +147,8 @@ The higher ranks add tickets from earlier days, which aren't part of it.
   station's name, or another month. It may miss a wrong letter, or a character added or dropped.
   It has only been tried with the Liberation fonts, and may misread others. Even with those it
   misreads a few well-printed times that the tests don't read, so check a misread by eye.
+- Only tested: that the desk comes back as it was after two resets of Chromium's graphics, on a GPU
+  that's drawn in software, and that the page says to reload if a canvas is never restored.
 - Not checked: what the titles, notices and advertisements say, since they aren't evidence.
 
 **Lost scraps carry nothing that's needed.**
@@ -200,8 +208,8 @@ confession, Hint still lights and tapes tears, but isn't counted.
   should, and moves and tapes nothing more after taking one back.
 - Only tested: that Undo leaves the case file, the newspaper, the pencil and the hint alone, and
   that a reload or another tab shows the desk that it left.
-- Only tested: which piece lies on which, the selection and the view. REVIEWS.md has two bugs here:
-  Undo can hide scraps under a taped piece, and can leave its piece off the screen.
+- Only tested: which piece lies on which, the selection and the view. Random heaps are taped and
+  undone, to see that no small piece is left under a large one if either has been taped since.
 
 **A save can't get round those rules.**
 - Proved: whatever a save says, the desk and the notebook that come back keep the rules above, and
@@ -219,7 +227,8 @@ reached by playing. Its counts of hints and failed challenges are taken on trust
 **Checked at run time:** that a seam which is being closed is an open edge of its group, that a
 scrap's number is in range, that every piece can be ripped, and the ranges of a save's numbers.
 
-The gestures, the choice of hints and the rest of the drawing are only tested.
+The gestures, the choice of hints, the dialogs and the rest of the drawing are only tested. That
+includes double-taps, which are tried at random places and paces, and on a page that's stalled.
 
 ## The code
 
@@ -231,6 +240,7 @@ The gestures, the choice of hints and the rest of the drawing are only tested.
 - site/src/ has the state (game, inquiry, camera, hand, taps and session) and the views.
   player.tests is the player that the page's tests share, and lettering.tests reads words from the
   canvas.
+- test/ has scripts that drive a real Chromium, to reset its graphics and to stall the page.
 
 A save holds a case's number and not its scraps. So a change to how cases are invented or torn
 needs a new storage key in session.stet, new digests in mystery.tests, and new expectations in the
