@@ -3,7 +3,8 @@
 // every canvas, and the page tests' browser has no way to do it.
 import assert from "node:assert/strict";
 import { setTimeout as sleep } from "node:timers/promises";
-import { evaluate, eventually, press, textOf, visit, withPage } from "./support/chromium.mjs";
+import { evaluate, eventually, press, textOf, tryAll, visit } from "./support/chromium.mjs";
+import { others, saysToReload, watched, withPens } from "./support/pens.mjs";
 
 // The desk's pixels. They're read from a copy, since a canvas that's read is taken off the GPU.
 async function picture(page) {
@@ -26,25 +27,12 @@ async function eventuallyShows(page, what, expected) {
   await eventually(what, async () => differences(expected, await picture(page)) === 0);
 }
 
-// These scripts make the browser treat the desk's canvas, or the others, in another way.
-const desk = `this.id === "desk"`;
-const others = `this.id !== "desk"`;
-const withPens = (which, pen) => `{
-  const real = HTMLCanvasElement.prototype.getContext;
-  HTMLCanvasElement.prototype.getContext = function (kind) { return ${which} ? ${pen} : real.call(this, kind) };
-}`;
 const offTheGpu = which => withPens(which, `real.call(this, kind, { willReadFrequently: true })`);
-const refused = which => withPens(which, "null");
-const watched = (which, listener) =>
-  withPens(which, `(this.oncontextlost = ${listener}, real.call(this, kind))`);
-const neverRestored = which => watched(which, "event => event.preventDefault()");
 const countLosses = `window.losses = 0;` + watched("true", "() => { losses++ }");
 
 // A reset always takes the desk's canvas, so this wipes the others alone, by setting their width.
 const listOthers = `window.others = new Set();` + withPens(others, "(others.add(this), real.call(this, kind))");
 const wipeOthers = page => evaluate(page, `others.forEach(it => { it.width += 0; losses++ })`);
-
-const saysToReload = async page => /reload the page/.test(await textOf(page, ".coach p"));
 
 async function comesBack(page, reset, setUp, resets) {
   await visit(page, setUp + countLosses);
@@ -69,15 +57,6 @@ async function comesBack(page, reset, setUp, resets) {
   }
 }
 
-async function staysLost(page, reset, setUp) {
-  await visit(page, setUp);
-  await picture(page);
-  await reset();
-  await eventually("the page says to reload", () => saysToReload(page));
-  await sleep(2000);
-  assert(await saysToReload(page), "the page goes on saying so");
-}
-
 // The page gets no frames from before the reset until the browser has restored its canvases.
 const unseen = (page, reset) => async () => {
   await evaluate(page, `window.held = []; window.request = requestAnimationFrame;
@@ -87,29 +66,9 @@ const unseen = (page, reset) => async () => {
   await evaluate(page, `window.requestAnimationFrame = request; held.forEach(it => request(it))`);
 };
 
-const trials = {
+await tryAll({
   "the desk comes back, twice": (page, reset) => comesBack(page, reset, "", 2),
   "it comes back if only the desk is wiped": (page, reset) => comesBack(page, reset, offTheGpu(others), 1),
   "it comes back if only the print is wiped": page => comesBack(page, () => wipeOthers(page), listOthers, 1),
   "it comes back if no frame saw the reset": (page, reset) => comesBack(page, unseen(page, reset), "", 1),
-  "the page says if the desk isn't restored": (page, reset) => staysLost(page, reset, neverRestored(desk)),
-  "the page says if the print isn't restored": (page, reset) => staysLost(page, reset, neverRestored(others)),
-  "the page says if the desk has no pen": page => staysLost(page, () => {}, refused(desk)),
-  "the page says if the print has no pen": page => staysLost(page, () => {}, refused(others)),
-};
-
-const untried = Object.entries(trials).values();
-
-async function tryInTurn() {
-  for (const [title, play] of untried) {
-    try {
-      await withPage(play);
-      console.log(`ok: ${title}`);
-    } catch (error) {
-      console.log(`FAILED: ${title}: ${error.message}`);
-      process.exitCode = 1;
-    }
-  }
-}
-
-await Promise.all([tryInTurn(), tryInTurn()]);
+});

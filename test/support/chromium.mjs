@@ -89,3 +89,22 @@ export async function press(page, keys) {
     for (const type of ["keyDown", "keyUp"]) await page("Input.dispatchKeyEvent", { type, key });
   }
 }
+
+// Plays each trial in a browser of its own, two at a time, and fails the script if any of them fails.
+export async function tryAll(trials) {
+  const untried = Object.entries(trials).values();
+
+  async function tryInTurn() {
+    for (const [title, play] of untried) {
+      try {
+        await withPage(play);
+        console.log(`ok: ${title}`);
+      } catch (error) {
+        console.log(`FAILED: ${title}: ${error.message}`);
+        process.exitCode = 1;
+      }
+    }
+  }
+
+  await Promise.all([tryInTurn(), tryInTurn()]);
+}
