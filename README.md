@@ -56,7 +56,8 @@ A Superintendent has an Inspector's papers, and a handbill of altered trains in 
   in force. The first fault gets the reply, and the challenge has failed.
 - The pencil starts on the handbill if a piece of it is selected, and otherwise on the timetable. B
   goes from one to the other, and F flips it. The arrows also run on from one to the other.
-- A tap on a handbill time that can't be noted says why, even if that's because of a lost edge.
+- A tap on a handbill time that can't be noted says why, even if that's because of a lost edge. A
+  tap on a timetable time that a lost edge spoiled says nothing.
 
 ## Undo
 
@@ -65,7 +66,8 @@ side, and which lies on which. It goes back through the last 50 moves, and there
 
 - A move is a drag of a piece or its knob, with any turns and flips on the way, or any other flip,
   turn or nudge, or Tidy. Selecting, panning, zooming and hints aren't moves, and nor is holding a
-  piece without shifting it. Holding U or T down counts as one press.
+  piece without shifting it. Holding U or T down counts as one press, but each repeat of a held
+  arrow is a move. So is a Tidy that moves nothing.
 - The piece that comes back is selected, which brings it to the top, and the view pans to show it.
   After undoing Tidy, nothing is selected and the view shows everything.
 - **Tape never comes off, even by Undo,** since a noted time may rest on it. A piece that has been
@@ -93,7 +95,7 @@ side, and which lies on which. It goes back through the last 50 moves, and there
 - If the browser's graphics are reset, the desk comes back by itself once the browser restores its
   canvases. Until then, or if it never does, the line above the desk says to reload.
 - On a very widely spread desk, Undo can zoom in and leave the piece that comes back off the screen.
-  The key 0, or Show everything, finds it. This is the one bug in REVIEWS.md that remains.
+  The key 0, or Show everything, finds it.
 - A window of 568 by 320 is too small, and cuts off a Superintendent's advice about the pencil. That
   fits at 667 by 375, and at 320 by 568.
 - The keys don't pan the desk. They zoom, show everything, and move any piece to where it can be
