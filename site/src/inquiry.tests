@@ -1,16 +1,16 @@
 // In the first case, the suspect claims trains 153, 275, 319 and 404. They meet at Quenfield (6.14
 // and 6.25), Thornbury (7.02 and 6.56) and Kingsholt (7.24 and 7.33).
-import random { Rng }
+import random
 import test_tabs { css, wait }
+import ./fixtures { cluttered_desk }
 import ./player { Player, blank, canvas, first_case }
-import ./rules/desk { Desk }
 import ./rules/detective { mended }
 import ./rules/entries
 import ./rules/geometry { Point, encloses }
 import ./rules/hints
 import ./rules/layout
 import ./rules/paper { Cell, time_in, train_in }
-import ./rules/pose { Pose, notches }
+import ./rules/pose { Pose }
 import ./rules/railway { clock }
 
 with test_tabs
@@ -176,25 +176,6 @@ test "a tap notes a time that has a ticket buried under it" {
   player = Player.at(desk)
   note(player, "In from Dunleigh", cell)
   expect player.tab.texts(css(".blank b")) == ["6.14"]
-}
-
-// The timetable is at any angle, with the tickets strewn over it. Its last scrap is in place but
-// not yet taped, so letting go of it will also set it straight.
-pub fn cluttered_desk(edit rng: Rng) -> Desk {
-  var desk = Desk(first_case().basket)
-  for index, seam in first_case().basket.seams {
-    if seam.second != 5 { desk.tape(index, 0) }
-  }
-
-  for ticket in desk.groups() {
-    at = Point(F64(rng.between(-200, 200)), F64(rng.between(-200, 200)))
-    desk.lay(ticket, Pose { ..desk.pose_of(ticket), at })
-  }
-
-  desk.lay(0, desk.pose_of(0).turned(rng.below(notches)))
-  if rng.chance(0.5) { desk.flip(0) }
-  desk.lay(5, desk.pose_of(0))
-  desk
 }
 
 test "a tap notes the time that was under it, whatever else is on the desk" {

@@ -1,5 +1,5 @@
 import test_tabs { BrowserTab, css, wait }
-import ./newspaper { just_solved }
+import ./fixtures { just_solved }
 import ./player { Player }
 
 with test_tabs

@@ -1,12 +1,11 @@
 import json
 import random
 import test_tabs { BrowserTab, css, wait }
+import ./fixtures { just_solved, nearly_solved }
 import ./player { Player, blank, canvas, first_case, opened_with }
-import ./rules/detective { Detective }
 import ./rules/layout
-import ./rules/notebook { Note }
 import ./rules/paper { Cell }
-import ./rules/saved { Saved, placings }
+import ./rules/saved { Saved }
 import ./tools
 
 with test_tabs
@@ -16,30 +15,10 @@ const challenge = "Challenge the change at Thornbury"
 const unaided = "The constable sifted 14 scraps, with no hints and no failed challenges. "
   + "Promotion is thought certain."
 
-// The timetable has been mended without help, the tickets haven't, and the right two times are
-// noted.
-fn nearly_solved() -> Saved {
-  var detective = Detective(first_case())
-  detective.put_to_suspect(1)
-  var desk = layout.tip_out(first_case(), 1.3)
-  for index, seam in first_case().basket.seams {
-    if desk.basket.scraps[seam.first].paper == 0 { desk.tape(index, 0) }
-  }
-
-  notes = detective.notebook.notes.map(note => Note { ..note, verdict: none })
-  Saved { scraps: placings(desk), notes }
-}
-
 fn solved(hints_taken: u32, failed_challenges: u32 = 0) -> Saved {
   var save = Saved { ..nearly_solved(), hints_taken, failed_challenges }
   save.notes[1].verdict = :broken(6)
   save
-}
-
-pub fn just_solved() -> BrowserTab {
-  tab = opened_with(nearly_solved())
-  tab.click(challenge)
-  tab
 }
 
 // Waits for the newspaper, reads what it says of the detective, and goes back to the desk.

@@ -4,11 +4,10 @@
 import test_tabs { BrowserTab, css, open_tab, wait }
 import ./player { Player, blank, canvas, opened_with }
 import ./rules/desk { Desk }
-import ./rules/detective { Detective, mended }
+import ./rules/detective { Detective, cell_of, mended }
 import ./rules/entries { Entry }
 import ./rules/layout
 import ./rules/mystery { Mystery, Rank }
-import ./rules/notebook { cell_of }
 import ./rules/saved { Saved, placings }
 
 with test_tabs

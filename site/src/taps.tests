@@ -2,14 +2,13 @@
 import json
 import random { Rng }
 import test_tabs { css, wait }
-import ./inquiry { cluttered_desk }
+import ./fixtures { cluttered_desk }
 import ./player { Player, Pointer, blank, first_case }
-import ./rules/detective { mended }
+import ./rules/detective { cell_of, mended }
 import ./rules/entries
 import ./rules/geometry { Point }
 import ./rules/layout
 import ./rules/mystery { Mystery }
-import ./rules/notebook { cell_of }
 import ./rules/pose { Pose, notches }
 import ./rules/saved { Saved, placings }
 import ./tools

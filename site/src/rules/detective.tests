@@ -1,10 +1,11 @@
-// A detective who knows the answers, for the tests of the rules.
+// A detective who knows the answers, for tests that skip the work.
 import ./alibi { Alibi, Change }
 import ./desk { Desk }
 import ./entries { Entry }
 import ./mystery { Mystery }
 import ./notebook { Blank, Notebook }
-import ./paper { Cell }
+import ./paper { Cell, station_in, time_in, train_in }
+import ./railway { clock }
 
 pub fn mended(mystery: Mystery) -> Desk {
   var desk = Desk(mystery.basket)
@@ -21,6 +22,20 @@ pub fn true_cells(alibi: Alibi, change: Change) -> (Cell, Cell) {
 
 fn as_it_ran(cell: Cell, alibi: Alibi) -> Cell {
   Cell { ..cell, is_altered: alibi.is_retimed(cell.table, cell.column) }
+}
+
+// Finds a time such as "329 Crowton 7.29", on whichever paper has it.
+pub fn cell_of(printed: Str, alibi: Alibi) -> Cell {
+  for i in 0..200 {
+    cell = Cell { table: i % 4, row: i / 4 % 5, column: i / 20 % 5, is_altered: i >= 100 }
+    if cell.is_altered and alibi.alteration_to(cell.table, cell.column) is none { continue }
+    time = clock(time_in(cell, alibi))
+    if printed.equals_no_case_ascii("{train_in(cell, alibi)} {station_in(cell, alibi)} {time}") {
+      return cell
+    }
+  }
+
+  panic("{printed} isn't printed")
 }
 
 pub data Detective { desk: Desk, times: List<Entry>, notebook: Notebook }

@@ -1,26 +1,7 @@
 import codec
 import sha256
-import ./geometry { Bounds, Point, area, encloses }
-import ./reader
-
-// The paper with only the words that are wholly on scraps that were found. This turns the paper
-// over for itself, and doesn't trust `footprint`.
-pub fn what_survives(torn: Torn) -> Paper {
-  marks = torn.paper.marks.filter(mark => {
-    mark.figure is :words(_) and spots_in(mark.box).all(spot => {
-      x = if mark.side == :back { torn.paper.width - spot.x } else { spot.x }
-      not torn.lost.any(piece => encloses(piece, Point(x, spot.y)))
-    })
-  })
-
-  Paper { ..torn.paper, marks }
-}
-
-fn spots_in(box: Bounds) -> List<Point> {
-  List.filled_by(27, i => {
-    Point(box.left + box.width() * F64(i % 9) / 8.0, box.top + box.height() * F64(i / 9) / 2.0)
-  })
-}
+import ./geometry { Point, area }
+import ./reader { what_survives }
 
 test "what survives shows the whole journey, and exactly one missed train" (
   number: CaseNumber,

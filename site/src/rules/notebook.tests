@@ -1,10 +1,8 @@
 import random
 import ./alibi { worked_example }
-import ./detective { Detective, true_cells }
-import ./mystery { CaseNumber, Mystery, what_survives }
-import ./paper { station_in, train_in }
-import ./railway { clock }
-import ./reader { Notice, Ride }
+import ./detective { Detective, cell_of, true_cells }
+import ./mystery { CaseNumber, Mystery }
+import ./reader { Notice, Ride, what_survives }
 
 fn alibi_of(seed: Int) -> Alibi {
   var rng = random.new(seed)
@@ -56,20 +54,6 @@ test "the notebook itself refuses a time that's torn from its station" {
   detective.desk = Desk(detective.desk.basket)
   detective.put_to_suspect(1)
   expect detective.notebook == Notebook(detective.notebook.alibi)
-}
-
-// Finds a time such as "329 Crowton 7.29", on whichever paper has it.
-pub fn cell_of(printed: Str, alibi: Alibi) -> Cell {
-  for i in 0..200 {
-    cell = Cell { table: i % 4, row: i / 4 % 5, column: i / 20 % 5, is_altered: i >= 100 }
-    if cell.is_altered and alibi.alteration_to(cell.table, cell.column) is none { continue }
-    time = clock(time_in(cell, alibi))
-    if printed.equals_no_case_ascii("{train_in(cell, alibi)} {station_in(cell, alibi)} {time}") {
-      return cell
-    }
-  }
-
-  panic("{printed} isn't printed")
 }
 
 fn verdict_on(change: Change, arrival: Str, departure: Str) -> Verdict {

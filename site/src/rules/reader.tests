@@ -1,9 +1,30 @@
 // Reads papers as a person would, from the words and how they line up. It never looks at a mark's
 // meaning or at the alibi, so tests can check those against it.
+import ./evidence { Torn }
+import ./geometry { Bounds, Point, encloses }
 import ./paper { Mark, Paper, Side }
 
 pub fn text_of(mark: Mark) -> Text {
   if mark.figure is :words(words) { words.text } else { "" }
+}
+
+// The paper with only the words that are wholly on scraps that were found. This turns the paper
+// over for itself, and doesn't trust `footprint`.
+pub fn what_survives(torn: Torn) -> Paper {
+  marks = torn.paper.marks.filter(mark => {
+    mark.figure is :words(_) and spots_in(mark.box).all(spot => {
+      x = if mark.side == :back { torn.paper.width - spot.x } else { spot.x }
+      not torn.lost.any(piece => encloses(piece, Point(x, spot.y)))
+    })
+  })
+
+  Paper { ..torn.paper, marks }
+}
+
+fn spots_in(box: Bounds) -> List<Point> {
+  List.filled_by(27, i => {
+    Point(box.left + box.width() * F64(i % 9) / 8.0, box.top + box.height() * F64(i / 9) / 2.0)
+  })
 }
 
 pub data Ride { from: Text, to: Text, train: Text, leaves: Text, arrives: Text }

@@ -1,8 +1,12 @@
 // Undo, as it's played on the page.
 import test_tabs { css, wait }
 import ./player { Player, blank, canvas, first_case }
-import ./rules/geometry { Bounds }
+import ./rules/desk { Desk }
+import ./rules/geometry { Bounds, Point }
+import ./rules/layout
+import ./rules/mystery { Mystery }
 import ./rules/paper { Cell }
+import ./rules/pose { Pose }
 import ./rules/saved { Placed }
 
 with test_tabs
