@@ -1,5 +1,5 @@
-import test_tabs { css, wait }
-import ./player { Player }
+import test_tabs { wait }
+import ./player { Player, joins }
 
 with test_tabs
 
@@ -15,9 +15,9 @@ test "a hint lights up both edges, and follows what the player does about it" {
   for _ in 0..8 { player.tab.press("e") }
   expect player.advice().ends_with("Slide them together.")
 
-  expect player.tab.texts(css(".coach label")) == ["0 of 9 joins"]
+  expect joins(player.tab) == "0 of 9 joins"
   player.tab.click("Tape it")
-  expect player.tab.texts(css(".coach label")) == ["1 of 9 joins"]
+  expect joins(player.tab) == "1 of 9 joins"
   expect player.tab.is_enabled("Hint")
 }
 

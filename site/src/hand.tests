@@ -7,10 +7,7 @@ const corner = Point(8.0, 8.0)
 
 test "a scrap follows a drag, and stays where it's dropped" {
   player = Player()
-  player.point_at(player.middle_of(6))
-  player.tab.pointer_down()
-  player.point_at(corner)
-  player.tab.pointer_up()
+  player.drag(player.middle_of(6), corner)
   player.point_at(Point(400.0, 400.0))
   wait(1s)
   expect player.sees_paper_at(corner)
@@ -57,10 +54,7 @@ test "neighbors that are brought together crooked aren't taped" {
 
 test "dragging the bare desk moves everything" {
   var player = Player()
-  player.point_at(corner)
-  player.tab.pointer_down()
-  player.point_at(corner + Point(0.0, 200.0))
-  player.tab.pointer_up()
+  player.drag(corner, corner + Point(0.0, 200.0))
   wait(1s)
   player.view.y += 200.0
   for scrap in 0..14 {

@@ -3,20 +3,17 @@
 import random
 import test_tabs { css, wait }
 import ./fixtures { cluttered_desk }
-import ./player { Player, blank, canvas, first_case }
-import ./rules/detective { mended }
+import ./player { Player, blank, canvas, filled_blanks, first_case, joins }
+import ./rules/detective { cell_of, mended }
 import ./rules/entries
 import ./rules/geometry { Point, encloses }
 import ./rules/hints
 import ./rules/layout
-import ./rules/paper { Cell, time_in, train_in }
+import ./rules/paper { time_in, train_in }
 import ./rules/pose { Pose }
 import ./rules/railway { clock }
 
 with test_tabs
-
-const into_thornbury = Cell { table: 1, row: 4, column: 4 }
-const out_of_thornbury = Cell { table: 2, row: 0, column: 0 }
 
 test "a case is played from the wastebasket to the confession" {
   set_time_limit(120s)
@@ -29,16 +26,15 @@ test "a case is played from the wastebasket to the confession" {
     "Elmsfield",
   ]
   player.mend_timetable()
-  expect player.tab.texts(css(".coach label")) == ["5 of 9 joins"]
+  expect joins(player.tab) == "5 of 9 joins"
   expect player.advice().starts_with("The timetable is whole.")
 
-  player.tab.click(blank("Out to Kingsholt"))
-  player.click(player.time_at(out_of_thornbury))
+  player.note("Out to Kingsholt", "319 Thornbury 6.56")
   expect player.tab.is_disabled("Challenge the change at Thornbury")
   player.flip(0)
-  player.tab.click(blank("In from Quenfield"))
-  player.click(player.time_at(into_thornbury))
-  expect player.tab.texts(css(".blank span:has(b)")) == ["7.02 train 275", "6.56 train 319"]
+  player.note("In from Quenfield", "275 Thornbury 7.02")
+  expect filled_blanks(player.tab)
+    == ["In from Quenfield 7.02 train 275", "Out to Kingsholt 6.56 train 319"]
 
   player.tab.click("Challenge the change at Thornbury")
   expect player.tab.texts(css(".reply"))
@@ -76,15 +72,11 @@ fn with_timetable_mended() -> Player {
   player
 }
 
-fn note(player: Player, label: Str, cell: Cell) {
-  player.tab.click(blank(label))
-  player.click(player.time_at(cell))
-}
-
 // Looks for red pencil just above a time.
-fn sees_ring(player: Player, cell: Cell) -> Bool {
+fn sees_ring(player: Player, printed: Str) -> Bool {
+  middle = player.middle_of_cell(cell_of(printed, player.mystery.alibi))
   List.filled_by(5, i => Point(0.0, 15.0 + F64(i)) * player.view.scale).any(rise => {
-    color = player.color_at(player.time_at(cell) - rise)
+    color = player.color_at(middle - rise)
     color.r > 190 and color.g < 110
   })
 }
@@ -92,21 +84,21 @@ fn sees_ring(player: Player, cell: Cell) -> Bool {
 test "a misread time and a sound connection are both answered, and both counted" {
   set_time_limit(120s)
   var player = with_timetable_mended()
-  (misread, right) = (Cell { table: 0, row: 3, column: 4 }, Cell { table: 0, row: 3, column: 3 })
-  note(player, "In from Dunleigh", misread)
+  (misread, right) = ("163 Quenfield 6.38", "153 Quenfield 6.14")
+  player.note("In from Dunleigh", misread)
   expect sees_ring(player, misread) and not sees_ring(player, right)
   player.flip(0)
   expect not sees_ring(player, misread)
-  note(player, "Out to Thornbury", Cell { table: 1, row: 0, column: 4 })
-  note(player, "In from Quenfield", into_thornbury)
+  player.note("Out to Thornbury", "275 Quenfield 6.25")
+  player.note("In from Quenfield", "275 Thornbury 7.02")
   player.tab.click("Challenge the change at Quenfield")
   expect player.tab.has_text(css(".reply"), "That’s not the train I came in on.")
   expect player.tab.is_disabled("Challenge the change at Quenfield")
 
   player.flip(0)
-  note(player, "In from Dunleigh", right)
+  player.note("In from Dunleigh", right)
   expect sees_ring(player, right) and not sees_ring(player, misread)
-  note(player, "Out to Kingsholt", out_of_thornbury)
+  player.note("Out to Kingsholt", "319 Thornbury 6.56")
   player.tab.click("Challenge the change at Quenfield")
   expect player.tab.has_text(css(".reply"), "I had 11 minutes to spare.")
 
@@ -129,18 +121,13 @@ test "a time can be noted with the keys, and Escape puts the pencil away" {
 
   player.tab.click(blank("Out to Kingsholt"))
   player.tab.press("escape")
-  player.click(player.time_at(out_of_thornbury))
+  player.click(player.time_at("319 Thornbury 6.56"))
   expect player.tab.texts(css(".blank b")) == ["5.59"]
 }
 
-fn with_all_mended() -> Player {
-  var desk = mended(first_case())
-  layout.tidy(edit desk, 1.3)
-  Player.at(desk)
-}
-
 test "Enter on the Flip button flips the timetable, though the pencil was on a time" {
-  player = with_all_mended()
+  set_time_limit(120s)
+  player = Player.after_hints(first_case())
   player.tab.press_in(blank("Out to Thornbury"), "enter")
   player.tab.press("right")
   player.tab.press_in("Flip", "enter")
@@ -153,7 +140,7 @@ test "Enter on the Flip button flips the timetable, though the pencil was on a t
 
 test "Enter notes no time once the player has gone on to another button" {
   set_time_limit(120s)
-  player = with_all_mended()
+  player = Player.after_hints(first_case())
   for button in [
     "Turn left", "Turn right", "Tidy", "Zoom out", "Show everything", "Zoom in", "How to play",
     "New case", blank("Out to Kingsholt"),
@@ -169,29 +156,29 @@ test "Enter notes no time once the player has gone on to another button" {
 
 // The pencil brings the timetable to the top, and letting go of it brings the ticket back up.
 test "a tap notes a time that has a ticket buried under it" {
-  cell = Cell { table: 0, row: 3, column: 3 }
   var desk = mended(first_case())
   layout.tidy(edit desk, 1.3)
   desk.lay(6, Pose { ..desk.pose_of(6), at: desk.pose_of(0).place(Point(526.0, 383.0)) })
-  player = Player.at(desk)
-  note(player, "In from Dunleigh", cell)
+  var player = Player.at(first_case(), desk)
+  player.note("In from Dunleigh", "153 Quenfield 6.14")
   expect player.tab.texts(css(".blank b")) == ["6.14"]
 }
 
 test "a tap notes the time that was under it, whatever else is on the desk" {
   set_time_limit(120s)
   var rng = random.new(each(1, 2))
-  var player = Player.at(cluttered_desk(edit rng))
+  var player = Player.at(first_case(), cluttered_desk(edit rng))
   (alibi, printed) = (first_case().alibi, entries.find_all(first_case()))
   for entry in rng.sample(printed.filter(it => it.is_on_show(player.desk)), 6) {
     player.tab.click(blank("In from Dunleigh"))
     player.tab.press("0")
     player.take_in_whole_desk()
-    player.point_at(player.time_at(entry.cell))
+    player.point_at(player.middle_of_cell(entry.cell))
     player.tab.pointer_down()
     player.let_go(0)
-    expect player.tab.texts(css(".blank span:has(b)"))
-      == ["{clock(time_in(entry.cell, alibi))} train {train_in(entry.cell, alibi)}"]
+    expect filled_blanks(player.tab) == [
+      "In from Dunleigh {clock(time_in(entry.cell, alibi))} train {train_in(entry.cell, alibi)}",
+    ]
   }
 }
 
@@ -213,7 +200,7 @@ test "on a phone, the pencil brings the timetable close enough to tap" {
   expect not player.tab.overflows_horizontally(css("html"))
   player.tab.tap(blank("Out to Kingsholt"))
   player.take_in([0])
-  spot = player.time_at(out_of_thornbury)
+  spot = player.time_at("319 Thornbury 6.56")
   player.tab.finger_down(canvas, spot.x, spot.y)
   player.tab.finger_up()
   wait(500ms)

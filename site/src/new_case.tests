@@ -24,7 +24,8 @@ test "a new case has as many scraps as was promised, and nothing left from the l
   expect player.tab.texts(css("hgroup p")) == ["Case 1 · {rank.title}"]
   expect player.piece_count() == scraps and player.advice().starts_with("Drag scraps together")
 
-  player.desk = layout.tip_out(Mystery(1, rank), 1.3)
+  player.mystery = Mystery(1, rank)
+  player.desk = layout.tip_out(player.mystery, 1.3)
   player.take_in_whole_desk()
   expect player.sees_scrap(0) and player.sees_scrap(scraps - 1)
 }

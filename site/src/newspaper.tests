@@ -1,10 +1,10 @@
 import json
-import random
+import random { Rng }
 import test_tabs { BrowserTab, css, wait }
 import ./fixtures { just_solved, nearly_solved }
-import ./player { Player, blank, canvas, first_case, opened_with }
+import ./player { Player, first_case, joins, opened_with }
+import ./rules/geometry { Point }
 import ./rules/layout
-import ./rules/paper { Cell }
 import ./rules/saved { Saved }
 import ./tools
 
@@ -28,8 +28,6 @@ fn read_appraisal(tab: BrowserTab) -> Text {
   tab.click("Back to the desk")
   said
 }
-
-fn joins(tab: BrowserTab) -> Text { tab.texts(css(".coach label"))[0] }
 
 test "the newspaper still comes if the player looked at the help first" {
   tab = just_solved()
@@ -107,14 +105,17 @@ test "late hints aren't counted in another tab, but hints count again in a fresh
   second.click("New case")
   second.type("Case number", "1")
   second.click("Tip it out")
-  var player = Player { tab: second, desk: layout.tip_out(first_case(), 1.3) }
+  var player = Player {
+    tab: second,
+    mystery: first_case(),
+    desk: layout.tip_out(first_case(), 1.3),
+  }
+
   player.take_in_whole_desk()
   player.mend_timetable()
-  second.click(blank("Out to Kingsholt"))
-  player.click(player.time_at(Cell { table: 2, row: 0, column: 0 }))
+  player.note("Out to Kingsholt", "319 Thornbury 6.56")
   player.flip(0)
-  second.click(blank("In from Quenfield"))
-  player.click(player.time_at(Cell { table: 1, row: 4, column: 4 }))
+  player.note("In from Quenfield", "275 Thornbury 7.02")
   for button in ["Hint", challenge] { second.click(button) }
   expect read_appraisal(second).contains("with 1 hint and")
 }
@@ -135,13 +136,18 @@ test "a hint isn't counted in a tab that never heard the confession" {
   expect read_appraisal(tab) == unaided
 }
 
+fn near_the_middle(edit rng: Rng) -> Point {
+  Point(F64(rng.between(200, 600)), F64(rng.between(200, 400)))
+}
+
 // The keys come from the list of commands, so a new tool is covered too.
 test "nothing that's done on a solved case's desk changes its newspaper, in any tab" {
   set_time_limit(3m)
   var rng = random.new(each(1, 2))
   watching = opened_with(solved(u32(rng.below(3)), failed_challenges: u32(rng.below(3))))
   printed = watching.texts(css(".newspaper"))
-  playing = Player().tab
+  player = Player()
+  playing = player.tab
   _ = read_appraisal(playing)
 
   keys = tools.commands.map(command => command.keys.replace("plus", "+"))
@@ -149,12 +155,7 @@ test "nothing that's done on a solved case's desk changes its newspaper, in any 
   rng.shuffle(edit moves)
   for move in moves + ["reload"] {
     match move {
-      "drag" => {
-        playing.point_at(canvas, F64(rng.between(200, 600)), F64(rng.between(200, 400)))
-        playing.pointer_down()
-        playing.point_at(canvas, F64(rng.between(200, 600)), F64(rng.between(200, 400)))
-        playing.pointer_up()
-      }
+      "drag" => player.drag(near_the_middle(edit rng), near_the_middle(edit rng))
       "reload" => {
         playing.reload()
         wait(3s)

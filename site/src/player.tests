@@ -5,9 +5,11 @@ import test_tabs { BrowserTab, TestColor, css, open_blank_tab, open_tab, wait }
 import extra/gestures { Placement }
 import ./camera
 import ./rules/desk { Desk }
+import ./rules/detective { cell_of }
+import ./rules/entries { Entry }
 import ./rules/geometry { Bounds, Point, encloses }
 import ./rules/layout
-import ./rules/mystery { CaseNumber, Mystery, Rank }
+import ./rules/mystery { Mystery }
 import ./rules/paper { Cell }
 import ./rules/saved { Saved, placings }
 
@@ -24,25 +26,60 @@ pub fn opened_with(save: Saved) -> BrowserTab {
   tab
 }
 
-pub data Player { tab: BrowserTab, desk: Desk, view: Placement = Placement {} }
+pub fn save_in(tab: BrowserTab) -> Saved { json.decode<Saved>(tab.stored(:local, "case") else "") }
 
+pub fn joins(tab: BrowserTab) -> Text { tab.texts(css(".coach label"))[0] }
+
+pub fn blank(label: Str) -> Text { css(".blank", showing: label) }
+
+// Each is a line such as "In from Quenfield 7.02 train 275".
+pub fn filled_blanks(tab: BrowserTab) -> List<Text> { tab.texts(css(".blank:has(b)")) }
+
+// The label of the blank that the pencil is in hand for, if it is.
+pub fn chosen_blank(tab: BrowserTab) -> List<Text> {
+  tab.texts(css(`.blank[aria-pressed="true"] > small:first-child`))
+}
+
+// The suspect's replies, and then any stamps.
+pub fn challenge(tab: BrowserTab, junction: Str) -> List<Text> {
+  tab.click("Challenge the change at {junction}")
+  tab.texts(css(".reply")) + tab.texts(css(".stamp"))
+}
+
+pub data Player { tab: BrowserTab, mystery: Mystery, desk: Desk, view: Placement = Placement {} }
+
+// Opens the page with no save, which gives a fresh Constable 1.
 pub fn Player.new() -> Player {
   tab = open_tab("/")
   tab.set_frame_rate(2)
-  var player = Player { tab, desk: layout.tip_out(first_case(), 1.3) }
+  mystery = first_case()
+  var player = Player { tab, mystery, desk: layout.tip_out(mystery, 1.3) }
   player.take_in_whole_desk()
   player
 }
 
 // Takes up a case that was left like this.
-pub fn Player.at(desk: Desk, number: CaseNumber = 1, rank: Rank = :constable) -> Player {
-  var player = Player {
-    tab: opened_with(Saved { number, rank, scraps: placings(desk), pile: desk.groups() }),
-    desk,
-  }
-
+pub fn Player.at(mystery: Mystery, desk: Desk) -> Player {
+  (number, rank) = (mystery.number, mystery.rank)
+  tab = opened_with(Saved { number, rank, scraps: placings(desk), pile: desk.groups() })
+  var player = Player { tab, mystery, desk }
   player.take_in_whole_desk()
   player
+}
+
+// Mends a fresh case by pressing H, and then tidies it.
+pub fn Player.after_hints(mystery: Mystery) -> Player {
+  var player = Player.at(mystery, layout.tip_out(mystery, 1.3))
+  for _ in 0..2 * (mystery.basket.scraps.size - mystery.papers.size) { player.tab.press("h") }
+  player.tab.press("t")
+  player.catch_up()
+  player
+}
+
+// Takes over the page's desk, after steps that the player didn't follow. All of it must be in view.
+pub fn Player.catch_up(edit self) {
+  @desk = @saved_desk()
+  @take_in_whole_desk()
 }
 
 pub fn Player.take_in_whole_desk(edit self) { @take_in(@desk.groups()) }
@@ -102,6 +139,14 @@ pub fn Player.click(self, pixel: Point) {
   wait(1s)
 }
 
+// Drags a scrap or the bare desk. The player's own desk and view are left as they were.
+pub fn Player.drag(self, from: Point, to: Point) {
+  @point_at(from)
+  @tab.pointer_down()
+  @point_at(to)
+  @tab.pointer_up()
+}
+
 // Whether the canvas has paper just inside this scrap's edge, all the way round.
 pub fn Player.sees_scrap(self, scrap: Int) -> Bool {
   outline = @desk.basket.scraps[scrap].outline
@@ -127,18 +172,51 @@ pub fn Player.tidy(edit self) {
   @take_in_whole_desk()
 }
 
-// The middle of a time in the timetable, which is taken to be taped to scrap 0.
-pub fn Player.time_at(self, cell: Cell) -> Point {
+// The middle of a time, which is taken to be taped to its paper's first scrap. The measurements are
+// the player's own, so that a tap doesn't trust the page's boxes.
+pub fn Player.middle_of_cell(self, cell: Cell) -> Point {
+  down = 34.0 * F64(cell.row)
+  if cell.is_altered {
+    place = @mystery.alibi.alterations.find_where(it => it.is_for(cell.table, cell.column))
+      else panic("that train isn't on the handbill")
+    return @pixel(20, Point([253.0, 525.0, 347.0, 75.0][place], 243.5 + down))
+  }
+
   x = 310.0 + 72.0 * F64(cell.column)
-  y = [281.5, 311.5, 543.5, 573.5][cell.table] + 34.0 * F64(cell.row)
+  y = [281.5, 311.5, 543.5, 573.5][cell.table] + down
   @pixel(0, Point(if cell.table % 2 == 0 { x } else { 680.0 - x }, y))
 }
 
-pub fn Player.last_save(self) -> Saved { json.decode<Saved>(@tab.stored(:local, "case") else "") }
+// Where a time such as "275 Thornbury 7.02" is on the canvas. It has to be readable and face up.
+pub fn Player.time_at(self, printed: Str) -> Point {
+  entry = @entry_of(printed)
+  expect entry.is_on_show(@desk)
+  @middle_of_cell(entry.cell)
+}
+
+fn Player.entry_of(self, printed: Str) -> Entry {
+  cell = cell_of(printed, @mystery.alibi)
+  entries.find_all(@mystery).first_where(it => it.cell == cell) else panic("{printed} is lost")
+}
+
+// Turns a time's paper over if need be, chooses a blank, and taps the time.
+pub fn Player.note(edit self, label: Str, printed: Str) {
+  entry = @entry_of(printed)
+  scrap = entry.carriers[0]
+  if @desk.pose_of(scrap).side != entry.side {
+    @click(@middle_of(scrap))
+    @flip(scrap)
+  }
+
+  @tab.click(blank(label))
+  @click(@middle_of_cell(entry.cell))
+}
+
+pub fn Player.last_save(self) -> Saved { save_in(@tab) }
+
+pub fn Player.saved_desk(self) -> Desk { @last_save().desk(@mystery) else panic("the save fits") }
 
 pub fn Player.advice(self) -> Text { @tab.texts(css(".coach p"))[0] }
-
-pub fn blank(label: Str) -> Text { css(".blank", showing: label) }
 
 // Turns each of the timetable's scraps to match scrap 0, and carries it into place.
 pub fn Player.mend_timetable(edit self) {
@@ -155,16 +233,6 @@ pub fn Player.mend_timetable(edit self) {
     @let_go(scrap)
     @tidy()
   }
-}
-
-// Mends a fresh case by pressing H, and then tidies it.
-pub fn Player.after_hints(mystery: Mystery) -> Player {
-  var player = Player.at(layout.tip_out(mystery, 1.3), number: mystery.number, rank: mystery.rank)
-  for _ in 0..2 * (mystery.basket.scraps.size - mystery.papers.size) { player.tab.press("h") }
-  player.tab.press("t")
-  player.desk = player.last_save().desk(mystery) else panic("the save fits")
-  player.take_in_whole_desk()
-  player
 }
 
 pub type Pointer = mouse | finger

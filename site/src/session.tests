@@ -1,7 +1,7 @@
 import json
 import random
 import test_tabs { BrowserTab, css, open_blank_tab, wait }
-import ./player { Player, first_case, opened_with }
+import ./player { Player, first_case, opened_with, save_in }
 import ./rules/desk { Desk }
 import ./rules/geometry { Point }
 import ./rules/layout
@@ -22,7 +22,7 @@ test "the desk is as it was left after a reload" {
 }
 
 test "the scrap that was on top is still on top after a reload" {
-  var player = Player.at(Desk(first_case().basket))
+  var player = Player.at(first_case(), Desk(first_case().basket))
   spot = player.middle_of(13)
   ticket = player.color_at(spot)
   player.tab.press("n")
@@ -52,7 +52,7 @@ test "a hint that was asked for is still lit after a reload, and isn't counted a
   player.tab.reload()
   player.tab.click("Tape it")
   expect player.piece_count() == 13
-  expect json.decode<Saved>(player.tab.stored(:local, "case") else "").hints_taken == 1
+  expect player.last_save().hints_taken == 1
 }
 
 test "the tape from two tabs adds up" {
@@ -126,7 +126,7 @@ test "an undone move is undone in both tabs, and a move in one leaves the other 
 }
 
 test "undoing back to the desk that a tab opened with is saved too" {
-  player = Player.at(layout.tip_out(first_case(), 1.3))
+  player = Player.at(first_case(), layout.tip_out(first_case(), 1.3))
   opened = player.last_save().scraps
   for key in ["n", "f"] { player.tab.press(key) }
   expect player.last_save().scraps != opened
@@ -251,7 +251,7 @@ test "a half-mended Inspector's case from before the handbill opens as it was le
   // Picking the lowest piece has the page save all that it holds, and changes only the pile.
   tab.press("n")
   before = json.decode<Saved>(text)
-  after = json.decode<Saved>(tab.stored(:local, "case") else "")
+  after = save_in(tab)
   expect pieces_in(after) == pieces_in(before)[1..].list() + [pieces_in(before)[0]]
   expect after.scraps.map(placed => placed.pose) == before.scraps.map(placed => placed.pose)
   expect Saved { ..after, scraps: before.scraps, pile: before.pile } == before

@@ -30,7 +30,7 @@ fn straightened(mystery: Mystery, side: Side) -> Desk {
 }
 
 fn laid_out(mystery: Mystery, side: Side) -> Player {
-  Player.at(straightened(mystery, side), number: mystery.number, rank: mystery.rank)
+  Player.at(mystery, straightened(mystery, side))
 }
 
 // The pixel of a spot that's measured from the paper's top left corner, as it lies.
@@ -136,6 +136,7 @@ test "a case that takes another's place reads as its own papers, the stale ticke
   set_time_limit(3m)
   mystery = Mystery(7, :inspector)
   var player = Player()
+  player.mystery = mystery
   player.desk = straightened(mystery, :back)
   save = Saved { number: 7, rank: :inspector, scraps: placings(player.desk) }
   player.tab.store(:local, "case", json.encode(save))

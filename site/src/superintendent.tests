@@ -1,11 +1,11 @@
 // Superintendent 743 is on 10 January. By the timetable, trains 138, 209, 311 and 410 meet at
 // Ulverworth (6.43 and 6.48), Rookmere (7.03 and 7.09) and Coldbury (7.37 and 7.33). The handbill's
 // front has 311 (9 to 10 January) and 213 (10 to 13), and its back has 209 (13 to 17) and 343.
-import test_tabs { BrowserTab, css, open_tab, wait }
-import ./player { Player, blank, canvas, opened_with }
+import test_tabs { css, open_tab, wait }
+import ./player { Player, blank, canvas, challenge, filled_blanks, joins, opened_with }
 import ./rules/desk { Desk }
-import ./rules/detective { Detective, cell_of, mended }
-import ./rules/entries { Entry }
+import ./rules/detective { Detective, mended }
+import ./rules/entries
 import ./rules/layout
 import ./rules/mystery { Mystery, Rank }
 import ./rules/saved { Saved, placings }
@@ -16,46 +16,20 @@ fn example() -> Mystery { Mystery(743, :superintendent) }
 
 fn at_desk(take desk: Desk) -> Player {
   layout.tidy(edit desk, 1.3)
-  Player.at(desk, number: 743, rank: :superintendent)
-}
-
-fn entry_of(printed: Str) -> Entry {
-  mystery = example()
-  cell = cell_of(printed, mystery.alibi)
-  entries.find_all(mystery).first_where(entry => entry.cell == cell) else panic("{printed} is lost")
-}
-
-// Turns a time's paper over if need be, and taps it with the pencil.
-fn note(edit player: Player, label: Str, printed: Str) {
-  entry = entry_of(printed)
-  scrap = entry.carriers[0]
-  if player.desk.pose_of(scrap).side != entry.side {
-    player.click(player.middle_of(scrap))
-    player.flip(scrap)
-  }
-
-  player.tab.click(blank(label))
-  player.click(player.pixel(scrap, entry.box.middle()))
-}
-
-fn noted(tab: BrowserTab) -> List<Text> { tab.texts(css(".blank span:has(b), .altered")) }
-
-// The suspect's reply, and then any stamp.
-fn challenge(tab: BrowserTab, junction: Str) -> List<Text> {
-  tab.click("Challenge the change at {junction}")
-  tab.texts(css(".reply")) + tab.texts(css(".stamp"))
+  Player.at(example(), desk)
 }
 
 test "the timetable's seeming lie is refused, and holds by the handbill's time" {
   set_time_limit(120s)
   var player = at_desk(mended(example()))
-  note(edit player, "In from Rookmere", "311 Coldbury 7.37")
-  note(edit player, "Out to Quenworth", "410 Coldbury 7.33")
+  player.note("In from Rookmere", "311 Coldbury 7.37")
+  player.note("Out to Quenworth", "410 Coldbury 7.33")
   expect challenge(player.tab, "Coldbury")
     == ["“That night we didn’t reach Coldbury at that time. Look at the handbill.”"]
 
-  note(edit player, "In from Rookmere", "311 Coldbury 7.22")
-  expect noted(player.tab) == ["7.22 train 311", "altered", "7.33 train 410"]
+  player.note("In from Rookmere", "311 Coldbury 7.22")
+  expect filled_blanks(player.tab)
+    == ["In from Rookmere 7.22 train 311 altered", "Out to Quenworth 7.33 train 410"]
   expect challenge(player.tab, "Coldbury")
     == ["“I had 11 minutes to spare. I believe I bought a bun.”", "Holds"]
 }
@@ -63,13 +37,14 @@ test "the timetable's seeming lie is refused, and holds by the handbill's time" 
 test "a handbill time for other nights can be noted, and is refused" {
   set_time_limit(120s)
   var player = at_desk(mended(example()))
-  note(edit player, "In from Wickhaven", "138 Ulverworth 6.43")
-  note(edit player, "Out to Rookmere", "209 Ulverworth 7.02")
-  expect noted(player.tab) == ["6.43 train 138", "7.02 train 209", "altered"]
+  player.note("In from Wickhaven", "138 Ulverworth 6.43")
+  player.note("Out to Rookmere", "209 Ulverworth 7.02")
+  expect filled_blanks(player.tab)
+    == ["In from Wickhaven 6.43 train 138", "Out to Rookmere 7.02 train 209 altered"]
   expect challenge(player.tab, "Ulverworth")
     == ["“That night we didn’t leave Ulverworth at that time. Look at the handbill.”"]
 
-  note(edit player, "Out to Rookmere", "209 Ulverworth 6.48")
+  player.note("Out to Rookmere", "209 Ulverworth 6.48")
   expect challenge(player.tab, "Ulverworth")
     == ["“I had 5 minutes to spare. I believe I bought a bun.”", "Holds"]
 }
@@ -77,7 +52,7 @@ test "a handbill time for other nights can be noted, and is refused" {
 test "the fourth challenge breaks the alibi, and the newspaper gives the times in force" {
   set_time_limit(3m)
   var player = at_desk(mended(example()))
-  note(edit player, "Out to Coldbury", "311 Rookmere 7.09")
+  player.note("Out to Coldbury", "311 Rookmere 7.09")
   for (arrival, reply) in [
     ("213 Rookmere 7.15", "That’s not the train I came in on. Look at that night’s ticket."),
     (
@@ -89,11 +64,11 @@ test "the fourth challenge breaks the alibi, and the newspaper gives the times i
       "That night we didn’t leave Rookmere at that time. Look at the handbill.",
     ),
   ] {
-    note(edit player, "In from Ulverworth", arrival)
+    player.note("In from Ulverworth", arrival)
     expect challenge(player.tab, "Rookmere") == ["“{reply}”"]
   }
 
-  note(edit player, "Out to Coldbury", "311 Rookmere 6.54")
+  player.note("Out to Coldbury", "311 Rookmere 6.54")
   expect challenge(player.tab, "Rookmere")
     == ["“It left 9 minutes before I got in? I… should like my solicitor.”", "Impossible"]
 
@@ -138,12 +113,12 @@ fn short_of_dates() -> Desk {
 
 test "a handbill time that's torn from its dates isn't noted, and a tap says what it needs" {
   var player = at_desk(short_of_dates())
-  note(edit player, "Out to Coldbury", "311 Rookmere 6.54")
+  player.note("Out to Coldbury", "311 Rookmere 6.54")
   expect player.tab.has_text(
     css(".toast"),
     "That time proves nothing until it’s taped to its station, its train’s number and its dates.",
   )
-  expect noted(player.tab) == []
+  expect filled_blanks(player.tab) == []
 }
 
 test "a save that has it noted, and the case solved, opens unsolved with that blank empty" {
@@ -152,7 +127,8 @@ test "a save that has it noted, and the case solved, opens unsolved with that bl
   expect detective.notebook.is_solved()
   (scraps, notes) = (placings(short_of_dates()), detective.notebook.notes)
   tab = opened_with(Saved { number: 743, rank: :superintendent, scraps, notes })
-  expect noted(tab) == ["7.03 train 209"] and tab.count(css(".stamp, dialog")) == 0
+  expect filled_blanks(tab) == ["In from Ulverworth 7.03 train 209"]
+    and tab.count(css(".stamp, dialog")) == 0
 }
 
 test "a tap on a handbill time that a lost edge has spoiled says so" {
@@ -168,7 +144,7 @@ test "a tap on a handbill time that a lost edge has spoiled says so" {
   player.tab.click(blank("Out to Coldbury"))
   player.click(player.pixel(20, bill.footprint(spoiled).middle()))
   expect player.tab.has_text(css(".toast"), "a lost edge took part of it or of its station.")
-  expect noted(player.tab) == []
+  expect filled_blanks(player.tab) == []
 }
 
 const on_the_time =
@@ -207,12 +183,13 @@ test "the keys alone note a time on the side of the handbill that lies down" {
   for key in ["f", "right"] { player.tab.press(key) }
   expect player.advice() == on_the_time
   player.tab.press("enter")
-  expect noted(player.tab) == ["6.54 train 311", "altered"]
+  expect filled_blanks(player.tab) == ["Out to Coldbury 6.54 train 311 altered"]
 
   // The arrival is on the back of the timetable.
   player.tab.press_in(blank("In from Ulverworth"), "enter")
   for key in ["b", "f", "right", "down", "down", "down", "enter"] { player.tab.press(key) }
-  expect noted(player.tab) == ["7.03 train 209", "6.54 train 311", "altered"]
+  expect filled_blanks(player.tab)
+    == ["In from Ulverworth 7.03 train 209", "Out to Coldbury 6.54 train 311 altered"]
 }
 
 test "the handbill's key does nothing in a case that has none" {
@@ -278,6 +255,6 @@ test "Superintendent 1 is the same in another browser, and 72 hints mend its eig
   expect tabs[0].stored(:local, "case") == tabs[1].stored(:local, "case")
   tabs[1].close()
   for _ in 0..72 { tabs[0].press("h") }
-  expect tabs[0].texts(css(".coach label")) == ["36 of 36 joins"]
+  expect joins(tabs[0]) == "36 of 36 joins"
   expect tabs[0].name_of(canvas) == "A desk with 8 pieces of paper on it"
 }

@@ -3,8 +3,8 @@ import json
 import random { Rng }
 import test_tabs { css, wait }
 import ./fixtures { cluttered_desk }
-import ./player { Player, Pointer, blank, first_case }
-import ./rules/detective { cell_of, mended }
+import ./player { Player, Pointer, blank, chosen_blank, filled_blanks, first_case }
+import ./rules/detective { mended }
 import ./rules/entries
 import ./rules/geometry { Point }
 import ./rules/layout
@@ -17,46 +17,30 @@ with test_tabs
 
 const timetable: List<Int> = [0, 1, 2, 3, 4, 5]
 
-// Where a time such as "275 Thornbury 7.02" is on the canvas.
-fn pixel_of(player: Player, printed: Str) -> Point {
-  mystery = Mystery(player.last_save().number, player.last_save().rank)
-  cell = cell_of(printed, mystery.alibi)
-  entry = entries.find_all(mystery).first_where(it => it.cell == cell) else panic("it's lost")
-  expect entry.is_on_show(player.desk)
-  player.pixel(entry.carriers[0], entry.box.middle())
-}
-
-fn filled_blanks(player: Player) -> List<Text> { player.tab.texts(css(".blank:has(b)")) }
-
-// The label of the blank that the pencil is in hand for, if it is.
-fn chosen_blank(player: Player) -> List<Text> {
-  player.tab.texts(css(`.blank[aria-pressed="true"] > small:first-child`))
-}
-
 test "a double-tap on a time flips the timetable, and a single tap notes it" {
   set_time_limit(3m)
   pointer = each(Pointer.mouse, Pointer.finger)
   var player = Player.after_hints(first_case())
   player.tab.click(blank("In from Quenfield"))
-  player.double_tap(pixel_of(player, "328 Thornbury 7.40"), pointer)
+  player.double_tap(player.time_at("328 Thornbury 7.40"), pointer)
   expect player.flipped_scraps() == timetable
-  expect filled_blanks(player) == [] and chosen_blank(player) == ["In from Quenfield"]
+  expect filled_blanks(player.tab) == [] and chosen_blank(player.tab) == ["In from Quenfield"]
 
   player.desk.flip(0)
-  player.tap(pixel_of(player, "275 Thornbury 7.02"), pointer)
+  player.tap(player.time_at("275 Thornbury 7.02"), pointer)
   wait(500ms)
-  expect filled_blanks(player) == ["In from Quenfield 7.02 train 275"]
-  expect chosen_blank(player) == []
+  expect filled_blanks(player.tab) == ["In from Quenfield 7.02 train 275"]
+  expect chosen_blank(player.tab) == []
 
   player.tab.press("f")
   player.desk.flip(0)
   player.tab.click(blank("Out to Kingsholt"))
-  player.tap(pixel_of(player, "319 Thornbury 6.56"), pointer)
+  player.tap(player.time_at("319 Thornbury 6.56"), pointer)
   player.tab.click(blank("In from Dunleigh"))
   wait(1s)
-  expect filled_blanks(player)
+  expect filled_blanks(player.tab)
     == ["In from Quenfield 7.02 train 275", "Out to Kingsholt 6.56 train 319"]
-  expect chosen_blank(player) == ["In from Dunleigh"]
+  expect chosen_blank(player.tab) == ["In from Dunleigh"]
 
   player.tab.click("Challenge the change at Thornbury")
   wait(3s)
@@ -65,18 +49,12 @@ test "a double-tap on a time flips the timetable, and a single tap notes it" {
 
 test "a double-tap on a time leaves the notes and the suspect's reply" {
   set_time_limit(120s)
-  player = Player.after_hints(first_case())
-  for (label, printed) in [
-    ("In from Quenfield", "328 Thornbury 7.40"),
-    ("Out to Kingsholt", "319 Thornbury 6.56"),
-  ] {
-    player.tab.click(blank(label))
-    player.click(pixel_of(player, printed))
-  }
-
+  var player = Player.after_hints(first_case())
+  player.note("In from Quenfield", "328 Thornbury 7.40")
+  player.note("Out to Kingsholt", "319 Thornbury 6.56")
   player.tab.click("Challenge the change at Thornbury")
   player.tab.click(blank("In from Quenfield"))
-  player.double_tap(pixel_of(player, "343 Thornbury 8.02"), :mouse)
+  player.double_tap(player.time_at("343 Thornbury 8.02"), :mouse)
   expect player.flipped_scraps() == timetable
   expect player.tab.texts(css(".blank b")) == ["7.40", "6.56"]
   expect player.tab.has_text(css(".reply"), "That’s not the train I came in on.")
@@ -90,22 +68,21 @@ test "a double-tap on a handbill's time flips the handbill, and a single tap not
   set_time_limit(4m)
   mystery = Mystery(99_999, :superintendent)
   player = Player.after_hints(mystery)
-  time = pixel_of(player, "235 Marldale 6.55")
+  time = player.time_at("235 Marldale 6.55")
   player.tab.click(blank("Out to Penworth"))
   player.double_tap(time, :mouse)
   expect player.flipped_scraps() == player.desk.members(20).sorted()
-  expect mystery.basket.scraps[20].paper == 1 and filled_blanks(player) == []
+  expect mystery.basket.scraps[20].paper == 1 and filled_blanks(player.tab) == []
   player.tab.press("f")
   player.click(time)
-  expect filled_blanks(player) == ["Out to Penworth 6.55 train 235 altered"]
+  expect filled_blanks(player.tab) == ["Out to Penworth 6.55 train 235 altered"]
 }
 
 // The pencil is in hand, and the view shows the whole desk.
 fn choose_blank(edit player: Player) {
   player.tab.click(blank("In from Dunleigh"))
   player.tab.press("0")
-  player.desk = player.last_save().desk(first_case()) else panic("the save fits")
-  player.take_in_whole_desk()
+  player.catch_up()
 }
 
 // About as far as the second tap of a double-tap can be from the first.
@@ -115,13 +92,13 @@ fn offset(edit rng: Rng) -> Point { Point(F64(rng.between(-16, 16)), F64(rng.bet
 test "a double-tap never changes the case file or the pencil, even for a moment" {
   set_time_limit(4m)
   var rng = random.new(each(1, 2))
-  var player = Player.at(cluttered_desk(edit rng))
+  var player = Player.at(first_case(), cluttered_desk(edit rng))
   times = entries.find_all(first_case())
   for _ in 0..8 {
     choose_blank(edit player)
     (file, notes) = (player.tab.texts(css(".sheet")), player.last_save().notes)
     entry = rng.sample(times.filter(it => it.is_on_show(player.desk)), 1)[0]
-    middle = player.pixel(0, entry.box.middle())
+    middle = player.middle_of_cell(entry.cell)
     var spots = [middle, middle + offset(edit rng)]
     rng.shuffle(edit spots)
     (pointer, gap) = (Pointer.all[rng.below(2)], Duration.from_ms(rng.between(40, 340)))
@@ -135,7 +112,7 @@ test "a double-tap never changes the case file or the pencil, even for a moment"
       },
     )
 
-    expect chosen_blank(player) == ["In from Dunleigh"]
+    expect chosen_blank(player.tab) == ["In from Dunleigh"]
     player.tab.press("escape")
   }
 }
@@ -145,20 +122,19 @@ test "at any pace, two taps on a time either flip its paper or note it, and neve
   var player = Player.after_hints(first_case())
   for gap in 25..=525 by 50 {
     choose_blank(edit player)
-    time = pixel_of(
-      player,
+    time = player.time_at(
       if player.desk.pose_of(0).side == :front {
         "319 Thornbury 6.56"
       } else {
         "275 Thornbury 7.02"
-      },
+      }
     )
     player.tap(time, :mouse)
     wait(Duration.from_ms(gap))
     player.tap(time, :mouse)
     wait(1s)
     expect player.flipped_scraps() == if gap < 350 { timetable } else { [] }
-    expect filled_blanks(player).is_empty() == (gap < 350)
+    expect filled_blanks(player.tab).is_empty() == (gap < 350)
     player.tab.press("escape")
   }
 }
@@ -173,17 +149,17 @@ test "a single tap is noted in its own blank, whatever the player does next" {
     choose_blank(edit player)
     (printed, noted) =
       [("319 Thornbury 6.56", "6.56 train 319"), ("343 Thornbury 8.02", "8.02 train 343")][i % 2]
-    player.tap(pixel_of(player, printed), :mouse)
+    player.tap(player.time_at(printed), :mouse)
     match next {
       "same blank" => player.tab.click(blank("In from Dunleigh"))
-      "another time" => player.tap(pixel_of(player, "153 Dunleigh 5.52"), :mouse)
+      "another time" => player.tap(player.time_at("153 Dunleigh 5.52"), :mouse)
       "reload" => player.tab.reload()
       else => player.tab.press(next)
     }
 
     wait(500ms)
-    expect filled_blanks(player) == ["In from Dunleigh {noted}"]
-    expect chosen_blank(player).is_empty() == (next != "same blank")
+    expect filled_blanks(player.tab) == ["In from Dunleigh {noted}"]
+    expect chosen_blank(player.tab).is_empty() == (next != "same blank")
     if next == "same blank" { player.tab.press("escape") }
   }
 }
@@ -197,7 +173,7 @@ test "a challenge straight after a tap is of the time that was tapped" {
     ("In from Dunleigh", "153 Quenfield 6.14"),
   ] {
     player.tab.click(blank(label))
-    player.tap(pixel_of(player, printed), :mouse)
+    player.tap(player.time_at(printed), :mouse)
   }
 
   player.tab.click("Challenge the change at Quenfield")
@@ -209,7 +185,7 @@ test "a tap isn't noted in a case that another tab opens just after it" {
   set_time_limit(120s)
   player = Player.after_hints(first_case())
   player.tab.click(blank("Out to Kingsholt"))
-  player.tap(pixel_of(player, "319 Thornbury 6.56"), :mouse)
+  player.tap(player.time_at("319 Thornbury 6.56"), :mouse)
   player.tab.store(:local, "case", json.encode(Saved {
     number: 2,
     scraps: placings(mended(Mystery(2, :constable))),
@@ -217,7 +193,7 @@ test "a tap isn't noted in a case that another tab opens just after it" {
 
   player.tab.click(blank("In from {Mystery(2, :constable).scene()}"))
   wait(1s)
-  expect player.last_save().number == 2 and filled_blanks(player) == []
+  expect player.last_save().number == 2 and filled_blanks(player.tab) == []
 }
 
 // The green ticket is scraps 6 and 7.
@@ -226,14 +202,11 @@ test "a double-tap flips the timetable or the ticket, whichever lies on top" {
   (is_hidden, pointer) = (each(true, false), each(Pointer.mouse, Pointer.finger))
   player = Player.after_hints(first_case())
   title = Point(440.0, 148.0)
-  player.point_at(player.middle_of(6))
-  player.tab.pointer_down()
-  player.point_at(title)
-  player.tab.pointer_up()
+  player.drag(player.middle_of(6), title)
   if is_hidden { player.tab.click(blank("In from Quenfield")) }
   player.double_tap(title, pointer)
   expect player.flipped_scraps() == if is_hidden { timetable } else { [6, 7] }
-  expect chosen_blank(player) == if is_hidden { ["In from Quenfield"] } else { [] }
+  expect chosen_blank(player.tab) == if is_hidden { ["In from Quenfield"] } else { [] }
 }
 
 // The papers are mended and heaped in any order, and the taps are near a ticket's edge. So the
@@ -247,12 +220,11 @@ test "a double-tap flips the piece that showed under its first tap, and no other
     heap.lay(group, Pose { ..heap.pose_of(group), at }.turned(rng.below(notches)))
   }
 
-  var player = Player.at(heap)
+  var player = Player.at(first_case(), heap)
   for _ in 0..10 {
     for _ in 0..rng.below(5) { player.tab.press("n") }
     for key in ["escape", "0"] { player.tab.press(key) }
-    player.desk = player.last_save().desk(first_case()) else panic("the save fits")
-    player.take_in_whole_desk()
+    player.catch_up()
     scrap = 6 + rng.below(8)
     point = rng.sample(heap.basket.scraps[scrap].outline, 1)[0] + offset(edit rng)
     shown = player.desk.scrap_at(player.desk.pose_of(scrap).place(point))
@@ -279,11 +251,8 @@ test "a double-tap that's half on the knob and half on a time leaves the case fi
   set_time_limit(120s)
   var player = Player.after_hints(first_case())
   player.tab.click(blank("Out to Kingsholt"))
-  time = Point(pixel_of(player, "319 Thornbury 6.56").x - 4.0, 22.0)
-  player.point_at(Point(100.0, pixel_of(player, "319 Thornbury 6.56").y))
-  player.tab.pointer_down()
-  player.point_at(Point(100.0, 22.0))
-  player.tab.pointer_up()
+  time = Point(player.time_at("319 Thornbury 6.56").x - 4.0, 22.0)
+  player.drag(Point(100.0, player.time_at("319 Thornbury 6.56").y), Point(100.0, 22.0))
 
   // Only the first of these starts on the paper. The last shows that a single tap there is noted.
   knob = time + Point(16.0, 0.0)
@@ -292,11 +261,11 @@ test "a double-tap that's half on the knob and half on a time leaves the case fi
     wait(150ms)
     player.tap(second, :mouse)
     wait(1s)
-    expect filled_blanks(player) == [] and chosen_blank(player) == ["Out to Kingsholt"]
+    expect filled_blanks(player.tab) == [] and chosen_blank(player.tab) == ["Out to Kingsholt"]
     expect player.flipped_scraps() == if first == time { timetable } else { [] }
     if first == time { player.tab.press("f") }
   }
 
   player.click(time)
-  expect filled_blanks(player) == ["Out to Kingsholt 6.56 train 319"]
+  expect filled_blanks(player.tab) == ["Out to Kingsholt 6.56 train 319"]
 }

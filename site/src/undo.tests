@@ -1,11 +1,10 @@
 // Undo, as it's played on the page.
 import test_tabs { css, wait }
-import ./player { Player, blank, canvas, first_case }
+import ./player { Player, blank, canvas, first_case, joins }
 import ./rules/desk { Desk }
 import ./rules/geometry { Bounds, Point }
 import ./rules/layout
 import ./rules/mystery { Mystery }
-import ./rules/paper { Cell }
 import ./rules/pose { Pose }
 import ./rules/saved { Placed }
 
@@ -20,8 +19,6 @@ fn expect_in_step(player: Player) {
   for scrap in 0..player.desk.group_of.size { expect player.sees_scrap(scrap) }
 }
 
-fn joins(player: Player) -> Text { player.tab.texts(css(".coach label"))[0] }
-
 test "two nudges, a turn and a flip are undone one at a time" {
   set_time_limit(120s)
   var player = Player()
@@ -31,13 +28,13 @@ test "two nudges, a turn and a flip are undone one at a time" {
   once = start.moved(Point(25.0, 0.0))
   twice = once.moved(Point(25.0, 0.0))
   for pose in [twice.turned(1), twice, once, start] {
-    expect player.tab.is_enabled("Undo") and joins(player) == "0 of 9 joins"
+    expect player.tab.is_enabled("Undo") and joins(player.tab) == "0 of 9 joins"
     player.tab.press("u")
     player.desk.lay(0, pose)
     expect_in_step(player)
   }
 
-  expect player.tab.is_disabled("Undo") and joins(player) == "0 of 9 joins"
+  expect player.tab.is_disabled("Undo") and joins(player.tab) == "0 of 9 joins"
 }
 
 test "a drag is one move, with the turns and flips on the way, and can't be undone midway" {
@@ -78,10 +75,7 @@ test "a flip is one move, whichever way it's asked for" {
 test "selecting, a shaky tap, a touch of the knob, panning, zooming and hints aren't moves" {
   player = Player()
   for spot in [player.middle_of(5), Point(8.0, 8.0)] {
-    player.point_at(spot)
-    player.tab.pointer_down()
-    player.point_at(spot + if spot.x == 8.0 { Point(0.0, 90.0) } else { Point(1.0, 1.0) })
-    player.tab.pointer_up()
+    player.drag(spot, spot + if spot.x == 8.0 { Point(0.0, 90.0) } else { Point(1.0, 1.0) })
   }
 
   player.tab.press("n")
@@ -110,14 +104,6 @@ test "holding T or U down is one press" {
 fn canvas_size(player: Player) -> Point {
   box = player.tab.bounding_box(canvas)
   Point(box.width, box.height)
-}
-
-// Drags from a point of the canvas to another, over a scrap or the bare desk.
-fn drag(player: Player, from: Point, to: Point) {
-  player.point_at(from)
-  player.tab.pointer_down()
-  player.point_at(to)
-  player.tab.pointer_up()
 }
 
 // The knob rests above the selected piece. So this finds the view, given its scale and that piece.
@@ -157,7 +143,7 @@ test "the piece that comes back is selected and in view, and a lit hint stays li
   player.view.scale *= 1.25
   size = canvas_size(player)
   for _ in 0..2 {
-    drag(player, Point(size.x - 4.0, 4.0), Point(4.0, size.y - 4.0))
+    player.drag(Point(size.x - 4.0, 4.0), Point(4.0, size.y - 4.0))
   }
 
   wait(1.5s)
@@ -178,12 +164,13 @@ test "the piece that comes back is selected and in view, and a lit hint stays li
 
 test "undoing Tidy brings a heap back, and then its scraps go back, the last one first" {
   set_time_limit(3m)
-  fresh = layout.tip_out(Mystery(1, :superintendent), 1.3)
-  var player = Player.at(fresh, rank: :superintendent), earlier = List<(Int, List<Placed>)>()
+  mystery = Mystery(1, :superintendent)
+  fresh = layout.tip_out(mystery, 1.3)
+  var player = Player.at(mystery, fresh), earlier = List<(Int, List<Placed>)>()
   for paper in 0..3 {
     scrap = fresh.basket.scraps.find_where(it => it.paper == paper) else panic("it was found")
     earlier.push((scrap, player.last_save().scraps))
-    drag(player, player.middle_of(scrap), Point(8.0, 8.0))
+    player.drag(player.middle_of(scrap), Point(8.0, 8.0))
   }
 
   heaped = player.last_save()
@@ -205,20 +192,11 @@ test "undoing Tidy brings a heap back, and then its scraps go back, the last one
   expect player.tab.is_disabled("Undo")
 }
 
-// Mends the first case by hints, tidies it and reloads. The timetable's front is up.
-fn mended_and_reloaded() -> Player {
-  var player = Player()
-  for _ in 0..18 { player.tab.press("h") }
-  player.tab.click("Tidy")
-  player.tab.reload()
-  player.desk = player.last_save().desk(first_case()) else panic("the save fits")
-  player.take_in_whole_desk()
-  player
-}
-
 test "there's nothing to undo after a reload, and only the last 50 of 55 nudges are undone" {
   set_time_limit(3m)
-  var player = mended_and_reloaded()
+  var player = Player.after_hints(first_case())
+  player.tab.reload()
+  player.catch_up()
   expect player.tab.is_disabled("Undo")
   player.click(player.middle_of(0))
   for _ in 0..55 { player.tab.press("right") }
@@ -237,11 +215,13 @@ test "there's nothing to undo after a reload, and only the last 50 of 55 nudges 
 
 test "Undo leaves the notes, the pencil and the newspaper, and works after the confession" {
   set_time_limit(3m)
-  var player = mended_and_reloaded()
+  var player = Player.after_hints(first_case())
+  player.tab.reload()
+  player.catch_up()
   tab = copy player.tab
   tab.click(blank("In from Quenfield"))
   player.flip(0)
-  player.click(player.time_at(Cell { table: 1, row: 4, column: 4 }))
+  player.click(player.time_at("275 Thornbury 7.02"))
   tab.click(blank("Out to Kingsholt"))
   file = tab.texts(css(".sheet"))
   if each("key", "button") == "key" { tab.press("u") } else { tab.click("Undo") }
@@ -251,7 +231,7 @@ test "Undo leaves the notes, the pencil and the newspaper, and works after the c
   expect tab.texts(css(".blank b")) == ["7.02"]
   expect tab.attribute(blank("Out to Kingsholt"), "aria-pressed") == "true"
 
-  player.click(player.time_at(Cell { table: 2, row: 0, column: 0 }))
+  player.click(player.time_at("319 Thornbury 6.56"))
   tab.click("Challenge the change at Thornbury")
   wait(3s)
   printed = tab.texts(css(".newspaper"))
@@ -284,30 +264,30 @@ test "tape stays on, by hand or by a hint, and an earlier move of another piece 
   var expected = player.last_save().scraps
   expected[13].pose = player.desk.pose_of(13)
   player.tab.click("Undo")
-  expect player.last_save().scraps == expected and joins(player) == "1 of 9 joins"
+  expect player.last_save().scraps == expected and joins(player.tab) == "1 of 9 joins"
   expect player.tab.is_disabled("Undo")
   player.tab.reload()
-  expect joins(player) == "1 of 9 joins"
+  expect joins(player.tab) == "1 of 9 joins"
 }
 
 test "a piece that's put back where it fits isn't taped" {
   var fitting = layout.tip_out(first_case(), 1.3)
   fitting.lay(0, fitting.pose_of(1).about(fitting.pose_of(0).pivot))
-  player = Player.at(fitting)
+  player = Player.at(first_case(), fitting)
   for key in ["n", "f", "u"] { player.tab.press(key) }
   expect_in_step(player)
-  expect joins(player) == "0 of 9 joins"
+  expect joins(player.tab) == "0 of 9 joins"
 }
 
 test "a large piece that comes back doesn't bury a small one" {
-  player = Player.at(Desk(first_case().basket))
+  player = Player.at(first_case(), Desk(first_case().basket))
   for key in ["n", "right", "u"] { player.tab.press(key) }
   expect player.last_save().pile == [1, 2, 3, 4, 5, 0, 6, 7, 8, 9, 10, 11, 12, 13]
 }
 
 // The ticket scraps that have another piece over their middle.
 fn hidden_tickets(player: Player) -> List<Int> {
-  saved = player.last_save().desk(first_case()) else panic("the save fits")
+  saved = player.saved_desk()
   List.filled_by(8, i => 6 + i).filter(scrap => saved.scrap_at(saved.pose_of(scrap).at) != scrap)
 }
 
@@ -318,7 +298,7 @@ test "undoing Tidy doesn't put scraps under the timetable that has been mended s
   before = player.last_save().scraps
   player.tab.press("u")
   after = player.last_save().scraps
-  expect joins(player) == "5 of 9 joins" and after[..6] == before[..6]
+  expect joins(player.tab) == "5 of 9 joins" and after[..6] == before[..6]
   expect after[6..].map(placed => placed.pose) == poses_on(player.desk)[6..]
   expect hidden_tickets(player) == []
 
