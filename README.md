@@ -120,8 +120,8 @@ rule to the open case and desk when you tap or press a key.
   alters any. One or two of the suspect's trains have an alteration in force, and at least one has
   one that isn't. Some other train has one in force. The handbill has each one's train, dates,
   stations and new times, and none of them is wrong.
-- Only tested: that just one of the suspect's trains has an alteration that isn't in force. No claim
-  or test says that an alteration lasts five days at most.
+- Only tested: that just one of the suspect's trains has an alteration that isn't in force. A test of
+  all 99,999 numbers shows that every alteration lasts two to five days.
 - Checked on every call: that the alterations leave one clear lie, with a time on the handbill. They
   are drawn again until they do, and a test shows that this ends for all 99,999 numbers.
 - Only tested: that you can't guess the answer from the timetable alone, or from where an alteration

@@ -1,5 +1,7 @@
-import test_tabs { wait }
+import test_tabs { css, wait }
 import ./player { Player, joins }
+import ./rules/layout
+import ./rules/mystery { Mystery, Rank }
 
 with test_tabs
 
@@ -26,4 +28,14 @@ test "hints run out when everything is mended" {
   for _ in 0..20 { player.tab.press("h") }
   expect player.tab.is_disabled("Hint") and player.piece_count() == 5
   expect player.advice().starts_with("The back of each ticket names a train.")
+}
+
+test "with the pencil in hand and no time to be read, the advice says what to tape" {
+  set_time_limit(120s)
+  (rank, sheets) =
+    each((Rank.inspector, "the timetable"), (Rank.superintendent, "the timetable or the handbill"))
+  mystery = Mystery(1, rank)
+  player = Player.at(mystery, layout.tip_out(mystery, 1.3))
+  player.tab.click(css(".connection:nth-child(2) .blank:first-of-type"))
+  expect player.advice() == "No time can be read yet. Tape more of {sheets}, or flip it."
 }

@@ -1,5 +1,5 @@
 import test_tabs { wait }
-import ./player { Player, canvas }
+import ./player { Player, blank, canvas, chosen_blank, filled_blanks, first_case }
 
 with test_tabs
 
@@ -94,4 +94,15 @@ test "a second finger puts the scrap down, and pinches the desk" {
   farthest =
     List.filled_by(14, i => player.middle_of(i)).max_by(it => it.distance_to(start)) else start
   expect not player.sees_paper_at(farthest)
+}
+
+test "a right-click on a time flips the timetable, and leaves the pencil in hand" {
+  set_time_limit(120s)
+  player = Player.after_hints(first_case())
+  player.tab.click(blank("In from Quenfield"))
+  player.point_at(player.time_at("328 Thornbury 7.40"))
+  player.tab.right_click(canvas)
+  wait(1s)
+  expect player.flipped_scraps() == [0, 1, 2, 3, 4, 5] and player.desk.pose_of(0).side == :front
+  expect filled_blanks(player.tab) == [] and chosen_blank(player.tab) == ["In from Quenfield"]
 }

@@ -1,5 +1,6 @@
 import random
 import test_tabs { css, role, wait }
+import ./fixtures { just_solved }
 import ./player { Player, blank, canvas }
 import ./rules/geometry { Point }
 import ./rules/layout
@@ -106,4 +107,13 @@ test "the dialog explains the Superintendent's handbill" {
   tab.click("New case")
   expect tab.texts(css(".rank small"))[3]
     == "44 scraps. A handbill alters some trains’ times, on some nights."
+}
+
+test "the dialog warns that the work will be swept away, unless the case is solved" {
+  is_solved = each(false, true)
+  tab = if is_solved { just_solved() } else { Player().tab }
+  tab.click("New case")
+  expect tab.texts(css("dialog h2")) == ["Another wastebasket"]
+  expect tab.texts(css("dialog p"))
+    == if is_solved { [] } else { ["Your work on The Dunleigh Letters will be swept away."] }
 }

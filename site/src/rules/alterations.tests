@@ -12,10 +12,11 @@ fn alibi_of(number: Int) -> Alibi {
 
 expect alibi_of(743) == Mystery(743, :superintendent).alibi
 
+fn days_in(alteration: Alteration) -> Int { alteration.last_day - alteration.first_day + 1 }
+
 // Whether the suspect rode its train, and whether it's in force.
 fn kind_of(alteration: Alteration, alibi: Alibi) -> (Bool, Bool) {
-  days =
-    List.filled_by(alteration.last_day - alteration.first_day + 1, i => alteration.first_day + i)
+  days = List.filled_by(days_in(alteration), i => alteration.first_day + i)
   (alibi.legs[alteration.table].column == alteration.column, days.has(alibi.night))
 }
 
@@ -41,7 +42,21 @@ test "each kind of alteration is about as likely in one place as in another" {
   }
 }
 
-test "every case number finds its alterations, and its suspect is still in by ten" {
+test "every case finds alterations of two to five days, and its suspect is still in by ten" {
   set_time_limit(3m)
-  for number in 1..=last_case { expect alibi_of(number).arrival(3) < 10 * 60 }
+  for number in 1..=last_case {
+    alibi = alibi_of(number)
+    expect alibi.arrival(3) < 10 * 60
+    for alteration in alibi.alterations { expect 2 <= days_in(alteration) <= 5 }
+  }
+}
+
+test "Superintendent 1 has an alteration of two days, and one of five" {
+  mystery = Mystery(1, :superintendent)
+  found = mystery.alibi.alterations.map(it => {
+    train = mystery.alibi.legs[it.table].line.trains[it.column].number
+    "{train}, {it.dates(mystery.story.month)}, {days_in(it)} days"
+  })
+
+  expect found.has("441, 22 to 23 February, 2 days") and found.has("475, 21 to 25 February, 5 days")
 }
