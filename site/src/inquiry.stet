@@ -27,7 +27,7 @@ tested claim every entry in @times {
   if @notebook.has_noted(entry.cell) { entry.is_readable(game.desk) }
 }
 
-// The times that the pencil can ring now.
+// The times that the pencil can note now.
 pub live offered: List<Entry> = if @blank is none {
   []
 } else {
@@ -72,7 +72,7 @@ pub fn put_pencil_away() {
 
 pub fn stop_aiming() { @last_aimed = none }
 
-// The time that the pencil can ring at this spot. If there's one that it can't, this says why.
+// The time that the pencil can note at this spot. If there's one that it can't, this says why.
 pub fn point_at(spot: Point) -> Entry? {
   if @blank is none { return none }
   if entries.is_spoiled_at(@times, game.mystery, game.desk, spot) {
@@ -112,14 +112,14 @@ pub fn aim(arrow: Point) {
   camera.bring_into_view(entry.spot_on(game.desk))
 }
 
-pub fn ring_aimed() { ring(@aimed else return) }
+pub fn note_aimed() { note(@aimed else return) }
 
-pub fn ring(entry: Entry) {
-  @notebook.write(@blank else return, entry, game.desk)
+pub fn note(entry: Entry) {
+  @notebook.note(@blank else return, entry, game.desk)
   put_pencil_away()
 }
 
-// Goes back to just before a time was rung.
+// Goes back to just before a time was noted.
 pub fn take_back(take earlier: Notebook, chosen: Blank) {
   @notebook = earlier
   @blank = chosen

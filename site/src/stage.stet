@@ -114,7 +114,7 @@ fn markings() -> List<(Marking, Entry)> {
   var all = inquiry.offered.map(entry => (Marking.offered, entry))
   if inquiry.aimed is some(entry) { all.push((:aimed, entry)) }
   for entry in inquiry.times {
-    if inquiry.notebook.has_noted(entry.cell) { all.push((:ringed, entry)) }
+    if inquiry.notebook.has_noted(entry.cell) { all.push((:noted, entry)) }
   }
 
   all

@@ -10,19 +10,19 @@ import ./rules/notebook { Blank, Notebook }
 // This has to outlast a double-tap, to which extra/gestures gives 350 ms.
 const patience = 400ms
 
-// What showed under a tap: the scrap to flip if a second tap comes, and the time to ring if not.
+// What showed under a tap: the scrap to flip if a second tap comes, and the time to note if not.
 data Tap { event: PointerEvent, scrap: Int?, time: Entry? }
 
 var first: Tap? = none
 
 // The case file and the pencil, from before patience ran out. A browser that's very busy can hand
 // over a second tap after that, though it came in time.
-var before_ringing: (Notebook, Blank)? = none
+var before_noting: (Notebook, Blank)? = none
 
 // For the second of a double-tap, this returns the scrap to flip. A tap on the knob has no spot.
 pub fn add(event: PointerEvent, spot: Point?) -> Int? {
   if @first is some(first) and are_double(first.event, event) {
-    if @before_ringing.take() is some((notes, blank)) { inquiry.take_back(notes, blank) }
+    if @before_noting.take() is some((notes, blank)) { inquiry.take_back(notes, blank) }
     return @first.take()?.scrap
   }
 
@@ -43,16 +43,16 @@ fn are_double(one: PointerEvent, other: PointerEvent) -> Bool {
   taps.is_double(PointerEvent { ..other, x: other.client_x, y: other.client_y })
 }
 
-// Takes the last tap to be a single one. If its time has been rung already, the pencil is away, so
+// Takes the last tap to be a single one. If its time has been noted already, the pencil is away, so
 // anything that takes the pencil up or changes the notebook has to call this or `forget` first.
 pub fn finish() {
-  if @first?.time is some(time) { inquiry.ring(time) }
+  if @first?.time is some(time) { inquiry.note(time) }
   forget()
 }
 
 pub fn forget() {
   @first = none
-  @before_ringing = none
+  @before_noting = none
 }
 
 task wait_for_second {
@@ -60,8 +60,8 @@ task wait_for_second {
   restart on @first
 
   await sleep(patience)
-  @before_ringing = (inquiry.notebook, inquiry.blank else return)
-  inquiry.ring(@first?.time else return)
+  @before_noting = (inquiry.notebook, inquiry.blank else return)
+  inquiry.note(@first?.time else return)
 }
 
 task finish_before_leaving {

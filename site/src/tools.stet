@@ -16,7 +16,7 @@ pub type Tool =
   | nudge(Point)
   | next
   | change_sheet
-  | ring
+  | note
   | put_away
   | tidy
   | undo
@@ -36,7 +36,7 @@ pub const commands: List<Command<Tool>> = [
   Command { id: :nudge(Point(1.0, 0.0)), label: "Move it right", keys: "right" },
   Command { id: :nudge(Point(0.0, -1.0)), label: "Move it up", keys: "up" },
   Command { id: :nudge(Point(0.0, 1.0)), label: "Move it down", keys: "down" },
-  Command { id: :ring, label: "Ring the time under the pencil", keys: "enter" },
+  Command { id: :note, label: "Ring the time under the pencil", keys: "enter" },
   Command { id: :put_away, label: "Put it down", keys: "escape" },
   Command { id: :tidy, label: "Tidy the desk", keys: "t" },
   Command { id: :undo, label: "Undo the last move", keys: "u" },
@@ -62,7 +62,7 @@ fn applies(tool: Tool) -> Bool {
     :turn(_) | :flip => game.selected is not none
     :nudge(_) => game.selected is not none or not inquiry.offered.is_empty()
     :change_sheet => game.mystery.rank.has_handbill()
-    :ring => inquiry.aimed is not none
+    :note => inquiry.aimed is not none
     :undo => game.can_undo
     :hint => not game.is_all_mended
     else => true
@@ -78,7 +78,7 @@ fn apply(tool: Tool) {
     :nudge(direction) => game.move(direction * nudge_distance)
     :next => game.select_next()
     :change_sheet => inquiry.change_sheet()
-    :ring => inquiry.ring_aimed()
+    :note => inquiry.note_aimed()
     :put_away if inquiry.blank is not none => inquiry.put_pencil_away()
     :put_away => game.select(none)
     :tidy => game.tidy()

@@ -4,7 +4,7 @@ import math { tau }
 import ../rules/geometry { Bounds, Point }
 import ./cutouts { path_through }
 
-pub type Marking = offered | aimed | ringed
+pub type Marking = offered | aimed | noted
 
 pub fn draw(pen: CanvasRenderingContext2D, marking: Marking, box: Bounds) {
   wide = box.grown(3.0)
@@ -17,7 +17,7 @@ pub fn draw(pen: CanvasRenderingContext2D, marking: Marking, box: Bounds) {
   match marking {
     :offered => pen.fill_rect(wide.left, wide.top, wide.width(), wide.height())
     :aimed => pen.stroke_rect(wide.left, wide.top, wide.width(), wide.height())
-    :ringed => pen.stroke(ring_round(box))
+    :noted => pen.stroke(ring_round(box))
   }
 
   pen.restore()

@@ -51,7 +51,7 @@ pub fn Detective.new(mystery: Mystery) -> Detective {
 
 pub fn Detective.note(edit self, blank: Blank, cell: Cell) {
   entry = @times.first_where(it => it.cell == cell) else panic("that time isn't printed")
-  @notebook.write(blank, entry, @desk)
+  @notebook.note(blank, entry, @desk)
 }
 
 pub fn Detective.put_to_suspect(edit self, change: Change) {

@@ -37,7 +37,7 @@ pub type Notebook {
     }
   }
   claim every method { @alibi == old @alibi }
-  claim every method except [write] {
+  claim every method except [note] {
     every blank: Blank { @cell_in(blank) == (old self).cell_in(blank) }
   }
   // The newspaper is written from the notebook, so no play after the confession may change it.
@@ -141,7 +141,7 @@ pub proof fn it_takes_the_handbill(notebook: Notebook) {
 }
 
 // This is the only way for a time to get into a notebook, and it refuses one that can't be read.
-pub fn Notebook.write(edit self, blank: Blank, entry: Entry, desk: Desk) {
+pub fn Notebook.note(edit self, blank: Blank, entry: Entry, desk: Desk) {
   claim if (old self).is_solved() or not entry.is_readable(desk) {
     identical(self, old self)
   } else {

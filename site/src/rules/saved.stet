@@ -80,7 +80,7 @@ pub fn Saved.notebook(self, mystery: Mystery, desk: Desk) -> Notebook {
   for change, note in notes {
     for half in Half.all {
       entry = times.first_where(it => note.cell(half) == it.cell) else continue
-      restored.write(Blank { change, half }, entry, desk)
+      restored.note(Blank { change, half }, entry, desk)
     }
   }
 
