@@ -2,8 +2,8 @@
 import extra/gestures
 import ./camera
 import ./game
+import ./inquiry
 import ./rules/geometry { Point }
-import ./taps
 
 const main_button = 0
 const right_button = 2
@@ -48,7 +48,7 @@ pub fn lift(event: PointerEvent) {
   was_tap = @pointers.lift(event)
 
   // The tap goes first, since letting go can shift the paper or bring another scrap over it.
-  doubled = if was_tap { taps.add(event, camera.spot_under(event)) } else { none }
+  doubled = if was_tap { inquiry.tap(event, camera.spot_under(event)) } else { none }
   let_go()
   if doubled is not none { game.flip_scrap(doubled) }
 }

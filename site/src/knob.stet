@@ -2,10 +2,10 @@
 import icons { Icon }
 import ./camera
 import ./game
+import ./inquiry
 import ./rules/geometry { Point }
 import ./rules/layout
 import ./rules/pose { notch_radians }
-import ./taps
 
 // A drag of the knob. `from` and `to` are pixels of the canvas, and `turned` is in notches.
 data Twist { pointer: Int, pressed_at: Point, from: Point, to: Point, turned: Int = 0 }
@@ -41,7 +41,7 @@ pub view Knob(scrap: Int) {
   fn lift(event: PointerEvent) {
     was_tap = @twist is some(drag) and drag.pointer == event.id and drag.turned == 0
     release(event)
-    if was_tap and taps.add(event, none) is some(doubled) { game.flip_scrap(doubled) }
+    if was_tap and inquiry.tap(event, none) is some(doubled) { game.flip_scrap(doubled) }
   }
 
   if @twist is not none {

@@ -5,7 +5,6 @@ import ./camera
 import ./game
 import ./inquiry
 import ./rules/geometry { Point }
-import ./taps
 
 // An arrow key moves a scrap less far than tape reaches, so that it can't step over a fit.
 const nudge_distance = 25.0
@@ -70,7 +69,7 @@ fn applies(tool: Tool) -> Bool {
 }
 
 fn apply(tool: Tool) {
-  taps.finish()
+  inquiry.finish_tap()
   match tool {
     :turn(steps) => game.turn(steps)
     :flip => game.flip()
