@@ -3,7 +3,7 @@ import ./game
 import ./inquiry
 import ./rules/hints { Step }
 import ./rules/notebook { Blank }
-import ./rules/paper { Cell, alteration_in, station_in, time_in, train_in }
+import ./rules/paper { Cell, Sheet, alteration_in, station_in, time_in, train_in }
 import ./rules/railway { clock }
 import ./stage
 
@@ -38,7 +38,7 @@ fn advice() -> Text {
     "The back of each ticket names a train. Note its times in the case file."
   } else if is_only_handbill_torn() {
     "Only the handbill is left to mend. It says which trains were altered, and when."
-  } else if game.desk.is_whole(0) {
+  } else if is_timetable_whole() {
     "The timetable is whole. Mend the tickets to learn which trains to look up."
   } else if game.selected is not none {
     "Drag the brass knob to turn it, and double-tap to flip it. Edges that fit light up."
@@ -48,9 +48,13 @@ fn advice() -> Text {
 }
 
 fn is_only_handbill_torn() -> Bool {
-  basket = game.desk.basket
-  @has_handbill
-    and basket.seams.all(seam => game.desk.is_taped(seam) or basket.scraps[seam.first].paper == 1)
+  @has_handbill and game.desk.basket.seams.all(seam => {
+    game.desk.is_taped(seam) or game.mystery.is_scrap_of(seam.first, :handbill)
+  })
+}
+
+fn is_timetable_whole() -> Bool {
+  game.desk.is_whole(game.desk.basket.first_scrap_of(Sheet.timetable.paper))
 }
 
 table hint_advice(step: Step) -> Str {
@@ -67,7 +71,7 @@ fn pencil_advice(blank: Blank) -> Text {
 
   junction = @alibi.junction(blank.change)
   verb = if blank.half == :arrival { "reached" } else { "left" }
-  other_sheet = if inquiry.sheet_in_hand == 0 { "handbill" } else { "timetable" }
+  other_sheet = inquiry.sheet_in_hand.other().name
   elsewhere = if @has_handbill { "overleaf, or on the {other_sheet} (key B)" } else { "overleaf" }
   "Tap the time when the suspect’s train {verb} {junction}. It may be {elsewhere}."
 }

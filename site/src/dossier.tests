@@ -11,7 +11,7 @@ test "the case file gives the date that's stamped on the tickets" {
       + "You have the wastebasket of Canon Eustace Frayne, a collector of moths, who says:",
   ]
 
-  for ticket in first_case().papers[1..] {
+  for ticket in first_case().papers[first_case().rank.sheet_count()..] {
     expect ticket.paper.marks.any(mark => reader.text_of(mark) == "14 NOV 34")
   }
 }

@@ -7,6 +7,7 @@ import ./rules/detective { Detective }
 import ./rules/geometry { Point }
 import ./rules/layout
 import ./rules/notebook { Note }
+import ./rules/paper { Sheet }
 import ./rules/pose { Pose, notches }
 import ./rules/saved { Saved, placings }
 
@@ -36,7 +37,7 @@ pub fn nearly_solved() -> Saved {
   detective.put_to_suspect(1)
   var desk = layout.tip_out(first_case(), 1.3)
   for index, seam in first_case().basket.seams {
-    if desk.basket.scraps[seam.first].paper == 0 { desk.tape(index, 0) }
+    if desk.basket.scraps[seam.first].paper == Sheet.timetable.paper { desk.tape(index, 0) }
   }
 
   notes = detective.notebook.notes.map(note => Note { ..note, verdict: none })

@@ -6,6 +6,7 @@ import ./rules/hints
 import ./rules/history { History, Move }
 import ./rules/layout
 import ./rules/mystery { Mystery }
+import ./rules/paper { Sheet }
 import ./rules/pose { Pose }
 import ./rules/saved { Saved }
 
@@ -128,10 +129,10 @@ pub fn select_next() {
   camera.bring_into_view(@desk.pose_of(lowest).at)
 }
 
-// Brings the largest piece of a paper to the top, and near enough to read.
-pub fn examine(paper: Int) {
+// Brings the largest piece of a sheet to the top, and near enough to read.
+pub fn examine(sheet: Sheet) {
   put_down()
-  pieces = @desk.groups().filter(group => @desk.basket.scraps[group].paper == paper)
+  pieces = @desk.groups().filter(group => @mystery.is_scrap_of(group, sheet))
   largest =
     pieces.max_by(group => @desk.members(group).size) else panic("every paper is on the desk")
   select(largest)

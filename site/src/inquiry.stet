@@ -7,6 +7,7 @@ import ./rules/alibi { Change }
 import ./rules/entries { Entry }
 import ./rules/geometry { Point }
 import ./rules/notebook { Blank, Notebook }
+import ./rules/paper { Sheet }
 import ./rules/saved { Saved }
 import ./taps { Tap, patience }
 
@@ -66,12 +67,11 @@ pub live offered: List<Entry> = if @blank is none {
 pub live aimed: Entry? = @offered.first_where(entry => @last_aimed == entry)
 
 // The pencil starts on the handbill if a piece of that is selected, and otherwise on the timetable.
-pub live sheet_in_hand = if game.mystery.rank.has_handbill()
-    and game.selected is some(scrap)
-    and game.desk.basket.scraps[scrap].paper == 1 {
-  1
+pub live sheet_in_hand: Sheet = if game.selected is some(scrap)
+    and game.mystery.is_scrap_of(scrap, :handbill) {
+  :handbill
 } else {
-  0
+  :timetable
 }
 
 pub fn open(from: Saved) {
@@ -91,7 +91,7 @@ pub fn toggle_pencil(chosen: Blank) {
 
 pub fn change_sheet() {
   stop_aiming()
-  game.examine(1 - @sheet_in_hand)
+  game.examine(@sheet_in_hand.other())
 }
 
 // A time that's waiting is noted first.

@@ -61,7 +61,7 @@ pub view NewCase(on.close) {
 
 fn summary(rank: Rank) -> Text {
   tickets = leg_count + rank.stale_tickets
-  scraps = rank.sheet_pieces + rank.handbill_pieces + tickets * rank.ticket_pieces
+  scraps = rank.timetable_pieces + rank.handbill_pieces + tickets * rank.ticket_pieces
   "{scraps} scraps. {twist(rank)}"
 }
 

@@ -175,16 +175,17 @@ pub fn Player.tidy(edit self) {
 // The middle of a time, which is taken to be taped to its paper's first scrap. The measurements are
 // the player's own, so that a tap doesn't trust the page's boxes.
 pub fn Player.middle_of_cell(self, cell: Cell) -> Point {
+  scrap = @desk.basket.first_scrap_of(cell.sheet().paper)
   down = 34.0 * F64(cell.row)
   if cell.is_altered {
     place = @mystery.alibi.alterations.find_where(it => it.is_for(cell.table, cell.column))
       else panic("that train isn't on the handbill")
-    return @pixel(20, Point([253.0, 525.0, 347.0, 75.0][place], 243.5 + down))
+    return @pixel(scrap, Point([253.0, 525.0, 347.0, 75.0][place], 243.5 + down))
   }
 
   x = 310.0 + 72.0 * F64(cell.column)
   y = [281.5, 311.5, 543.5, 573.5][cell.table] + down
-  @pixel(0, Point(if cell.table % 2 == 0 { x } else { 680.0 - x }, y))
+  @pixel(scrap, Point(if cell.table % 2 == 0 { x } else { 680.0 - x }, y))
 }
 
 // Where a time such as "275 Thornbury 7.02" is on the canvas. It has to be readable and face up.

@@ -9,7 +9,7 @@ import ./rules/evidence { Torn, is_evidence }
 import ./rules/geometry { Bounds }
 import ./rules/layout
 import ./rules/mystery { Mystery }
-import ./rules/paper { Side, Stock }
+import ./rules/paper { Sheet, Side, Stock }
 import ./rules/reader
 import ./rules/saved { Saved, placings }
 
@@ -35,7 +35,7 @@ fn laid_out(mystery: Mystery, side: Side) -> Player {
 
 // The pixel of a spot that's measured from the paper's top left corner, as it lies.
 fn pixel_on(player: Player, mystery: Mystery, paper: Int, spot: Point) -> Point {
-  scrap = mystery.basket.scraps.find_where(it => it.paper == paper) else panic("a paper has scraps")
+  scrap = mystery.basket.first_scrap_of(paper)
   corners = mystery.papers[paper].paper.bounds().corners().map(it => player.pixel(scrap, it))
   Bounds.around(corners).corners()[0] + spot * player.view.scale
 }
@@ -56,7 +56,7 @@ test "all the evidence is drawn in its box, and none of it spills toward a lost 
   (mystery, side) = (sample(), each(Side.front, Side.back))
   player = laid_out(mystery, side)
   for paper, torn in mystery.papers {
-    gutter = if paper == 0 { 4.0 } else { 11.0 }
+    gutter = if paper == Sheet.timetable.paper { 4.0 } else { 11.0 }
     for mark in torn.paper.marks {
       if mark.side != side or not is_evidence(mark.meaning, mystery.alibi) { continue }
       beyond = Bounds(mark.box.right + 2.0, mark.box.top, gutter, mark.box.height())
@@ -162,5 +162,5 @@ test "both sides of a handbill read the right way round, and as the case is judg
     ),
   )
   mystery = Mystery(1, :superintendent)
-  expect read_paper(laid_out(mystery, side), mystery, 1, side) == printed
+  expect read_paper(laid_out(mystery, side), mystery, Sheet.handbill.paper, side) == printed
 }

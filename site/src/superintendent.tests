@@ -133,7 +133,7 @@ test "a save that has it noted, and the case solved, opens unsolved with that bl
 
 test "a tap on a handbill time that a lost edge has spoiled says so" {
   mystery = example()
-  (bill, times) = (mystery.papers[1].paper, entries.find_all(mystery))
+  (bill, times) = (mystery.torn(:handbill).paper, entries.find_all(mystery))
   spoiled = bill.marks.first_where(mark => {
     mark.meaning is :time(cell) and not times.any(entry => entry.cell == cell)
   }) else panic("two of its times are spoiled")

@@ -72,7 +72,7 @@ test "a double-tap on a handbill's time flips the handbill, and a single tap not
   player.tab.click(blank("Out to Penworth"))
   player.double_tap(time, :mouse)
   expect player.flipped_scraps() == player.desk.members(20).sorted()
-  expect mystery.basket.scraps[20].paper == 1 and filled_blanks(player.tab) == []
+  expect mystery.is_scrap_of(20, :handbill) and filled_blanks(player.tab) == []
   player.tab.press("f")
   player.click(time)
   expect filled_blanks(player.tab) == ["Out to Penworth 6.55 train 235 altered"]

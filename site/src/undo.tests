@@ -168,7 +168,7 @@ test "undoing Tidy brings a heap back, and then its scraps go back, the last one
   fresh = layout.tip_out(mystery, 1.3)
   var player = Player.at(mystery, fresh), earlier = List<(Int, List<Placed>)>()
   for paper in 0..3 {
-    scrap = fresh.basket.scraps.find_where(it => it.paper == paper) else panic("it was found")
+    scrap = fresh.basket.first_scrap_of(paper)
     earlier.push((scrap, player.last_save().scraps))
     player.drag(player.middle_of(scrap), Point(8.0, 8.0))
   }

@@ -8,7 +8,7 @@ import ../rules/mystery { Mystery }
 import ../rules/paper { Side }
 import ./faces { Faces }
 
-pub data Cutout { faces: Faces, sheet: Bounds, outline: Path2D }
+pub data Cutout { faces: Faces, paper_box: Bounds, outline: Path2D }
 
 pub fn prepare(mystery: Mystery) -> List<Cutout> {
   // Each scrap is cut from the pictures of its own paper.
@@ -27,24 +27,24 @@ pub fn prepare(mystery: Mystery) -> List<Cutout> {
   }
 
   mystery.basket.scraps.map(scrap => {
-    sheet = mystery.papers[scrap.paper].paper.bounds()
+    paper_box = mystery.papers[scrap.paper].paper.bounds()
     outline = path_through(scrap.outline)
     outline.close_path()
-    fringe = path_through(inner_edge(scrap, sheet))
+    fringe = path_through(inner_edge(scrap, paper_box))
     fringe.add_path(outline)
     printed[scrap.paper].fray(fringe)
-    Cutout { faces: printed[scrap.paper], sheet, outline }
+    Cutout { faces: printed[scrap.paper], paper_box, outline }
   })
 }
 
 // Where the printed surface ends. That's a little inside a tear, but right at a cut edge.
-fn inner_edge(scrap: Scrap, sheet: Bounds) -> List<Point> {
+fn inner_edge(scrap: Scrap, paper_box: Bounds) -> List<Point> {
   points = scrap.outline
   var rng = random.new(points.size), depth = 1.5, edge = List<Point>()
   for i, point in points {
     depth = (depth + 1.8 * (rng.float() - 0.52)).clamp(0.6, 3.4)
     inward = (points[(i + 1) % points.size] - points[(i - 1).floor_mod(points.size)]).normal()
-    edge.push(if sheet.grown(-0.1).has(point) { point + inward * depth } else { point })
+    edge.push(if paper_box.grown(-0.1).has(point) { point + inward * depth } else { point })
   }
 
   edge

@@ -1,4 +1,5 @@
-// The detective's marks on the timetable. The pen has to be set to the paper's coordinates.
+// The detective's marks on the times of the timetable and the handbill. The pen has to be set to
+// the paper's coordinates.
 import browser
 import math { tau }
 import ../rules/geometry { Bounds, Point }

@@ -20,7 +20,13 @@ pub fn surface(pen: CanvasRenderingContext2D, pieces: [Cutout], side: Side) {
   pen.save()
   pen.clip(silhouette(pieces))
   pen.image_smoothing_quality = :medium
-  pen.draw_image(pieces[0].face(side), 0, 0, pieces[0].sheet.width(), pieces[0].sheet.height())
+  pen.draw_image(
+    pieces[0].face(side),
+    0,
+    0,
+    pieces[0].paper_box.width(),
+    pieces[0].paper_box.height(),
+  )
   pen.restore()
 }
 

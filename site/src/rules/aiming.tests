@@ -25,7 +25,7 @@ fn out_of_reach(times: [Entry], desk: Desk) -> List<Entry> {
   times.filter(entry => not reached.has(entry))
 }
 
-test "the arrows reach every time on a half-mended sheet that lies at 45°" {
+test "the arrows reach every time on a half-mended timetable that lies at 45°" {
   mystery = Mystery(29, :constable)
   var desk = Desk(mystery.basket)
   for seam in [0, 1] { desk.tape(seam, 0) }

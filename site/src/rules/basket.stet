@@ -36,6 +36,10 @@ pub fn Basket.new(take scraps: List<Scrap>) -> Basket {
   Basket { scraps, seams }
 }
 
+pub fn Basket.first_scrap_of(self, paper: Int) -> Int {
+  @scraps.find_where(scrap => scrap.paper == paper) else panic("every paper has scraps")
+}
+
 fn seam_between(scraps: [Scrap], first: Int, second: Int) -> Seam? {
   require 0 <= first < second < scraps.size
   claim if result is some(seam) { was_shared(seam, scraps) }

@@ -264,7 +264,7 @@ proof fn taping_leaves_fewer_open(before: Desk, after: Desk, seams: [Seam]) {
 }
 
 // Tapes up one of a group's open edges. The smaller group shifts to meet the larger, so that a
-// crooked scrap doesn't tilt a half-finished sheet. A finished one is set straight, to be read.
+// crooked scrap doesn't tilt a half-finished paper. A finished one is set straight, to be read.
 pub fn Desk.close(edit self, index: Int, scrap: Int) {
   require 0 <= index < @basket.seams.size and 0 <= scrap < @group_of.size
   require @is_open_edge(@basket.seams[index], scrap)

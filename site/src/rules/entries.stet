@@ -4,7 +4,7 @@ import ./desk { Desk }
 import ./evidence { is_evidence }
 import ./geometry { Bounds, Point, overlaps }
 import ./mystery { Mystery }
-import ./paper { Cell, Meaning, Paper, Side }
+import ./paper { Cell, Meaning, Paper, Sheet, Side }
 import ./proofreading { arrival_cell, departure_cell, in_force, is_announced, shows_alteration }
 
 // The box is measured on the front. The carriers are the scraps that have any part of the time or
@@ -17,9 +17,9 @@ pub type Entry {
 }
 
 // The piece has some of this time, or of its headings.
-spec fn has_part_of(piece: [Point], cell: Cell, sheet: Paper) -> Bool {
-  any mark in sheet.marks {
-    is_part_of(mark.meaning, cell) and overlaps(piece, sheet.footprint(mark))
+spec fn has_part_of(piece: [Point], cell: Cell, paper: Paper) -> Bool {
+  any mark in paper.marks {
+    is_part_of(mark.meaning, cell) and overlaps(piece, paper.footprint(mark))
   }
 }
 
@@ -34,17 +34,17 @@ spec fn is_part_of(meaning: Meaning, cell: Cell) -> Bool {
 }
 
 spec fn is_intact(cell: Cell, mystery: Mystery) -> Bool {
-  cell.sheet() < mystery.rank.sheet_count()
-    and (any mark in mystery.sheet_of(cell).marks { mark.meaning == :time(cell) })
-    and every piece in mystery.papers[cell.sheet()].lost {
-      not has_part_of(piece, cell, mystery.sheet_of(cell))
+  mystery.rank.has_sheet(cell.sheet())
+    and (any mark in mystery.paper_of(cell).marks { mark.meaning == :time(cell) })
+    and every piece in mystery.torn(cell.sheet()).lost {
+      not has_part_of(piece, cell, mystery.paper_of(cell))
     }
 }
 
 spec fn carries(scrap: Int, cell: Cell, mystery: Mystery) -> Bool {
   mystery.basket.scraps.get(scrap) is some(piece)
-    and piece.paper == cell.sheet()
-    and has_part_of(piece.outline, cell, mystery.sheet_of(cell))
+    and piece.paper == cell.sheet().paper
+    and has_part_of(piece.outline, cell, mystery.paper_of(cell))
 }
 
 // None of the time or its headings is lost, and it's all taped together.
@@ -74,22 +74,26 @@ pub fn find_all(mystery: Mystery) -> List<Entry> {
     }
   }
 
-  in_timetable = find_on(0, mystery)
-  if mystery.rank.has_handbill() { in_timetable + find_on(1, mystery) } else { in_timetable }
+  in_timetable = find_on(:timetable, mystery)
+  if mystery.rank.has_handbill() {
+    in_timetable + find_on(:handbill, mystery)
+  } else {
+    in_timetable
+  }
 }
 
-fn find_on(paper: Int, mystery: Mystery) -> List<Entry> {
-  require 0 <= paper < mystery.rank.sheet_count()
+fn find_on(sheet: Sheet, mystery: Mystery) -> List<Entry> {
+  require mystery.rank.has_sheet(sheet)
   claim every entry in result { entry.is_of(mystery) }
   claim every cell: Cell {
-    if cell.sheet() == paper and is_intact(cell, mystery) {
+    if cell.sheet() == sheet and is_intact(cell, mystery) {
       any entry in result { entry.cell == cell }
     }
   }
 
-  torn = mystery.papers[paper]
+  torn = mystery.torn(sheet)
   prove every mark in torn.paper.marks {
-    if mark.meaning is :time(cell) { cell.sheet() == paper }
+    if mark.meaning is :time(cell) { cell.sheet() == sheet }
   }
 
   var entries = List<Entry>()
@@ -103,7 +107,7 @@ fn find_on(paper: Int, mystery: Mystery) -> List<Entry> {
     :time(cell) = mark.meaning else continue
     boxes = boxes_to_read(cell, torn.paper)
     if torn.lost.any(piece => boxes.any(box => overlaps(piece, box))) { continue }
-    carriers = carriers_of(boxes, paper, mystery)
+    carriers = carriers_of(boxes, sheet.paper, mystery)
     entries.push(Entry { cell, side: mark.side, box: torn.paper.footprint(mark), carriers })
   }
 
@@ -145,7 +149,7 @@ proof fn new_time_is_intact(mystery: Mystery, usual: Cell) {
   claim if cell.is_altered { is_intact(cell, mystery) }
 
   if cell.is_altered and alibi.alteration_to(cell.table, cell.column) is some(alteration) {
-    bill = mystery.papers[1]
+    bill = mystery.torn(:handbill)
     prove alteration.is_in_force(alibi.night)
     prove shows_alteration(bill, alteration, alibi, mystery.story.month)
     prove every mark in bill.paper.marks { is_announced(mark, alibi, mystery.story.month) }
@@ -155,9 +159,9 @@ proof fn new_time_is_intact(mystery: Mystery, usual: Cell) {
   }
 }
 
-fn boxes_to_read(cell: Cell, sheet: Paper) -> List<Bounds> {
+fn boxes_to_read(cell: Cell, paper: Paper) -> List<Bounds> {
   claim every piece: List<Point> {
-    result.any(box => overlaps(piece, box)) == has_part_of(piece, cell, sheet)
+    result.any(box => overlaps(piece, box)) == has_part_of(piece, cell, paper)
   }
 
   parts: List<Meaning> = [
@@ -167,7 +171,7 @@ fn boxes_to_read(cell: Cell, sheet: Paper) -> List<Bounds> {
     :stop(cell),
     :alteration(cell.table, cell.column),
   ]
-  sheet.marks.filter(mark => parts.has(mark.meaning)).map(mark => sheet.footprint(mark))
+  paper.marks.filter(mark => parts.has(mark.meaning)).map(mark => paper.footprint(mark))
 }
 
 fn carriers_of(boxes: [Bounds], paper: Int, mystery: Mystery) -> List<Int> {
@@ -219,12 +223,12 @@ pub fn at_spot(entries: [Entry], desk: Desk, spot: Point) -> Entry? {
 // Whether the handbill shows a time at this spot that a lost edge has kept out of the entries.
 pub fn is_spoiled_at(entries: [Entry], mystery: Mystery, desk: Desk, spot: Point) -> Bool {
   scrap = desk.scrap_at(spot) else return false
-  (sheet, pose) = (mystery.papers[desk.basket.scraps[scrap].paper].paper, desk.pose_of(scrap))
-  sheet.marks.any(mark => {
+  (paper, pose) = (mystery.papers[desk.basket.scraps[scrap].paper].paper, desk.pose_of(scrap))
+  paper.marks.any(mark => {
     mark.meaning is :time(cell)
       and cell.is_altered
       and mark.side == pose.side
-      and sheet.footprint(mark).has(pose.locate(spot))
+      and paper.footprint(mark).has(pose.locate(spot))
       and not entries.any(entry => entry.cell == cell)
   })
 }

@@ -27,15 +27,16 @@ test "a time can be read just if it's taped to all of its station and its train'
   seams: List<u8>,
 ) {
   mystery = Mystery(number, rank)
-  (sheet, entries) = (mystery.timetable(), find_all(mystery))
+  (timetable, entries) = (mystery.timetable(), find_all(mystery))
   var desk = Desk(mystery.basket)
   for seam in seams { desk.tape(Int(seam) % desk.basket.seams.size, 0) }
 
-  for time in sheet.marks.filter(reader.is_time) {
-    boxes = reader.with_headings(sheet, time).map(mark => sheet.footprint(mark))
-    is_intact = not mystery.papers[0].lost.any(piece => boxes.any(box => overlaps(piece, box)))
+  for time in timetable.marks.filter(reader.is_time) {
+    boxes = reader.with_headings(timetable, time).map(mark => timetable.footprint(mark))
+    is_intact =
+      not mystery.torn(:timetable).lost.any(piece => boxes.any(box => overlaps(piece, box)))
     var groups = Set<Int>()
-    for scrap, piece in mystery.papers[0].found {
+    for scrap, piece in mystery.torn(:timetable).found {
       if boxes.any(box => overlaps(piece, box)) { groups.add(desk.group_of[scrap]) }
     }
 
@@ -49,9 +50,9 @@ test "a handbill time can be read just if it's taped to all of its station, trai
   seams: List<u8>,
 ) {
   mystery = Mystery(number, :superintendent)
-  (bill, entries) = (mystery.papers[1], find_all(mystery))
+  (bill, entries) = (mystery.torn(:handbill), find_all(mystery))
   var desk = Desk(mystery.basket)
-  its_seams = desk.basket.seams.filter(seam => desk.basket.scraps[seam.first].paper == 1)
+  its_seams = desk.basket.seams.filter(seam => mystery.is_scrap_of(seam.first, :handbill))
   for pick in seams.first_items(6) {
     seam = its_seams[Int(pick) % its_seams.size]
     desk.tape(desk.basket.seams.find(seam) else panic("it's one of them"), 0)
@@ -135,7 +136,7 @@ test "a tap just beside a time doesn't find it from a scrap that has none of it"
   times = find_all(mystery)
   for entry in times {
     for corner in entry.box.grown(5.0).corners() {
-      scrap = mystery.papers[0].found.find_where(it => encloses(it, corner)) else continue
+      scrap = mystery.torn(:timetable).found.find_where(it => encloses(it, corner)) else continue
       if entry.carriers.has(scrap) { continue }
       desk.lay(scrap, Pose { ..desk.pose_of(scrap), side: entry.side })
       desk.raise(scrap)

@@ -4,7 +4,7 @@ import ./alibi { Alibi, Change, LegIndex }
 import ./basket { Basket, Scrap }
 import ./evidence { Damage, Torn, is_dispensable, tear_up }
 import ./handbill
-import ./paper { Cell, Ink, Paper, Stock }
+import ./paper { Cell, Ink, Paper, Sheet, Stock }
 import ./proofreading {
   alteration_survives, arrival_cell, departure_cell, is_accurate, is_fair_ticket, is_ticket_for,
   is_true_handbill, new_time_reads_back, printed_in_force, printed_time, printed_wait,
@@ -17,7 +17,7 @@ import ./timetable
 pub const last_case = 99_999
 pub type CaseNumber = Int where 1 <= it <= last_case, "Case numbers run from 1 to 99999."
 
-pub table Rank | title: Str | sheet_pieces: Int | ticket_pieces: Int | stale_tickets: Size
+pub table Rank | title: Str | timetable_pieces: Int | ticket_pieces: Int | stale_tickets: Size
     | back_ink: Ink | handbill_pieces: Int {
   constable      | "Constable"      | 6  | 2 | 0 | :blue  | 0
   sergeant       | "Sergeant"       | 12 | 2 | 1 | :blue  | 0
@@ -27,14 +27,15 @@ pub table Rank | title: Str | sheet_pieces: Int | ticket_pieces: Int | stale_tic
 
 pub fn Rank.has_handbill(self) -> Bool { @handbill_pieces > 0 }
 
-// The sheets are the papers that have times on them.
+pub fn Rank.has_sheet(self, sheet: Sheet) -> Bool { sheet == :timetable or @has_handbill() }
+
 pub fn Rank.sheet_count(self) -> Int {
   if @has_handbill() { 2 } else { 1 }
 }
 
 const cards: List<Stock> = [:green_card, :pink_card, :buff_card, :blue_card]
 
-// The first of the papers is the timetable. Any handbill is next, and the rest are tickets.
+// The sheets come first among the papers, and the rest are tickets.
 pub type Mystery {
   pub readonly number: CaseNumber,
   pub readonly rank: Rank,
@@ -48,9 +49,9 @@ pub type Mystery {
   }
   claim every torn in @papers { torn.keeps_evidence(@alibi) }
   claim @papers.size >= @rank.sheet_count()
-  claim every mark in @papers[0].paper.marks { is_accurate(mark, @alibi) }
+  claim every mark in @papers[Sheet.timetable.paper].paper.marks { is_accurate(mark, @alibi) }
   // What's left of the timetable shows the whole journey.
-  claim every table: LegIndex { shows_ride(@papers[0], table, @alibi) }
+  claim every table: LegIndex { shows_ride(@papers[Sheet.timetable.paper], table, @alibi) }
   // Each ride has a ticket of that night, and no other train has one.
   claim every leg in @alibi.legs {
     any i in @rank.sheet_count()..@papers.size {
@@ -64,14 +65,16 @@ pub type Mystery {
   // thing.
   claim any lie: Change {
     every change: Change {
-      printed_wait(@papers[0].paper, change, @alibi) is some(wait)
+      printed_wait(@papers[Sheet.timetable.paper].paper, change, @alibi) is some(wait)
         and if change == lie { wait <= -3 } else { wait >= 4 }
     }
   }
   // A Superintendent's case has alterations and their handbill, and no other has either.
   claim @alibi.night == @story.day
   claim @alibi.alterations.size == (if @rank == :superintendent { 4 } else { 0 })
-  claim if @rank == :superintendent { is_true_handbill(@papers[1], @alibi, @story.month) }
+  claim if @rank == :superintendent {
+    is_true_handbill(@papers[Sheet.handbill.paper], @alibi, @story.month)
+  }
   claim are_found_pieces(@basket.scraps, @papers)
 
 // Every piece that was found is among the scraps, under its own paper, and nothing else is.
@@ -126,7 +129,7 @@ fn torn_timetable(edit rng: Rng, story: Story, alibi: Alibi, rank: Rank) -> Torn
     times_read_back(result.paper, change + 1, alibi)
   }
 
-  damage = Damage { pieces: rank.sheet_pieces, lost_edges: 4, reach: 340.0 }
+  damage = Damage { pieces: rank.timetable_pieces, lost_edges: 4, reach: 340.0 }
   tear_up(edit rng, timetable.print(story, alibi, rank.back_ink), alibi, damage)
 }
 
@@ -201,17 +204,34 @@ proof fn ride_reads_back(mystery: Mystery, table: LegIndex) {
 
   leg = alibi.legs[table]
   if alibi.alteration_to(table, leg.column) is some(alteration) {
-    new_time_reads_back(mystery.papers[1], alibi, mystery.story.month, alteration, leg.boards)
-    new_time_reads_back(mystery.papers[1], alibi, mystery.story.month, alteration, leg.alights)
+    new_time_reads_back(mystery.torn(:handbill), alibi, mystery.story.month, alteration, leg.boards)
+    new_time_reads_back(
+      mystery.torn(:handbill),
+      alibi,
+      mystery.story.month,
+      alteration,
+      leg.alights,
+    )
   }
 
-  prove printed_time(mystery.papers[0].paper, departure_cell(table, alibi)) == some(leg.departure())
-  prove printed_time(mystery.papers[0].paper, arrival_cell(table, alibi)) == some(leg.arrival())
+  prove printed_time(mystery.timetable(), departure_cell(table, alibi)) == some(leg.departure())
+  prove printed_time(mystery.timetable(), arrival_cell(table, alibi)) == some(leg.arrival())
 }
 
-pub fn Mystery.timetable(self) -> read Paper { @papers[0].paper }
+pub fn Mystery.torn(self, sheet: Sheet) -> read Torn {
+  require @rank.has_sheet(sheet)
 
-pub fn Mystery.sheet_of(self, cell: Cell) -> read Paper { @papers[cell.sheet()].paper }
+  @papers[sheet.paper]
+}
+
+pub fn Mystery.timetable(self) -> read Paper { @torn(:timetable).paper }
+
+pub fn Mystery.paper_of(self, cell: Cell) -> read Paper { @torn(cell.sheet()).paper }
+
+// In a case with no handbill, a ticket has its position among the papers.
+pub fn Mystery.is_scrap_of(self, scrap: Int, sheet: Sheet) -> Bool {
+  @rank.has_sheet(sheet) and @basket.scraps[scrap].paper == sheet.paper
+}
 
 // The crime was in the town that the suspect claims to have left.
 pub fn Mystery.scene(self) -> Text { @alibi.legs[0].origin() }

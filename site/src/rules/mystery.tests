@@ -9,8 +9,12 @@ test "what survives shows the whole journey, and exactly one missed train" (
 ) {
   mystery = Mystery(number, rank)
   papers = mystery.papers.map(what_survives)
-  rides =
-    reader.journey(papers[0], papers[rank.sheet_count()..], mystery.scene(), mystery.story.day)
+  rides = reader.journey(
+    papers[Sheet.timetable.paper],
+    papers[rank.sheet_count()..],
+    mystery.scene(),
+    mystery.story.day,
+  )
   expect rides.size == 4
   expect [0, 1, 2].count(
     i => reader.minutes(rides[i + 1].leaves) < reader.minutes(rides[i].arrives)
@@ -22,7 +26,7 @@ test "nothing goes missing but the lost edges" (number: CaseNumber, rank: Rank) 
   for i, torn in mystery.papers {
     found = mystery.basket.scraps.filter(scrap => scrap.paper == i)
     expect found.size == match i {
-      0 => rank.sheet_pieces
+      0 => rank.timetable_pieces
       1 if rank == :superintendent => 6
       else => rank.ticket_pieces
     }
@@ -47,9 +51,9 @@ test "seams link all of a paper's scraps, with no lost one needed as a bridge" (
 }
 
 test "the timetable always loses edges, and sometimes a time that doesn't matter" {
-  sheets = List.filled_by(30, i => Mystery(i + 1, :constable).papers[0])
-  expect sheets.all(torn => torn.lost.size >= 2)
-  expect sheets.any(torn => time_count(what_survives(torn)) < time_count(torn.paper))
+  timetables = List.filled_by(30, i => copy Mystery(i + 1, :constable).torn(:timetable))
+  expect timetables.all(torn => torn.lost.size >= 2)
+  expect timetables.any(torn => time_count(what_survives(torn)) < time_count(torn.paper))
 }
 
 fn time_count(paper: Paper) -> Int { paper.marks.count(mark => mark.meaning is :time(_)) }

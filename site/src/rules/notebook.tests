@@ -2,6 +2,7 @@ import random
 import ./alibi { worked_example }
 import ./detective { Detective, cell_of, true_cells }
 import ./mystery { CaseNumber, Mystery }
+import ./paper { Sheet }
 import ./reader { Notice, Ride, what_survives }
 
 fn alibi_of(seed: Int) -> Alibi {
@@ -90,8 +91,13 @@ data Reading {
 
 fn reading_of(mystery: Mystery) -> Reading {
   (papers, day) = (mystery.papers.map(what_survives), mystery.story.day)
-  rides = reader.journey(papers[0], papers[2..], mystery.scene(), day)
-  notices = reader.notices(papers[1])
+  rides = reader.journey(
+    papers[Sheet.timetable.paper],
+    papers[mystery.rank.sheet_count()..],
+    mystery.scene(),
+    day,
+  )
+  notices = reader.notices(papers[Sheet.handbill.paper])
   altered = rides.filter_map(ride => reader.as_altered(ride, notices, day))
   seeming_lie = reader.lie_in(rides) else panic("the timetable has no clear lie")
   lie = reader.lie_in(altered) else panic("the times in force have no clear lie")
@@ -109,7 +115,7 @@ test "in 900 Superintendents' cases, a reader finds the lie, and nothing else gi
   for number in 1..=900 {
     mystery = Mystery(number, :superintendent)
     Reading { day, rides, notices, seeming_lie, lie, proof } = reading_of(mystery)
-    expect rides.size == 4 and notices.size == 4 and mystery.papers[1].lost.size > 0
+    expect rides.size == 4 and notices.size == 4 and mystery.torn(:handbill).lost.size > 0
 
     var detective = Detective(mystery)
     for half in Half.all {

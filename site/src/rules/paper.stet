@@ -22,13 +22,23 @@ pub data Words { text: Text, typeface: Typeface, align: Align }
 
 pub type Figure = words(Words) | block | tint | dots | engine
 
+// A sheet is a paper that has times on it, which a ticket doesn't. `paper` is its position among
+// the papers of a case that has it.
+pub table Sheet | paper: Int {
+  timetable     | 0
+  handbill      | 1
+}
+
+pub fn Sheet.other(self) -> Sheet {
+  if self == :timetable { :handbill } else { :timetable }
+}
+
 // One place in the timetable, which has a table for each leg of the journey. An altered cell is
 // the same train at the same station, on the handbill.
 pub data Cell { table: LegIndex, row: Row, column: Column, is_altered: Bool = false }
 
-// Which of a case's papers it's printed on.
-pub fn Cell.sheet(self) -> Int {
-  if @is_altered { 1 } else { 0 }
+pub fn Cell.sheet(self) -> Sheet {
+  if @is_altered { :handbill } else { :timetable }
 }
 
 pub fn time_in(cell: Cell, alibi: Alibi) -> Int {

@@ -77,50 +77,50 @@ pub spec fn still_shows(torn: Torn, meaning: Meaning, text: [u8]) -> Bool {
 }
 
 // This lists what it takes to look up a ride, and doesn't trust `is_evidence` to have it all.
-pub spec fn shows_ride(sheet: Torn, table: LegIndex, alibi: Alibi) -> Bool {
+pub spec fn shows_ride(timetable: Torn, table: LegIndex, alibi: Alibi) -> Bool {
   leg = alibi.legs[table]
-  still_shows(sheet, :train(table, leg.column), "{leg.train_number()}")
-    and still_shows(sheet, :station(table, leg.boards), leg.origin())
-    and still_shows(sheet, :station(table, leg.boards), "dep.")
-    and still_shows(sheet, :time(departure_cell(table, alibi)), clock(leg.departure()))
-    and still_shows(sheet, :station(table, leg.alights), leg.destination())
-    and still_shows(sheet, :station(table, leg.alights), "arr.")
-    and still_shows(sheet, :time(arrival_cell(table, alibi)), clock(leg.arrival()))
+  still_shows(timetable, :train(table, leg.column), "{leg.train_number()}")
+    and still_shows(timetable, :station(table, leg.boards), leg.origin())
+    and still_shows(timetable, :station(table, leg.boards), "dep.")
+    and still_shows(timetable, :time(departure_cell(table, alibi)), clock(leg.departure()))
+    and still_shows(timetable, :station(table, leg.alights), leg.destination())
+    and still_shows(timetable, :station(table, leg.alights), "arr.")
+    and still_shows(timetable, :time(arrival_cell(table, alibi)), clock(leg.arrival()))
 }
 
-pub proof fn ride_survives(sheet: Torn, table: LegIndex, alibi: Alibi) {
-  require has_table(sheet.paper.marks, alibi.legs[table].line, table)
-  require sheet.keeps_evidence(alibi)
+pub proof fn ride_survives(timetable: Torn, table: LegIndex, alibi: Alibi) {
+  require has_table(timetable.paper.marks, alibi.legs[table].line, table)
+  require timetable.keeps_evidence(alibi)
 
-  claim shows_ride(sheet, table, alibi)
+  claim shows_ride(timetable, table, alibi)
 
   leg = alibi.legs[table]
-  prove has_row(sheet.paper.marks, leg.line, table, leg.boards)
-  prove has_row(sheet.paper.marks, leg.line, table, leg.alights)
+  prove has_row(timetable.paper.marks, leg.line, table, leg.boards)
+  prove has_row(timetable.paper.marks, leg.line, table, leg.alights)
 }
 
 // The time that a reader gets from the figures in a cell.
-pub spec fn printed_time(sheet: Paper, cell: Cell) -> Int? {
-  at = try sheet.marks.find_where(mark => mark.meaning == :time(cell))
-  :words(words) = sheet.marks[at].figure else return none
+pub spec fn printed_time(paper: Paper, cell: Cell) -> Int? {
+  at = try paper.marks.find_where(mark => mark.meaning == :time(cell))
+  :words(words) = paper.marks[at].figure else return none
   read_clock(words.text)
 }
 
 // The minutes from one train's printed arrival to the next one's printed departure.
-pub spec fn printed_wait(sheet: Paper, change: Change, alibi: Alibi) -> Int? {
-  arrival = try printed_time(sheet, arrival_cell(change, alibi))
-  (try printed_time(sheet, departure_cell(change + 1, alibi))) - arrival
+pub spec fn printed_wait(timetable: Paper, change: Change, alibi: Alibi) -> Int? {
+  arrival = try printed_time(timetable, arrival_cell(change, alibi))
+  (try printed_time(timetable, departure_cell(change + 1, alibi))) - arrival
 }
 
-pub proof fn times_read_back(sheet: Paper, table: LegIndex, alibi: Alibi) {
-  require has_table(sheet.marks, alibi.legs[table].line, table)
-  require every mark in sheet.marks { is_accurate(mark, alibi) }
-  claim printed_time(sheet, departure_cell(table, alibi)) == some(alibi.legs[table].departure())
-  claim printed_time(sheet, arrival_cell(table, alibi)) == some(alibi.legs[table].arrival())
+pub proof fn times_read_back(timetable: Paper, table: LegIndex, alibi: Alibi) {
+  require has_table(timetable.marks, alibi.legs[table].line, table)
+  require every mark in timetable.marks { is_accurate(mark, alibi) }
+  claim printed_time(timetable, departure_cell(table, alibi)) == some(alibi.legs[table].departure())
+  claim printed_time(timetable, arrival_cell(table, alibi)) == some(alibi.legs[table].arrival())
 
   leg = alibi.legs[table]
-  prove has_row(sheet.marks, leg.line, table, leg.boards)
-  prove has_row(sheet.marks, leg.line, table, leg.alights)
+  prove has_row(timetable.marks, leg.line, table, leg.boards)
+  prove has_row(timetable.marks, leg.line, table, leg.alights)
 }
 
 // The mark means nothing, or else it's a true statement about this alteration to a line's train.
@@ -240,7 +240,7 @@ pub spec fn is_true_handbill(bill: Torn, alibi: Alibi, month: Str) -> Bool {
 // The time that a reader gets for a train at a station, from whichever paper is in force.
 pub spec fn printed_in_force(papers: [Torn], cell: Cell, alibi: Alibi) -> Int? {
   that_night = in_force(cell, alibi)
-  printed_time((try papers.get(that_night.sheet())).paper, that_night)
+  printed_time((try papers.get(that_night.sheet().paper)).paper, that_night)
 }
 
 pub proof fn new_time_reads_back(

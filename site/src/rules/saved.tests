@@ -106,7 +106,7 @@ test "a save can't solve a Superintendent's case without a handbill time that ca
 
   var desk = Desk(mystery.basket)
   for index, seam in mystery.basket.seams {
-    if mystery.basket.scraps[seam.first].paper != 1 { desk.tape(index, 0) }
+    if not mystery.is_scrap_of(seam.first, :handbill) { desk.tape(index, 0) }
   }
 
   expect not forged.notebook(mystery, desk).is_solved()

@@ -12,8 +12,8 @@ const edge_attempts = 40
 const rip_attempts = 200
 
 // The outline of a paper that's still whole.
-pub fn whole(sheet: Bounds) -> Outline {
-  corners = sheet.corners()
+pub fn whole(paper: Bounds) -> Outline {
+  corners = paper.corners()
   var outline = List<Point>()
   for i, from in corners {
     to = corners[(i + 1) % corners.size]

@@ -1,5 +1,5 @@
 // Sets the timetable in type. Its tables alternate between the two sides, so that checking any
-// connection means turning the sheet over.
+// connection means turning it over.
 import ./alibi { Alibi, LegIndex }
 import ./geometry { Bounds }
 import ./paper { Cell, Ink, Paper, Press }
@@ -42,9 +42,9 @@ fn across(top: F64, size: F64) -> Bounds { Bounds(margin, top, measure, size) }
 fn border(edit press: Press, ink: Ink) {
   claim adds_ornament(old press, press)
 
-  sheet = Bounds(0.0, 0.0, width, height)
-  press.frame(sheet.grown(-20.0), 5.0, ink: ink)
-  press.frame(sheet.grown(-29.0), 1.2, ink: ink)
+  edges = Bounds(0.0, 0.0, width, height)
+  press.frame(edges.grown(-20.0), 5.0, ink: ink)
+  press.frame(edges.grown(-29.0), 1.2, ink: ink)
 }
 
 fn masthead(edit press: Press, story: Story) {
