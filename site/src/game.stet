@@ -112,12 +112,13 @@ fn remember_move(scrap: Int) {
   @has_shifted = true
 }
 
-// The piece isn't settled, since that could tape it where it wasn't taped before.
+// The piece isn't settled, since that could tape it where it wasn't taped before. Nothing is held,
+// since `can_undo` is false then.
 pub fn undo() {
   undone = @history.undo(edit @desk) else return
-  select(undone.scrap)
+  @selected = undone.scrap
   scrap = undone.scrap else return show_all()
-  @desk.raise_gently(scrap)
+  @desk.raise_without_burying(scrap)
   camera.bring_box_into_view(layout.extent(@desk, [scrap]))
 }
 
@@ -165,10 +166,11 @@ pub fn ask_for_hint() -> Bool {
   is_new
 }
 
-// Nothing is taped while it's in the hand, so a scrap can be carried past its neighbor.
+// Ends a move of the selected piece. Nothing is taped while it's in the hand, so a scrap can be
+// carried past its neighbor.
 fn settle() {
   scrap = @selected else return
   if @is_held { return }
   _ = @desk.settle(scrap)
-  @desk.uncover(scrap)
+  @desk.unbury_after_move(scrap)
 }

@@ -6,6 +6,8 @@ import ./basket { Basket, Seam, was_shared }
 import ./geometry { Bounds, Point, area, encloses }
 import ./pose { Pose }
 
+part burial
+
 // How near two edges have to be for the tape to take.
 const reach = 30.0
 
@@ -275,35 +277,4 @@ pub fn Desk.close(edit self, index: Int, scrap: Int) {
   @tape(index, if @members(scrap).size > @members(partner).size { scrap } else { partner })
   if @is_whole(scrap) { @lay(scrap, Pose { ..@pose_of(scrap), turn: 0 }) }
   @raise(scrap)
-}
-
-// Brings up the much smaller groups that this one has been laid on, so that none is buried.
-pub fn Desk.uncover(edit self, scrap: Int) {
-  buried = @groups().filter(group => {
-    is_covered = @scrap_at(@pose_of(group).at) is some(top) and @are_joined(top, scrap)
-    is_covered and @would_bury(scrap, group)
-  })
-
-  for group in buried { @raise(group) }
-}
-
-// Raises a group without burying any. What comes up from under it is raised in the same way.
-pub fn Desk.raise_gently(edit self, scrap: Int) {
-  claim @group_of == old @group_of and identical(@poses, old @poses)
-
-  @raise(scrap)
-  for group in @groups() {
-    if @would_bury(scrap, group) { @raise_gently(group) }
-  }
-}
-
-// Whether one group reaches across the middle of another that's less than half its size.
-pub fn Desk.would_bury(self, large: Int, small: Int) -> Bool {
-  middle = @pose_of(large).locate(@pose_of(small).at)
-  @members(large).any(member => encloses(@basket.scraps[member].outline, middle))
-    and 2.0 * @area_of(small) < @area_of(large)
-}
-
-fn Desk.area_of(self, scrap: Int) -> F64 {
-  @members(scrap).sum(member => area(@basket.scraps[member].outline))
 }

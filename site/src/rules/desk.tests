@@ -91,6 +91,36 @@ test "a crooked scrap shifts to meet a larger group, and a finished paper is set
 test "a small scrap isn't buried under a large one" {
   var desk = Desk(sample)
   desk.raise(0)
-  desk.uncover(0)
+  desk.unbury_after_move(0)
   expect desk.groups() == [1, 2, 3, 4, 5, 0, 6, 7, 8, 9, 10, 11, 12, 13]
+}
+
+// The timetable's edge is over a mended ticket's middle, and a scrap lies on the end that shows.
+test "a move brings up just what's under it, and Undo goes on to what that would bury" {
+  var desk = Desk(Mystery(1, :inspector).basket)
+  (timetable, ticket, scrap) = (0, 20, 23)
+  for index, seam in copy desk.basket.seams {
+    if seam.second < scrap {
+      desk.tape(index, if seam.second < ticket { timetable } else { ticket })
+    }
+  }
+
+  for group in desk.groups() {
+    desk.lay(group, Pose { ..desk.pose_of(group), at: Point(0.0, 3000.0) })
+  }
+
+  for (piece, x) in [(scrap, 400.0), (ticket, 300.0), (timetable, 0.0)] {
+    desk.lay(piece, Pose { ..desk.pose_of(piece), at: Point(x, 0.0) })
+  }
+
+  for piece in [ticket, scrap, timetable] { desk.raise(piece) }
+  var moved = copy desk, undone = copy desk
+  moved.unbury_after_move(timetable)
+  undone.unbury_after_undo([desk.group_of[timetable]])
+  expect top_three_papers(moved) == [2, 0, 1] and top_three_papers(undone) == [0, 1, 2]
+}
+
+// From the bottom up.
+fn top_three_papers(desk: Desk) -> List<Int> {
+  desk.groups()[desk.groups().size - 3..].map(group => desk.basket.scraps[group].paper)
 }

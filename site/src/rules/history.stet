@@ -85,24 +85,8 @@ fn Move.put_back(self, edit desk: Desk) {
   }
 
   for group in @pile { desk.raise(group) }
-  for group in @newly_buried(desk) { desk.raise_gently(group) }
-}
-
-// A piece that has been taped since isn't where the old pile had it, so that may have left it on a
-// small piece, or under a large one.
-fn Move.newly_buried(self, desk: Desk) -> List<Int> {
-  pile = desk.groups()
-  var buried = List<Int>()
-  for at, small in pile {
-    is_buried = pile[at + 1..].any(large => {
-      (@is_taped_since(large, desk) or @is_taped_since(small, desk))
-        and desk.would_bury(large, small)
-    })
-
-    if is_buried { buried.push(small) }
-  }
-
-  buried
+  taped_since = desk.groups().filter(group => @is_taped_since(group, desk))
+  desk.unbury_after_undo(taped_since)
 }
 
 // The oldest move is first.

@@ -163,7 +163,7 @@ test "Undo leaves no small piece under a large one, if either has been taped sin
 }
 
 // The page raises the piece that comes back, and that mustn't spoil the rule above.
-test "raising a piece gently digs it out, and buries no other" {
+test "the piece that comes back is dug out, and buries no other" {
   set_time_limit(120s)
   basket = copy Mystery(1, :superintendent).basket
   for seed in 0..15 {
@@ -171,7 +171,7 @@ test "raising a piece gently digs it out, and buries no other" {
     for _ in 0..rng.below(basket.seams.size) { desk.tape(rng.below(basket.seams.size), 0) }
     heap_up(edit desk, edit rng)
     (before, raised) = (burials(desk), rng.sample(desk.groups(), 1)[0])
-    desk.raise_gently(raised)
+    desk.raise_without_burying(raised)
     for (small, large) in burials(desk) {
       expect before.has((small, large)) and small != raised and large != raised
     }
