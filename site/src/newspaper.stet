@@ -35,8 +35,8 @@ fn account_of(lie: Change) -> Text {
 
   "The prisoner claimed to have changed trains at {alibi.junction(lie)}. "
     + "But {papers}, pieced together with tape, showed that train {before.train_number()} "
-    + "did not arrive until {clock(alibi.arrival(lie))}. Train {after.train_number()} "
-    + "had left at {clock(alibi.departure(lie + 1))}, a full {-alibi.minutes_to_spare(lie)} minutes before."
+    + "did not arrive until {clock(alibi.arrival_in_force(lie))}. Train {after.train_number()} "
+    + "had left at {clock(alibi.departure_in_force(lie + 1))}, a full {-alibi.wait_in_force(lie)} minutes before."
 }
 
 fn appraisal() -> Text {

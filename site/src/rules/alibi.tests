@@ -50,12 +50,12 @@ test "trains run forward between one o'clock and midnight, and never overtake" (
 }
 
 test "the journey is over before ten" (seed: Int) {
-  expect alibi_of(seed).legs[3].arrival() < 10 * 60
+  expect alibi_of(seed).legs[3].timetable_arrival() < 10 * 60
 }
 
 test "the lie is about as likely at one change as at another" {
   alibis = List.filled_by(300, seed => alibi_of(seed))
   for change in 0..change_count {
-    expect 75 <= alibis.count(alibi => alibi.minutes_to_spare(change) < 0) <= 125
+    expect 75 <= alibis.count(alibi => alibi.wait_in_force(change) < 0) <= 125
   }
 }

@@ -17,7 +17,8 @@ pub fn Alteration.is_for(self, table: Int, column: Int) -> Bool {
   @table == table and @column == column
 }
 
-pub fn Alteration.is_in_force(self, night: Int) -> Bool { @first_day <= night <= @last_day }
+// An alteration is in force if its dates include the night of the crime.
+pub fn Alteration.includes_night(self, night: Int) -> Bool { @first_day <= night <= @last_day }
 
 pub fn Alteration.dates(self, month: Str) -> Text { "{@first_day} to {@last_day} {month}" }
 
@@ -26,15 +27,16 @@ pub fn find(alterations: [Alteration], table: Int, column: Int) -> Alteration? {
 }
 
 // How much later than the timetable says the train of a leg ran that night.
-pub fn delay_of(alterations: [Alteration], legs: [Leg], table: LegIndex, night: Int) -> Int {
+pub fn delay_in_force(alterations: [Alteration], legs: [Leg], table: LegIndex, night: Int) -> Int {
   alteration = find(alterations, table, legs[table].column) else return 0
-  if alteration.is_in_force(night) { alteration.delay } else { 0 }
+  if alteration.includes_night(night) { alteration.delay } else { 0 }
 }
 
 // The minutes from one train's arrival to the next one's departure, by the times in force.
-pub fn wait_at(alterations: [Alteration], legs: [Leg], change: Change, night: Int) -> Int {
-  departure = legs[change + 1].departure() + delay_of(alterations, legs, change + 1, night)
-  departure - (legs[change].arrival() + delay_of(alterations, legs, change, night))
+pub fn wait_in_force(alterations: [Alteration], legs: [Leg], change: Change, night: Int) -> Int {
+  departure =
+    legs[change + 1].timetable_departure() + delay_in_force(alterations, legs, change + 1, night)
+  departure - (legs[change].timetable_arrival() + delay_in_force(alterations, legs, change, night))
 }
 
 // Four different trains are altered. One or two of the suspect's have an alteration in force,
@@ -42,9 +44,9 @@ pub fn wait_at(alterations: [Alteration], legs: [Leg], change: Change, night: In
 pub spec fn has_every_kind(alterations: [Alteration], legs: [Leg], night: Int) -> Bool {
   alterations.size == 4
     and are_for_different_trains(alterations)
-    and 1 <= alterations.count(it => it.was_ridden(legs) and it.is_in_force(night)) <= 2
-    and (any it in alterations { it.was_ridden(legs) and not it.is_in_force(night) })
-    and any it in alterations { not it.was_ridden(legs) and it.is_in_force(night) }
+    and 1 <= alterations.count(it => it.was_ridden(legs) and it.includes_night(night)) <= 2
+    and (any it in alterations { it.was_ridden(legs) and not it.includes_night(night) })
+    and any it in alterations { not it.was_ridden(legs) and it.includes_night(night) }
 }
 
 spec fn Alteration.was_ridden(self, legs: [Leg]) -> Bool { @column == legs[@table].column }
@@ -74,12 +76,12 @@ pub fn invent(edit rng: Rng, legs: [Leg], night: Night) -> List<Alteration> {
 // Only this connection is missed, none is a near thing, and it takes the handbill to show that.
 fn puts_lie_at(drawn: [Alteration], legs: [Leg], lie: Change, night: Night) -> Bool {
   for change in 0..change_count {
-    wait = wait_at(drawn, legs, change, night)
+    wait = wait_in_force(drawn, legs, change, night)
     is_clear = if change == lie { wait <= -3 } else { wait >= 4 }
     if not is_clear { return false }
   }
 
-  delay_of(drawn, legs, lie, night) != 0 or delay_of(drawn, legs, lie + 1, night) != 0
+  delay_in_force(drawn, legs, lie, night) != 0 or delay_in_force(drawn, legs, lie + 1, night) != 0
 }
 
 // The alterations are shuffled, so that a place on the handbill says nothing about its kind.
@@ -117,7 +119,7 @@ fn other_train(edit rng: Rng, table: LegIndex, legs: [Leg]) -> (LegIndex, Column
 
 // Dates that miss the night miss it narrowly, so they have to be read with care.
 fn alter(edit rng: Rng, train: (LegIndex, Column), night: Night, is_in_force: Bool) -> Alteration {
-  claim result.is_for(train.0, train.1) and result.is_in_force(night) == is_in_force
+  claim result.is_for(train.0, train.1) and result.includes_night(night) == is_in_force
 
   span = rng.between(1, 4)
   first_day = if is_in_force {

@@ -22,7 +22,8 @@ fn kind_of(alteration: Alteration, alibi: Alibi) -> (Bool, Bool) {
 
 test "dates include both their ends, and no other day" {
   alteration = Alteration { table: 0, column: 0, first_day: 10, last_day: 14, delay: 3 }
-  expect [9, 10, 14, 15].map(night => alteration.is_in_force(night)) == [false, true, true, false]
+  expect [9, 10, 14, 15].map(night => alteration.includes_night(night))
+    == [false, true, true, false]
 }
 
 test "four different trains are altered, and there's one of each kind" (number: Int) {
@@ -46,7 +47,7 @@ test "every case finds alterations of two to five days, and its suspect is still
   set_time_limit(3m)
   for number in 1..=last_case {
     alibi = alibi_of(number)
-    expect alibi.arrival(3) < 10 * 60
+    expect alibi.arrival_in_force(3) < 10 * 60
     for alteration in alibi.alterations { expect 2 <= days_in(alteration) <= 5 }
   }
 }

@@ -21,7 +21,7 @@ pub fn true_cells(alibi: Alibi, change: Change) -> (Cell, Cell) {
 }
 
 fn as_it_ran(cell: Cell, alibi: Alibi) -> Cell {
-  Cell { ..cell, is_altered: alibi.is_retimed(cell.table, cell.column) }
+  Cell { ..cell, is_altered: alibi.ran_by_handbill(cell.table, cell.column) }
 }
 
 // Finds a time such as "329 Crowton 7.29", on whichever paper has it.

@@ -5,7 +5,9 @@ import ./evidence { is_evidence }
 import ./geometry { Bounds, Point, overlaps }
 import ./mystery { Mystery }
 import ./paper { Cell, Meaning, Paper, Sheet, Side }
-import ./proofreading { arrival_cell, departure_cell, in_force, is_announced, shows_alteration }
+import ./proofreading {
+  cell_in_force, is_announced, shows_alteration, timetable_arrival_cell, timetable_departure_cell,
+}
 
 // The box is measured on the front. The carriers are the scraps that have any part of the time or
 // of its headings: its station's name, its train's number and, on the handbill, its dates.
@@ -116,22 +118,29 @@ fn find_on(sheet: Sheet, mystery: Mystery) -> List<Entry> {
 
 // So `find_all` never leaves out a time that the journey needs.
 pub proof fn the_journey_is_intact(mystery: Mystery, table: LegIndex) {
-  claim is_intact(departure_cell(table, mystery.alibi), mystery)
-  claim is_intact(arrival_cell(table, mystery.alibi), mystery)
-  claim is_intact(in_force(departure_cell(table, mystery.alibi), mystery.alibi), mystery)
-  claim is_intact(in_force(arrival_cell(table, mystery.alibi), mystery.alibi), mystery)
+  claim is_intact(timetable_departure_cell(table, mystery.alibi), mystery)
+  claim is_intact(timetable_arrival_cell(table, mystery.alibi), mystery)
+  claim is_intact(
+    cell_in_force(timetable_departure_cell(table, mystery.alibi), mystery.alibi),
+    mystery,
+  )
+  claim is_intact(
+    cell_in_force(timetable_arrival_cell(table, mystery.alibi), mystery.alibi),
+    mystery,
+  )
 
   // There's a step for each claim, though the prover could do without the arrival's.
-  usual_time_is_intact(mystery, departure_cell(table, mystery.alibi))
-  usual_time_is_intact(mystery, arrival_cell(table, mystery.alibi))
-  new_time_is_intact(mystery, departure_cell(table, mystery.alibi))
-  new_time_is_intact(mystery, arrival_cell(table, mystery.alibi))
+  timetable_time_is_intact(mystery, timetable_departure_cell(table, mystery.alibi))
+  timetable_time_is_intact(mystery, timetable_arrival_cell(table, mystery.alibi))
+  new_time_is_intact(mystery, timetable_departure_cell(table, mystery.alibi))
+  new_time_is_intact(mystery, timetable_arrival_cell(table, mystery.alibi))
 }
 
-proof fn usual_time_is_intact(mystery: Mystery, cell: Cell) {
+proof fn timetable_time_is_intact(mystery: Mystery, cell: Cell) {
   spec alibi = mystery.alibi
 
-  require cell == departure_cell(cell.table, alibi) or cell == arrival_cell(cell.table, alibi)
+  require cell == timetable_departure_cell(cell.table, alibi)
+    or cell == timetable_arrival_cell(cell.table, alibi)
 
   claim is_intact(cell, mystery)
 
@@ -140,17 +149,18 @@ proof fn usual_time_is_intact(mystery: Mystery, cell: Cell) {
   }
 }
 
-proof fn new_time_is_intact(mystery: Mystery, usual: Cell) {
+proof fn new_time_is_intact(mystery: Mystery, in_timetable: Cell) {
   spec alibi = mystery.alibi
-  spec cell = in_force(usual, alibi)
+  spec cell = cell_in_force(in_timetable, alibi)
 
-  require usual == departure_cell(usual.table, alibi) or usual == arrival_cell(usual.table, alibi)
+  require in_timetable == timetable_departure_cell(in_timetable.table, alibi)
+    or in_timetable == timetable_arrival_cell(in_timetable.table, alibi)
 
   claim if cell.is_altered { is_intact(cell, mystery) }
 
   if cell.is_altered and alibi.alteration_to(cell.table, cell.column) is some(alteration) {
     bill = mystery.torn(:handbill)
-    prove alteration.is_in_force(alibi.night)
+    prove alteration.includes_night(alibi.night)
     prove shows_alteration(bill, alteration, alibi, mystery.story.month)
     prove every mark in bill.paper.marks { is_announced(mark, alibi, mystery.story.month) }
     prove every mark in bill.paper.marks {

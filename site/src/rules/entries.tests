@@ -15,8 +15,9 @@ test "the journey's eight times, and any new ones in force, can all be read afte
   (torn, whole) = (Desk(mystery.basket), mended(mystery))
   expect needed.count(entry => not entry.cell.is_altered) == 8
   expect needed.count(entry => entry.cell.is_altered)
-    == 2
-      * [0, 1, 2, 3].count(leg => mystery.alibi.arrival(leg) != mystery.alibi.legs[leg].arrival())
+    == 2 * [0, 1, 2, 3].count(
+      leg => mystery.alibi.arrival_in_force(leg) != mystery.alibi.legs[leg].timetable_arrival()
+    )
   expect needed.all(entry => entry.is_readable(whole))
   expect not needed.all(entry => entry.is_readable(torn))
 }

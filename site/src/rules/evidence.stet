@@ -2,7 +2,7 @@
 import random { Rng }
 import ./alibi { Alibi }
 import ./geometry { Bounds, Outline, Point, encloses, is_clear_of }
-import ./paper { Mark, Meaning, Paper, is_in_force }
+import ./paper { Mark, Meaning, Paper, is_cell_in_force }
 import ./railway { Leg }
 import ./tearing
 
@@ -23,7 +23,7 @@ pub fn is_evidence(meaning: Meaning, alibi: Alibi) -> Bool {
       leg = alibi.legs[cell.table]
       cell.column == leg.column
         and is_end_of(leg, cell.row)
-        and (not cell.is_altered or is_in_force(cell, alibi))
+        and (not cell.is_altered or is_cell_in_force(cell, alibi))
     }
   }
 }

@@ -6,9 +6,10 @@ import ./evidence { Damage, Torn, is_dispensable, tear_up }
 import ./handbill
 import ./paper { Cell, Ink, Paper, Sheet, Stock }
 import ./proofreading {
-  alteration_survives, arrival_cell, departure_cell, is_accurate, is_fair_ticket, is_ticket_for,
-  is_true_handbill, new_time_reads_back, printed_in_force, printed_time, printed_wait,
+  alteration_survives, is_accurate, is_fair_ticket, is_ticket_for, is_true_handbill,
+  new_time_reads_back, printed_time, printed_time_in_force, printed_timetable_wait,
   printed_wait_in_force, ride_survives, shows_alteration, shows_ride, times_read_back,
+  timetable_arrival_cell, timetable_departure_cell,
 }
 import ./story { Story }
 import ./tickets
@@ -65,7 +66,7 @@ pub type Mystery {
   // thing.
   claim any lie: Change {
     every change: Change {
-      printed_wait(@papers[Sheet.timetable.paper].paper, change, @alibi) is some(wait)
+      printed_timetable_wait(@papers[Sheet.timetable.paper].paper, change, @alibi) is some(wait)
         and if change == lie { wait <= -3 } else { wait >= 4 }
     }
   }
@@ -94,8 +95,8 @@ spec fn are_found_pieces(scraps: [Scrap], papers: [Torn]) -> Bool {
 pub fn Mystery.new(number: CaseNumber, rank: Rank) -> Mystery {
   var rng = random.stream(number, Int(rank))
   story = Story.invent(edit rng)
-  usual = Alibi.invent(edit rng, story.day)
-  alibi = if rank.has_handbill() { usual.altered(edit rng) } else { usual }
+  unaltered = Alibi.invent(edit rng, story.day)
+  alibi = if rank.has_handbill() { unaltered.altered(edit rng) } else { unaltered }
 
   var papers: List<Torn> = [torn_timetable(edit rng, story, alibi, rank)]
   if rank.has_handbill() { papers.push(torn_handbill(edit rng, story, alibi, rank)) }
@@ -122,8 +123,8 @@ fn torn_timetable(edit rng: Rng, story: Story, alibi: Alibi, rank: Rank) -> Torn
   }
 
   claim every change: Change {
-    printed_wait(result.paper, change, alibi)
-      == some(alibi.legs[change + 1].departure() - alibi.legs[change].arrival())
+    printed_timetable_wait(result.paper, change, alibi)
+      == some(alibi.legs[change + 1].timetable_departure() - alibi.legs[change].timetable_arrival())
   } by {
     times_read_back(result.paper, change, alibi)
     times_read_back(result.paper, change + 1, alibi)
@@ -179,7 +180,7 @@ fn found_scraps(papers: [Torn]) -> List<Scrap> {
 pub proof fn one_lie_is_printed(mystery: Mystery) {
   claim every change: Change {
     printed_wait_in_force(mystery.papers, change, mystery.alibi)
-      == some(mystery.alibi.minutes_to_spare(change))
+      == some(mystery.alibi.wait_in_force(change))
   }
 
   claim any lie: Change {
@@ -197,10 +198,10 @@ pub proof fn one_lie_is_printed(mystery: Mystery) {
 
 proof fn ride_reads_back(mystery: Mystery, table: LegIndex) {
   spec alibi = mystery.alibi
-  claim printed_in_force(mystery.papers, departure_cell(table, alibi), alibi)
-    == some(alibi.departure(table))
-  claim printed_in_force(mystery.papers, arrival_cell(table, alibi), alibi)
-    == some(alibi.arrival(table))
+  claim printed_time_in_force(mystery.papers, timetable_departure_cell(table, alibi), alibi)
+    == some(alibi.departure_in_force(table))
+  claim printed_time_in_force(mystery.papers, timetable_arrival_cell(table, alibi), alibi)
+    == some(alibi.arrival_in_force(table))
 
   leg = alibi.legs[table]
   if alibi.alteration_to(table, leg.column) is some(alteration) {
@@ -214,8 +215,10 @@ proof fn ride_reads_back(mystery: Mystery, table: LegIndex) {
     )
   }
 
-  prove printed_time(mystery.timetable(), departure_cell(table, alibi)) == some(leg.departure())
-  prove printed_time(mystery.timetable(), arrival_cell(table, alibi)) == some(leg.arrival())
+  prove printed_time(mystery.timetable(), timetable_departure_cell(table, alibi))
+    == some(leg.timetable_departure())
+  prove printed_time(mystery.timetable(), timetable_arrival_cell(table, alibi))
+    == some(leg.timetable_arrival())
 }
 
 pub fn Mystery.torn(self, sheet: Sheet) -> read Torn {

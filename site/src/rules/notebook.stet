@@ -3,8 +3,8 @@
 import ./alibi { Alibi, Change, LegIndex, change_count }
 import ./desk { Desk }
 import ./entries { Entry }
-import ./paper { Cell, is_in_force, time_in }
-import ./proofreading { arrival_cell, departure_cell, in_force }
+import ./paper { Cell, is_cell_in_force, time_in }
+import ./proofreading { cell_in_force, timetable_arrival_cell, timetable_departure_cell }
 
 // A connection has two halves: one train's arrival, and the next one's departure.
 pub type Half = arrival | departure
@@ -57,13 +57,13 @@ pub fn Notebook.new(take alibi: Alibi) -> Notebook {
 pub fn judge(alibi: Alibi, change: Change, arrival: Cell, departure: Cell) -> Verdict {
   // The alibi is broken by the right two times at the impossible connection, and by nothing else.
   claim (result is :broken(_))
-    == (alibi.departure(change + 1) < alibi.arrival(change)
-      and arrival == in_force(arrival_cell(change, alibi), alibi)
-      and departure == in_force(departure_cell(change + 1, alibi), alibi))
+    == (alibi.departure_in_force(change + 1) < alibi.arrival_in_force(change)
+      and arrival == cell_in_force(timetable_arrival_cell(change, alibi), alibi)
+      and departure == cell_in_force(timetable_departure_cell(change + 1, alibi), alibi))
 
   // A time that wasn't in force that night never breaks a connection, or clears one.
   claim if result is :broken(_) | :holds(_) {
-    arrival == in_force(arrival, alibi) and departure == in_force(departure, alibi)
+    arrival == cell_in_force(arrival, alibi) and departure == cell_in_force(departure, alibi)
   }
 
   // Nobody is convicted on times that don't show it.
@@ -74,17 +74,17 @@ pub fn judge(alibi: Alibi, change: Change, arrival: Cell, departure: Cell) -> Ve
   // A connection that holds is closed to the player, so the impossible one must never hold.
   claim if result is :holds(spare) {
     spare > 0
-      and spare == alibi.departure(change + 1) - alibi.arrival(change)
+      and spare == alibi.departure_in_force(change + 1) - alibi.arrival_in_force(change)
       and spare == time_in(departure, alibi) - time_in(arrival, alibi)
   }
 
   if not is_train_of(change, arrival, alibi) { return :wrong_train(:arrival) }
   if arrival.row != alibi.legs[change].alights { return :wrong_station(:arrival) }
-  if not is_in_force(arrival, alibi) { return :not_in_force(:arrival) }
+  if not is_cell_in_force(arrival, alibi) { return :not_in_force(:arrival) }
   if not is_train_of(change + 1, departure, alibi) { return :wrong_train(:departure) }
   if departure.row != alibi.legs[change + 1].boards { return :wrong_station(:departure) }
-  if not is_in_force(departure, alibi) { return :not_in_force(:departure) }
-  spare = alibi.minutes_to_spare(change)
+  if not is_cell_in_force(departure, alibi) { return :not_in_force(:departure) }
+  spare = alibi.wait_in_force(change)
   if spare < 0 { :broken(-spare) } else { :holds(spare) }
 }
 
@@ -103,9 +103,10 @@ pub fn Note.can_challenge(self) -> Bool {
 
 // This is the impossible connection, and the notebook has the two times that show it.
 pub spec fn Notebook.has_proof_at(self, change: Change) -> Bool {
-  @alibi.departure(change + 1) < @alibi.arrival(change)
-    and @notes[change].arrival == in_force(arrival_cell(change, @alibi), @alibi)
-    and @notes[change].departure == in_force(departure_cell(change + 1, @alibi), @alibi)
+  @alibi.departure_in_force(change + 1) < @alibi.arrival_in_force(change)
+    and @notes[change].arrival == cell_in_force(timetable_arrival_cell(change, @alibi), @alibi)
+    and @notes[change].departure
+      == cell_in_force(timetable_departure_cell(change + 1, @alibi), @alibi)
 }
 
 // The connection that has been shown to be impossible, once the case is solved.

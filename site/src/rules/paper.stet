@@ -42,16 +42,16 @@ pub fn Cell.sheet(self) -> Sheet {
 }
 
 pub fn time_in(cell: Cell, alibi: Alibi) -> Int {
-  usual = alibi.legs[cell.table].line.trains[cell.column].times[cell.row]
-  if cell.is_altered { usual + alteration_in(cell, alibi).delay } else { usual }
+  in_timetable = alibi.legs[cell.table].line.trains[cell.column].times[cell.row]
+  if cell.is_altered { in_timetable + alteration_in(cell, alibi).delay } else { in_timetable }
 }
 
 pub fn alteration_in(cell: Cell, alibi: Alibi) -> Alteration {
   alibi.alteration_to(cell.table, cell.column) else panic("the handbill has only altered trains")
 }
 
-pub fn is_in_force(cell: Cell, alibi: Alibi) -> Bool {
-  cell.is_altered == alibi.is_retimed(cell.table, cell.column)
+pub fn is_cell_in_force(cell: Cell, alibi: Alibi) -> Bool {
+  cell.is_altered == alibi.ran_by_handbill(cell.table, cell.column)
 }
 
 pub fn train_in(cell: Cell, alibi: Alibi) -> Int {

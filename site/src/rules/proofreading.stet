@@ -50,16 +50,16 @@ pub spec fn has_table(marks: [Mark], line: Line, table: LegIndex) -> Bool {
   has_headings(marks, line, table) and every row: Row { has_row(marks, line, table, row) }
 }
 
-pub spec fn departure_cell(table: LegIndex, alibi: Alibi) -> Cell {
+pub spec fn timetable_departure_cell(table: LegIndex, alibi: Alibi) -> Cell {
   Cell { table, row: alibi.legs[table].boards, column: alibi.legs[table].column }
 }
 
-pub spec fn arrival_cell(table: LegIndex, alibi: Alibi) -> Cell {
+pub spec fn timetable_arrival_cell(table: LegIndex, alibi: Alibi) -> Cell {
   Cell { table, row: alibi.legs[table].alights, column: alibi.legs[table].column }
 }
 
 // The same train at the same station, on the handbill if it has an alteration for that night.
-pub spec fn in_force(cell: Cell, alibi: Alibi) -> Cell {
+pub spec fn cell_in_force(cell: Cell, alibi: Alibi) -> Cell {
   is_altered = any alteration in alibi.alterations {
     alteration.table == cell.table
       and alteration.column == cell.column
@@ -82,10 +82,18 @@ pub spec fn shows_ride(timetable: Torn, table: LegIndex, alibi: Alibi) -> Bool {
   still_shows(timetable, :train(table, leg.column), "{leg.train_number()}")
     and still_shows(timetable, :station(table, leg.boards), leg.origin())
     and still_shows(timetable, :station(table, leg.boards), "dep.")
-    and still_shows(timetable, :time(departure_cell(table, alibi)), clock(leg.departure()))
+    and still_shows(
+      timetable,
+      :time(timetable_departure_cell(table, alibi)),
+      clock(leg.timetable_departure()),
+    )
     and still_shows(timetable, :station(table, leg.alights), leg.destination())
     and still_shows(timetable, :station(table, leg.alights), "arr.")
-    and still_shows(timetable, :time(arrival_cell(table, alibi)), clock(leg.arrival()))
+    and still_shows(
+      timetable,
+      :time(timetable_arrival_cell(table, alibi)),
+      clock(leg.timetable_arrival()),
+    )
 }
 
 pub proof fn ride_survives(timetable: Torn, table: LegIndex, alibi: Alibi) {
@@ -107,16 +115,18 @@ pub spec fn printed_time(paper: Paper, cell: Cell) -> Int? {
 }
 
 // The minutes from one train's printed arrival to the next one's printed departure.
-pub spec fn printed_wait(timetable: Paper, change: Change, alibi: Alibi) -> Int? {
-  arrival = try printed_time(timetable, arrival_cell(change, alibi))
-  (try printed_time(timetable, departure_cell(change + 1, alibi))) - arrival
+pub spec fn printed_timetable_wait(timetable: Paper, change: Change, alibi: Alibi) -> Int? {
+  arrival = try printed_time(timetable, timetable_arrival_cell(change, alibi))
+  (try printed_time(timetable, timetable_departure_cell(change + 1, alibi))) - arrival
 }
 
 pub proof fn times_read_back(timetable: Paper, table: LegIndex, alibi: Alibi) {
   require has_table(timetable.marks, alibi.legs[table].line, table)
   require every mark in timetable.marks { is_accurate(mark, alibi) }
-  claim printed_time(timetable, departure_cell(table, alibi)) == some(alibi.legs[table].departure())
-  claim printed_time(timetable, arrival_cell(table, alibi)) == some(alibi.legs[table].arrival())
+  claim printed_time(timetable, timetable_departure_cell(table, alibi))
+    == some(alibi.legs[table].timetable_departure())
+  claim printed_time(timetable, timetable_arrival_cell(table, alibi))
+    == some(alibi.legs[table].timetable_arrival())
 
   leg = alibi.legs[table]
   prove has_row(timetable.marks, leg.line, table, leg.boards)
@@ -207,7 +217,7 @@ pub proof fn alteration_survives(bill: Torn, alteration: Alteration, alibi: Alib
     if mark.meaning is :alteration(_, _) { bill.keeps(mark) }
   }
 
-  if alteration.column == leg.column and alteration.is_in_force(alibi.night) {
+  if alteration.column == leg.column and alteration.includes_night(alibi.night) {
     stop_survives(bill, alteration, alibi, leg.boards)
     stop_survives(bill, alteration, alibi, leg.alights)
   }
@@ -218,7 +228,7 @@ proof fn stop_survives(bill: Torn, alteration: Alteration, alibi: Alibi, row: Ro
   spec cell = altered_cell(alteration, row)
 
   require alteration.column == leg.column and (row == leg.boards or row == leg.alights)
-  require alibi.is_retimed(alteration.table, alteration.column)
+  require alibi.ran_by_handbill(alteration.table, alteration.column)
   require has_stop(bill.paper.marks, alteration, leg.line, row) and bill.keeps_evidence(alibi)
 
   claim still_shows(bill, :stop(cell), leg.line.stations[row])
@@ -238,8 +248,8 @@ pub spec fn is_true_handbill(bill: Torn, alibi: Alibi, month: Str) -> Bool {
 }
 
 // The time that a reader gets for a train at a station, from whichever paper is in force.
-pub spec fn printed_in_force(papers: [Torn], cell: Cell, alibi: Alibi) -> Int? {
-  that_night = in_force(cell, alibi)
+pub spec fn printed_time_in_force(papers: [Torn], cell: Cell, alibi: Alibi) -> Int? {
+  that_night = cell_in_force(cell, alibi)
   printed_time((try papers.get(that_night.sheet().paper)).paper, that_night)
 }
 
@@ -266,8 +276,8 @@ pub proof fn new_time_reads_back(
 }
 
 pub spec fn printed_wait_in_force(papers: [Torn], change: Change, alibi: Alibi) -> Int? {
-  arrival = try printed_in_force(papers, arrival_cell(change, alibi), alibi)
-  (try printed_in_force(papers, departure_cell(change + 1, alibi), alibi)) - arrival
+  arrival = try printed_time_in_force(papers, timetable_arrival_cell(change, alibi), alibi)
+  (try printed_time_in_force(papers, timetable_departure_cell(change + 1, alibi), alibi)) - arrival
 }
 
 // The words on a ticket that count as evidence.

@@ -17,7 +17,7 @@ pub data Train { number: Int, times: List<Int>, is_express: Bool } where times.s
 pub data Line { stations: List<Text>, trains: List<Train> }
   where stations.size == stop_count and trains.size == train_count
 
-// One ride on one train.
+// One ride on one train, by the timetable. The times in force are the Alibi's.
 pub data Leg { line: Line, column: Column, boards: Row, alights: Row }
 
 pub fn Train.calls_at(self, row: Row) -> Bool { not (@is_express and row == middle_row) }
@@ -25,12 +25,12 @@ pub fn Train.calls_at(self, row: Row) -> Bool { not (@is_express and row == midd
 pub fn Leg.train_number(self) -> Int { @line.trains[@column].number }
 pub fn Leg.origin(self) -> Text { @line.stations[@boards] }
 pub fn Leg.destination(self) -> Text { @line.stations[@alights] }
-pub fn Leg.departure(self) -> Int { @line.trains[@column].times[@boards] }
-pub fn Leg.arrival(self) -> Int { @line.trains[@column].times[@alights] }
+pub fn Leg.timetable_departure(self) -> Int { @line.trains[@column].times[@boards] }
+pub fn Leg.timetable_arrival(self) -> Int { @line.trains[@column].times[@alights] }
 
 // The train stops at both ends of the ride, and arrives after it leaves.
 pub spec fn Leg.is_real_ride(self) -> Bool {
-  @boards < middle_row < @alights and @departure() < @arrival()
+  @boards < middle_row < @alights and @timetable_departure() < @timetable_arrival()
 }
 
 // A time as the timetable prints it, such as 7.05.
@@ -52,7 +52,7 @@ pub spec fn read_clock(text: Str) -> Int? {
 // `places` to the last, and the trains' numbers are in the given hundred.
 pub fn invent_leg(edit rng: Rng, places: [Text], hundred: Int, departure: Int) -> Leg {
   require places.size == stop_count
-  claim result.departure() == departure
+  claim result.timetable_departure() == departure
   claim result.is_real_ride()
   claim result.origin() == places[0] and result.destination() == places[stop_count - 1]
 

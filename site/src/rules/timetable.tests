@@ -11,8 +11,10 @@ test "the papers print the alibi's journey, which stale tickets don't disturb" (
   rides =
     reader.journey(print(story, alibi, :blue), cards.reversed(), alibi.legs[0].origin(), story.day)
   expect cards.size == 6
-  expect rides.map(ride => reader.minutes(ride.leaves)) == alibi.legs.map(leg => leg.departure())
-  expect rides.map(ride => reader.minutes(ride.arrives)) == alibi.legs.map(leg => leg.arrival())
+  expect rides.map(ride => reader.minutes(ride.leaves))
+    == alibi.legs.map(leg => leg.timetable_departure())
+  expect rides.map(ride => reader.minutes(ride.arrives))
+    == alibi.legs.map(leg => leg.timetable_arrival())
 }
 
 // The claims say what each mark means and says. This checks that it's where a reader would look.
