@@ -5,9 +5,8 @@ import ./camera
 import ./game
 import ./hand
 import ./inquiry
-import ./paint/canvases { condition_of }
-import ./paint/cutouts
 import ./paint/frame { Frame }
+import ./paint/painter { Painter }
 import ./paint/pencil { Marking }
 import ./paint/sprite { Sprite, glide }
 import ./rules/entries { Entry }
@@ -29,32 +28,30 @@ pub view Stage() {
     on.pointercancel={hand.cancel(event)}
     on.wheel.prevent={hand.roll(event)}
     on.contextmenu={event.prevent_default()}
-    on.mount={await animate(element)}
+    on.mount={
+      set_up(element)
+      await animate(element)
+    }
   ></canvas>
 }
 
-fn animate(canvas: HTMLCanvasElement) {
+// Each case gets a new canvas, and starts with all of its desk in view and no pointer down.
+fn set_up(canvas: HTMLCanvasElement) {
   measure(canvas)
   ResizeObserver(_ => measure(canvas)).observe(canvas)
   game.show_all()
   hand.forget_pointers()
+}
 
-  var pieces = cutouts.prepare(game.mystery)
-  var drawn = frame_of(heap(), camera.placement)
+fn animate(canvas: HTMLCanvasElement) {
+  var painter = Painter(canvas, game.mystery)
+  var last_frame = frame_of(heap(), camera.placement)
   var last_time = await Window.next_frame()
   loop {
     now = await Window.next_frame()
-    next = frame_after(drawn, seconds_to_play(now - last_time))
-    (desk, faces) = (condition_of(canvas), cutouts.pictures(pieces).map(condition_of))
-    @is_lost = desk == :lost or faces.has(:lost)
-    if not @is_lost and canvas.get_context("2d") is some(pen) {
-      if faces.has(:empty) { pieces = cutouts.prepare(game.mystery) }
-      if next != drawn or desk == :empty or faces.has(:empty) {
-        next.draw(pen, game.mystery.basket, pieces)
-      }
-    }
-
-    drawn = next
+    next = frame_after(last_frame, seconds_to_play(now - last_time))
+    @is_lost = not painter.show(next, game.mystery, next != last_frame)
+    last_frame = next
     last_time = now
   }
 }
@@ -80,14 +77,15 @@ fn heap() -> List<Sprite> {
   })
 }
 
-fn frame_after(drawn: Frame, seconds: F64) -> Frame {
-  var sprites = drawn.sprites
+// The scraps and the view glide toward where they really are.
+fn frame_after(last: Frame, seconds: F64) -> Frame {
+  var sprites = last.sprites
   for scrap, edit sprite in sprites {
     is_held = game.is_held and game.selected is some(held) and game.desk.are_joined(held, scrap)
     sprite.follow(game.desk.pose_of(scrap), is_held, seconds)
   }
 
-  (from, to, effort) = (drawn.camera, camera.placement, 24.0 * seconds)
+  (from, to, effort) = (last.camera, camera.placement, 24.0 * seconds)
   placement = Placement {
     x: glide(from.x, to.x, effort, 0.1),
     y: glide(from.y, to.y, effort, 0.1),
