@@ -8,27 +8,23 @@ import { evaluate, eventually, press, textOf, visit, withPage } from "./support/
 // The first case has a time here on both sides of its timetable.
 const time = { x: 511, y: 455 };
 
-const stallAfterNextTap = `addEventListener("pointerup", () => requestAnimationFrame(() => {
-  for (const end = performance.now() + 600; performance.now() < end; );
-}), { once: true })`;
-
 const tap = (page, timestamp) =>
   Promise.all([
     page("Input.dispatchTouchEvent", { type: "touchStart", touchPoints: [time], timestamp }),
     page("Input.dispatchTouchEvent", { type: "touchEnd", touchPoints: [], timestamp }),
   ]);
 
-const sideUp = page => evaluate(page, `JSON.parse(localStorage.case).scraps[0].pose.side`);
+const sideUp = page => evaluate(page, () => JSON.parse(localStorage.case).scraps[0].pose.side);
 
 await withPage(async page => {
-  await visit(page, "");
+  await visit(page);
   await press(page, "h".repeat(18) + "t");
-  await evaluate(page, `document.querySelector(".blank").click()`);
+  await evaluate(page, () => document.querySelector(".blank").click());
 
   // The browser may run the page's timer first, or the waiting tap, so this takes several tries.
   for (let count = 0; count < 12; count++) {
     const side = await sideUp(page);
-    await evaluate(page, stallAfterNextTap);
+    await evaluate(page, () => faults.stallAfterNextTap(600));
     const start = Date.now() / 1000;
     await Promise.all([tap(page, start), sleep(200).then(() => tap(page, start + 0.2))]);
     await eventually("the timetable flips", async () => (await sideUp(page)) !== side);

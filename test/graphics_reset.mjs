@@ -3,19 +3,18 @@
 // every canvas, and the page tests' browser has no way to do it.
 import assert from "node:assert/strict";
 import { setTimeout as sleep } from "node:timers/promises";
-import { evaluate, eventually, press, textOf, tryAll, visit } from "./support/chromium.mjs";
-import { others, saysToReload, watched, withPens } from "./support/pens.mjs";
+import { evaluate, eventually, press, saysToReload, textOf, tryAll, visit, waitTwoFrames } from "./support/chromium.mjs";
 
 // The desk's pixels. They're read from a copy, since a canvas that's read is taken off the GPU.
 async function picture(page) {
-  const encoded = await evaluate(page, `(async () => {
-    for (const _ of [1, 2]) await new Promise(requestAnimationFrame);
+  await waitTwoFrames(page);
+  const encoded = await evaluate(page, () => {
     const desk = document.querySelector("#desk");
     const pen = new OffscreenCanvas(desk.width, desk.height).getContext("2d", { willReadFrequently: true });
     pen.drawImage(desk, 0, 0);
     const { data } = pen.getImageData(0, 0, desk.width, desk.height);
     return btoa(Array.from(data, byte => String.fromCharCode(byte)).join(""));
-  })()`);
+  });
   return Buffer.from(encoded, "base64");
 }
 
@@ -27,15 +26,9 @@ async function eventuallyShows(page, what, expected) {
   await eventually(what, async () => differences(expected, await picture(page)) === 0);
 }
 
-const offTheGpu = which => withPens(which, `real.call(this, kind, { willReadFrequently: true })`);
-const countLosses = `window.losses = 0;` + watched("true", "() => { losses++ }");
-
-// A reset always takes the desk's canvas, so this wipes the others alone, by setting their width.
-const listOthers = `window.others = new Set();` + withPens(others, "(others.add(this), real.call(this, kind))");
-const wipeOthers = page => evaluate(page, `others.forEach(it => { it.width += 0; losses++ })`);
-
-async function comesBack(page, reset, setUp, resets) {
-  await visit(page, setUp + countLosses);
+// `setUp` runs in the browser before the page does, and `reset` wipes some of its canvases.
+async function comesBack(page, { setUp = () => {}, reset, resets = 1 }) {
+  await visit(page, setUp, () => faults.countWipes());
   await press(page, "h".repeat(18) + "t+n");
   const front = await picture(page);
   await press(page, "f");
@@ -44,9 +37,9 @@ async function comesBack(page, reset, setUp, resets) {
   assert(differences(front, back) > 10_000, "the timetable's two sides are printed");
 
   for (let count = 1; count <= resets; count++) {
-    await evaluate(page, "losses = 0");
+    await evaluate(page, () => (faults.wipes = 0));
     await reset();
-    await eventually("a canvas is wiped", () => evaluate(page, "losses > 0"));
+    await eventually("a canvas is wiped", () => evaluate(page, () => faults.wipes > 0));
     await eventuallyShows(page, `the desk is back after reset ${count}`, front);
     await eventually("the advice is back", async () => !(await saysToReload(page)));
     assert.equal(await textOf(page, ".coach label"), "9 of 9 joins");
@@ -58,17 +51,19 @@ async function comesBack(page, reset, setUp, resets) {
 }
 
 // The page gets no frames from before the reset until the browser has restored its canvases.
-const unseen = (page, reset) => async () => {
-  await evaluate(page, `window.held = []; window.request = requestAnimationFrame;
-    window.requestAnimationFrame = callback => held.push(callback); new Promise(request)`);
+async function resetBetweenFrames(page, reset) {
+  await evaluate(page, () => faults.holdFrames());
   await reset();
   await sleep(3000);
-  await evaluate(page, `window.requestAnimationFrame = request; held.forEach(it => request(it))`);
-};
+  await evaluate(page, () => faults.releaseFrames());
+}
 
 await tryAll({
-  "the desk comes back, twice": (page, reset) => comesBack(page, reset, "", 2),
-  "it comes back if only the desk is wiped": (page, reset) => comesBack(page, reset, offTheGpu(others), 1),
-  "it comes back if only the print is wiped": page => comesBack(page, () => wipeOthers(page), listOthers, 1),
-  "it comes back if no frame saw the reset": (page, reset) => comesBack(page, unseen(page, reset), "", 1),
+  "the desk comes back, twice": (page, reset) => comesBack(page, { reset, resets: 2 }),
+  "it comes back if only the desk is wiped": (page, reset) =>
+    comesBack(page, { setUp: () => faults.sparePrint(), reset }),
+  "it comes back if only the print is wiped": page =>
+    comesBack(page, { setUp: () => faults.trackPrint(), reset: () => evaluate(page, () => faults.wipePrint()) }),
+  "it comes back if no frame saw the reset": (page, reset) =>
+    comesBack(page, { reset: () => resetBetweenFrames(page, reset) }),
 });

@@ -8,16 +8,16 @@ import { evaluate, eventually, press, textOf, visit, withPage } from "./support/
 const time = { x: 410, y: 455 };
 
 const mouse = (page, type, more) => page("Input.dispatchMouseEvent", { type, ...time, ...more });
-const poses = page => evaluate(page, `JSON.parse(localStorage.case).scraps.map(it => it.pose)`);
+const poses = page => evaluate(page, () => JSON.parse(localStorage.case).scraps.map(it => it.pose));
 
 // The knob rests to the right of that time, so it goes farther right as the view zooms in.
-const knobLeft = page => evaluate(page, `document.querySelector(".knob").getBoundingClientRect().left`);
+const knobLeft = page => evaluate(page, () => document.querySelector(".knob").getBoundingClientRect().left);
 
 await withPage(async page => {
-  await visit(page, "");
+  await visit(page);
   await press(page, "h".repeat(18) + "t");
-  await visit(page, "");
-  await evaluate(page, `[...document.querySelectorAll(".blank")].find(it => /Out to Kingsholt/.test(it.textContent)).click()`);
+  await visit(page);
+  await evaluate(page, () => document.querySelectorAll(".blank")[3].click());
   await eventually("the pencil is in hand", async () => /left Thornbury/.test(await textOf(page, ".coach p")));
   const before = await poses(page);
 
@@ -28,7 +28,7 @@ await withPage(async page => {
     await eventually("the view zooms in", async () => (await knobLeft(page)) > left);
   }
   assert.deepEqual(await poses(page), before, "the wheel moved a piece");
-  assert(await evaluate(page, `document.querySelector("[data-tip^=Undo]").disabled`), "the wheel made a move");
+  assert(await evaluate(page, () => document.querySelector("[data-tip^=Undo]").disabled), "the wheel made a move");
 
   for (const type of ["mousePressed", "mouseReleased"]) await mouse(page, type, { button: "left", clickCount: 1 });
   await eventually("a time is noted", () => textOf(page, ".blank b"));

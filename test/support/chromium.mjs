@@ -61,7 +61,9 @@ export async function withPage(play) {
   }
 }
 
-export async function evaluate(page, expression) {
+// Runs a function in the browser. It sees the page's globals and `faults`, but none of this script's.
+export async function evaluate(page, inBrowser, ...args) {
+  const expression = `(${inBrowser})(...${JSON.stringify(args)})`;
   const reply = await page("Runtime.evaluate", { expression, returnByValue: true, awaitPromise: true });
   assert(!reply.exceptionDetails, JSON.stringify(reply.exceptionDetails));
   return reply.result.value;
@@ -75,13 +77,23 @@ export async function eventually(what, holds) {
   }
 }
 
-export const textOf = (page, selector) => evaluate(page, `document.querySelector("${selector}")?.textContent`);
+export const textOf = (page, selector) => evaluate(page, it => document.querySelector(it)?.textContent, selector);
 
-// `setUp` is a script that runs before the page's own.
-export async function visit(page, setUp) {
-  await page("Page.addScriptToEvaluateOnNewDocument", { source: setUp });
+export const saysToReload = async page => /reload the page/.test(await textOf(page, ".coach p"));
+
+export async function waitTwoFrames(page) {
+  await evaluate(page, () => new Promise(done => requestAnimationFrame(() => requestAnimationFrame(done))));
+}
+
+const faultsScript = await readFile(new URL("faults.js", import.meta.url), "utf8");
+
+// Each of `setUps` is a function that runs in the browser before the page's own code.
+export async function visit(page, ...setUps) {
+  for (const source of [faultsScript, ...setUps.map(setUp => `(${setUp})()`)]) {
+    await page("Page.addScriptToEvaluateOnNewDocument", { source });
+  }
   await page("Page.navigate", { url: `http://127.0.0.1:${server.address().port}/` });
-  await eventually("the case opens", () => evaluate(page, `!!document.querySelector("#desk")`));
+  await eventually("the case opens", () => evaluate(page, () => !!document.querySelector("#desk")));
 }
 
 export async function press(page, keys) {
