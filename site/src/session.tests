@@ -125,6 +125,14 @@ test "an undone move is undone in both tabs, and a move in one leaves the other 
   expect first.tab.is_disabled("Undo") and second.tab.is_enabled("Undo")
 }
 
+test "raising a piece in one tab leaves the other nothing to undo" {
+  (first, second) = (Player().tab, Player().tab)
+  for key in ["n", "f"] { first.press(key) }
+  expect first.is_enabled("Undo")
+  second.press("n")
+  expect first.is_disabled("Undo")
+}
+
 test "undoing back to the desk that a tab opened with is saved too" {
   player = Player.at(first_case(), layout.tip_out(first_case(), 1.3))
   opened = player.last_save().scraps

@@ -2,9 +2,11 @@
 // Ulverworth (6.43 and 6.48), Rookmere (7.03 and 7.09) and Coldbury (7.37 and 7.33). The handbill's
 // front has 311 (9 to 10 January) and 213 (10 to 13), and its back has 209 (13 to 17) and 343.
 import test_tabs { css, open_tab, wait }
-import ./player { Player, blank, canvas, challenge, filled_blanks, joins, opened_with }
+import ./player {
+  Player, blank, canvas, challenge, chosen_blank, filled_blanks, joins, opened_with,
+}
 import ./rules/desk { Desk }
-import ./rules/detective { Detective, mended }
+import ./rules/detective { Detective, cell_of, mended }
 import ./rules/entries
 import ./rules/layout
 import ./rules/mystery { Mystery, Rank }
@@ -145,6 +147,21 @@ test "a tap on a handbill time that a lost edge has spoiled says so" {
   player.click(player.pixel(20, bill.footprint(spoiled).middle()))
   expect player.tab.has_text(css(".toast"), "a lost edge took part of it or of its station.")
   expect filled_blanks(player.tab) == []
+}
+
+// In Superintendent 99999, a lost edge nicked the box of train 361's 7.48.
+test "a tap on a timetable time that a lost edge has spoiled says nothing" {
+  set_time_limit(120s)
+  mystery = Mystery(99_999, :superintendent)
+  var desk = mended(mystery)
+  layout.tidy(edit desk, 1.3)
+  player = Player.at(mystery, desk)
+  spoiled = player.middle_of_cell(cell_of("361 Penworth 7.48", mystery.alibi))
+  player.tab.click(blank("Out to Penworth"))
+  expect player.sees_paper_at(spoiled)
+  player.click(spoiled)
+  expect player.tab.count(css(".toast")) == 0 and filled_blanks(player.tab) == []
+  expect chosen_blank(player.tab) == ["Out to Penworth"]
 }
 
 const on_the_time =

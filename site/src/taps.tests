@@ -237,6 +237,16 @@ test "a double-tap flips the piece that showed under its first tap, and no other
   }
 }
 
+test "a double-tap flips a gliding scrap at the place where it will land" {
+  player = Player()
+  player.drag(player.middle_of(13), Point(8.0, 8.0))
+  wait(1.5s)
+  player.tab.press("u")
+  expect not player.sees_paper_at(player.middle_of(13))
+  player.double_tap(player.middle_of(13), :mouse)
+  expect player.flipped_scraps() == [13]
+}
+
 test "a double-tap flips a scrap though its knob appears under the pointer" {
   set_time_limit(120s)
   player = Player()

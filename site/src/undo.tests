@@ -101,6 +101,36 @@ test "holding T or U down is one press" {
   expect player.last_save().scraps == nudged
 }
 
+test "each repeat of a held arrow is a move" {
+  player = Player()
+  player.tab.press("n")
+  player.tab.key_down("right")
+  nudged_once = player.last_save().scraps
+  player.tab.key_repeat("right")
+  player.tab.key_up("right")
+  expect player.last_save().scraps != nudged_once
+  player.tab.press("u")
+  expect player.last_save().scraps == nudged_once and player.tab.is_enabled("Undo")
+}
+
+test "a Tidy that moves nothing is a move" {
+  set_time_limit(120s)
+  player = Player()
+  for key in ["t", "t"] { player.tab.press(key) }
+  tidied = player.last_save().scraps
+  for key in ["t", "u"] {
+    player.tab.press(key)
+    expect player.last_save().scraps == tidied
+  }
+
+  for _ in 0..2 {
+    expect player.tab.is_enabled("Undo")
+    player.tab.press("u")
+  }
+
+  expect player.tab.is_disabled("Undo")
+}
+
 fn canvas_size(player: Player) -> Point {
   box = player.tab.bounding_box(canvas)
   Point(box.width, box.height)
