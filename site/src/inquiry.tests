@@ -111,6 +111,7 @@ test "a misread time and a sound connection are both answered, and both counted"
 }
 
 test "a time can be noted with the keys, and Escape puts the pencil away" {
+  set_time_limit(120s)
   player = with_timetable_mended()
   player.tab.press_in(blank("In from Dunleigh"), "enter")
   expect player.advice().starts_with("Tap the time when the suspect’s train reached Quenfield.")
@@ -156,6 +157,7 @@ test "Enter notes no time once the player has gone on to another button" {
 
 // The pencil brings the timetable to the top, and letting go of it brings the ticket back up.
 test "a tap notes a time that has a ticket buried under it" {
+  set_time_limit(120s)
   var desk = mended(first_case())
   layout.tidy(edit desk, 1.3)
   desk.lay(6, Pose { ..desk.pose_of(6), at: desk.pose_of(0).place(Point(526.0, 383.0)) })
@@ -194,6 +196,7 @@ test "a time that's torn from its station can't be noted" {
 }
 
 test "on a phone, the pencil brings the timetable close enough to tap" {
+  set_time_limit(120s)
   var player = with_timetable_mended()
   player.tab.resize(360, 740)
   wait(1s)

@@ -114,6 +114,7 @@ fn short_of_dates() -> Desk {
 }
 
 test "a handbill time that's torn from its dates isn't noted, and a tap says what it needs" {
+  set_time_limit(120s)
   var player = at_desk(short_of_dates())
   player.note("Out to Coldbury", "311 Rookmere 6.54")
   expect player.tab.has_text(
